@@ -40,9 +40,8 @@ fn run(command: Command) {
   match command {
     :check(file) => {
       sheet = load(file)
-      Console.print(
-        "The file has {sheet.targets.size.with_noun("approved value", "approved values")}."
-      )
+      approved = sheet.targets.size.with_noun("approved value", "approved values")
+      Console.print("The file has {approved} and {sheet.limits.size.with_noun("limit", "limits")}.")
     }
   }
 }

@@ -15,8 +15,8 @@ fn refused(message: Str) -> CommandResult {
 }
 
 test "check accepts a good file" with scenarios {
-  expect run_with_file("check mill", "set a = 1\nset b = 2\n")
-    == CommandResult { stdout: "The file has 2 approved values.\n" }
+  expect run_with_file("check mill", "set a = 1\nset b = 2\nlimit a < b\n")
+    == CommandResult { stdout: "The file has 2 approved values and 1 limit.\n" }
 }
 
 test "check names the line of a mistake" with scenarios {

@@ -1,9 +1,11 @@
 // What a settings file declares: the approved values, and the limits that link settings.
-import ./values { Number, Rounding, Value }
+import ./limits { Limit }
+import ./values { Rounding, Value }
 
 pub data Sheet {
   targets: List<Target> = [],
   watched: List<Text> = [],  // Settings that limits depend on, but that are never written.
+  limits: List<Limit> = [],
 }
 
 // A setting that has an approved value.

@@ -1,7 +1,8 @@
 // Reads a settings file. README.md describes the format.
 import scan { Scanner }
+import ./limits { Factor, Limit, Term }
 import ./sheet { Sheet, Target }
-import ./values { Direction, Rounding, Step, Value }
+import ./values { Direction, Rounding, Step, Value, Values }
 
 pub data BadLine { number: Int, message: Text }
 data Mistake { message: Text }
@@ -11,16 +12,39 @@ const number_chars = ascii_set("0123456789.")
 const byte_order_mark: Str = "\u{feff}"
 
 pub fn parse(text: Str) -> Sheet {
-  var sheet = Sheet {}, names = Set<Text>()
+  var sheet = Sheet {}, names = Set<Text>(), limit_lines = List<Int>()
   for index, line in text.trim_prefix(byte_order_mark).lines() {
     var s = scan.new(line, scan.Comments { line: "#" })
     if s.skip_to_token() is none { continue }
     read_declaration(edit s, edit sheet, edit names) catch e {
       fail BadLine { number: index + 1, message: e.message }
     }
+
+    limit_lines.grow_to(sheet.limits.size, index + 1)
+  }
+
+  // A limit may come before the settings that it names, so these are checked last.
+  approved = Map.of(sheet.targets, target => (copy target.name, target.approved))
+  rounded = Map.of(sheet.targets, target => (copy target.name, target.rounded))
+  for at, limit in sheet.limits {
+    check_limit(limit, names, approved, rounded) catch e {
+      fail BadLine { number: limit_lines[at], message: e.message }
+    }
   }
 
   sheet
+}
+
+fn check_limit(limit: Limit, names: Set<Text>, approved: Values, rounded: Values) {
+  if limit.terms.first_where(term => not names.has(term.name)) is some(unknown) {
+    fail Mistake { message: "{unknown.name} has no `set` or `watch` line" }
+  }
+
+  if not limit.is_covered_by(approved) { return }  // It depends on what the drive holds.
+  if not limit.holds(approved) { fail Mistake { message: "the values break {limit.text}" } }
+  if not limit.holds(rounded) {
+    fail Mistake { message: "once they're rounded, the values break {limit.text}" }
+  }
 }
 
 fn read_declaration(edit s: Scanner, edit sheet: Sheet, edit names: Set<Text>) {
@@ -29,8 +53,10 @@ fn read_declaration(edit s: Scanner, edit sheet: Sheet, edit names: Set<Text>) {
     sheet.targets.push(read_target(edit s, name))
   } else if eat_keyword(edit s, "watch") {
     sheet.watched.push(read_new_name(edit s, edit names))
+  } else if eat_keyword(edit s, "limit") {
+    sheet.limits.append(read_limits(edit s))
   } else {
-    fail Mistake { message: "expected set or watch" }
+    fail Mistake { message: "expected set, watch or limit" }
   }
 
   if s.skip_to_token() is not none { fail Mistake { message: "didn't expect {s.rest.trim()}" } }
@@ -77,6 +103,84 @@ fn round(approved: Value, rounding: Rounding) -> Value {
   }
 
   rounding.round(approved) else fail Mistake { message: "{shown} rounds out of range" }
+}
+
+// One side of a comparison.
+data Sum { text: Text = "", terms: List<Term> = [], constant: Value = 0 }
+
+// A symbol comes before any that's a prefix of it.
+table Comparison | symbol: Str | is_rising: Bool | is_strict: Bool {
+  at_most        | "<="        | true            | false
+  below          | "<"         | true            | true
+  at_least       | ">="        | false           | false
+  above          | ">"         | false           | true
+}
+
+// Reads a chain such as `0 <= min_speed < max_speed`, which is a limit for each comparison.
+fn read_limits(edit s: Scanner) -> List<Limit> {
+  var limits = List<Limit>(), left = read_sum(edit s)
+  while read_comparison(edit s) is some(comparison) {
+    right = read_sum(edit s)
+    text = "{left.text} {comparison.symbol} {right.text}"
+    excess = if comparison.is_rising { subtract(right, left) } else { subtract(left, right) }
+    limits.push(Limit {
+      text,
+      terms: excess.terms,
+      constant: excess.constant,
+      is_strict: comparison.is_strict,
+    })
+
+    left = right
+  }
+
+  if limits.is_empty() { fail Mistake { message: "expected <=, <, >= or >" } }
+  limits
+}
+
+fn read_comparison(edit s: Scanner) -> Comparison? {
+  for comparison in Comparison.all {
+    if s.eat_token(comparison.symbol) { return comparison }
+  }
+
+  none
+}
+
+fn read_sum(edit s: Scanner) -> Sum {
+  _ = s.skip_to_token()
+  start = s.offset()
+  var sum = Sum {}, is_negative = s.eat_token("-")
+  loop {
+    part = read_product(edit s)
+    sum = if is_negative { subtract(sum, part) } else { add(sum, part) }
+    is_negative = s.eat_token("-")
+    if not is_negative and not s.eat_token("+") { break }
+  }
+
+  // Looking for another part has skipped any comment.
+  Sum { ..sum, text: s.text_since(start).cut('#').0.trim() }
+}
+
+// Reads `100`, `max_speed` or `1.5 * max_speed`.
+fn read_product(edit s: Scanner) -> Sum {
+  if is_at_name(edit s) {
+    return Sum { terms: [Term { factor: 1, name: read_name(edit s) }] }
+  }
+
+  number = read_value(edit s)
+  if not s.eat_token("*") { return Sum { constant: number } }
+  factor = Factor.of(number) else fail Mistake { message: "a factor has to be within a million" }
+  Sum { terms: [Term { factor, name: read_name(edit s) }] }
+}
+
+fn add(take a: Sum, b: Sum) -> Sum {
+  constant = Value.of(a.constant + b.constant)
+    else fail Mistake { message: "the numbers add up to more than a trillion" }
+  Sum { terms: a.terms + b.terms, constant }
+}
+
+fn subtract(take a: Sum, b: Sum) -> Sum {
+  terms = b.terms.map(term => Term { factor: -term.factor, name: term.name })
+  add(a, Sum { terms, constant: -b.constant })
 }
 
 fn read_new_name(edit s: Scanner, edit names: Set<Text>) -> Text {

@@ -11,17 +11,61 @@ pub data Limit { text: Text, terms: List<Term>, constant: Value, is_strict: Bool
 // A product of two Numbers is counted in millionths of millionths.
 const units_in_one = 1_000_000
 
-pub fn Limit.names(self, name: Str) -> Bool { @terms.any(term => term.name == name) }
+// One setting's value, in place of the one that was read.
+pub data Change { name: Str, value: Value }
+
+spec fn worth(term: Term, values: Values, change: Change?) -> Int {
+  if change is some(made) and made.name == term.name { return term.factor.units * made.value.units }
+  if values.get(term.name) is some(value) { term.factor.units * value.units } else { 0 }
+}
+
+spec fn is_known(term: Term, values: Values, change: Change?) -> Bool {
+  values.has(term.name) or (change is some(made) and made.name == term.name)
+}
+
+spec fn total(limit: Limit, values: Values, change: Change?) -> Int {
+  limit.constant.units * 1_000_000 + limit.terms.sum(term => worth(term, values, change))
+}
+
+// What it means for a limit to hold, in exact arithmetic. It can't hold on values that are missing.
+pub spec fn is_kept(limit: Limit, values: Values, change: Change?) -> Bool {
+  (every term in limit.terms { is_known(term, values, change) })
+    and if limit.is_strict {
+      total(limit, values, change) > 0
+    } else {
+      total(limit, values, change) >= 0
+    }
+}
+
+pub fn Limit.names(self, name: Str) -> Bool {
+  claim result == any term in @terms { term.name == name }
+
+  @terms.any(term => term.name == name)
+}
 
 pub fn Limit.is_covered_by(self, values: Values) -> Bool {
   @terms.all(term => values.has(term.name))
 }
 
+pub fn Limit.holds(self, values: Values, change: Change? = none) -> Bool {
+  claim result == is_kept(self, values, change)
+
+  @margin(values, change) >= 0
+}
+
 // How far the limit is from breaking. It's negative if the limit is broken.
-pub fn Limit.margin(self, values: Values) -> i128 {
+pub fn Limit.margin(self, values: Values, change: Change? = none) -> i128 {
+  claim result == total(self, values, change) - if @is_strict { 1 } else { 0 }
+  claim every term in @terms { is_known(term, values, change) }
+
   var margin = i128(@constant.units) * units_in_one - if @is_strict { 1 } else { 0 }
   for term in @terms {
-    value = values.get(term.name) else panic("a limit's settings are read before it's judged")
+    value = if change is some(made) and made.name == term.name {
+      made.value
+    } else {
+      values.get(term.name) else panic("a limit's settings are read before it's judged")
+    }
+
     margin += i128(term.factor.units) * value.units
   }
 
@@ -37,5 +81,3 @@ pub fn Limit.shift(self, name: Str, from: Value, to: Value) -> i128 {
 
   shift
 }
-
-pub fn Limit.holds(self, values: Values) -> Bool { @margin(values) >= 0 }

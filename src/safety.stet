@@ -1,0 +1,56 @@
+// Decides whether a change may be sent. Whatever proposes a change, this has the last word.
+import ./limits { Change, Limit, is_kept }
+import ./sheet { Target }
+import ./values { Value, Values }
+
+pub type Motor = running | stopped
+pub type Objection = already_matches | motor_running | breaks(limit: Text)
+
+pub spec fn matches(target: Target, values: Values) -> Bool {
+  values.get(target.name) is some(value) and (value == target.approved or value == target.rounded)
+}
+
+// Each limit that names the setting would hold, for the value as it's typed and as it's rounded.
+pub spec fn keeps_limits(target: Target, limits: [Limit], values: Values) -> Bool {
+  every limit in limits {
+    if any term in limit.terms { term.name == target.name } {
+      is_kept(limit, values, Change { name: target.name, value: target.approved })
+        and is_kept(limit, values, Change { name: target.name, value: target.rounded })
+    }
+  }
+}
+
+pub fn is_met(target: Target, values: Values) -> Bool {
+  claim result == matches(target, values)
+
+  value = values.get(target.name) else return false
+  value == target.approved or value == target.rounded
+}
+
+// Returns why the target's approved value mustn't be sent now, or none if it may be.
+pub fn objection(target: Target, limits: [Limit], values: Values, motor: Motor) -> Objection? {
+  claim (result is none)
+    == (not matches(target, values)
+      and (motor is :stopped or not target.needs_stop)
+      and keeps_limits(target, limits, values))
+
+  // The harm: no limit that holds now, whatever it names, is broken by a change that's let through.
+  claim if result is none {
+    every limit in limits {
+      if is_kept(limit, values, none) {
+        is_kept(limit, values, Change { name: target.name, value: target.rounded })
+      }
+    }
+  }
+
+  if is_met(target, values) { return :already_matches }
+  if target.needs_stop and motor is :running { return :motor_running }
+  for limit in limits {
+    if not limit.names(target.name) { continue }
+    is_safe = limit.holds(values, Change { name: target.name, value: target.approved })
+      and limit.holds(values, Change { name: target.name, value: target.rounded })
+    if not is_safe { return :breaks(limit.text) }
+  }
+
+  none
+}

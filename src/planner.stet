@@ -1,0 +1,185 @@
+// Finds an order for a set of changes, in which no change breaks a limit.
+//
+// Most changes are harmless: making one now can't get in the way of another. Those are made without
+// looking back, which is all it takes while each limit links two settings. Limits that link more
+// can leave a real choice, and only then are the alternatives searched.
+import ./limits { Limit }
+import ./sheet { Target }
+import ./values { Value, Values }
+
+// A change to make, and the value that the drive is expected to store for it.
+pub data Move { target: Target, lands_on: Value }
+
+// Settings for which no order was found, and the limits that tie them. If `is_certain` is false,
+// the search gave up, and there may be one.
+pub data NoOrder { settings: List<Text>, limits: List<Text>, is_certain: Bool }
+
+// The search can take exponential time, and nobody should wait on that at a half-set drive.
+const usual_max_tries = 100_000
+
+// What a move does to one limit's margin: once it has landed, and at worst on its way there.
+data Effect { limit: Size, landed: i128, worst: i128 }
+
+// Moves and limits are known by their positions.
+type Search {
+  effects: List<List<Effect>>,  // for each move
+  margins: List<i128>,          // for each limit, after the moves in `made`
+  threats: List<i128>,          // for each limit, the most that the other moves can take from it
+  tries_left: Size,
+  made: List<Size> = [],
+  dead_ends: Set<List<Size>> = Set(),
+}
+
+// Puts the moves in a safe order. Where the limits leave a choice, they keep the order they came
+// in.
+pub fn order(
+  moves: [Move],
+  limits: [Limit],
+  values: Values,
+  max_tries: Size = usual_max_tries,
+) -> List<Move> {
+  var search = Search.new(moves, limits, values, max_tries)
+  left = search.make_harmless(List.filled_by(moves.size, move => Size(move)))
+  for group in search.tied_groups(left) {
+    ties = search.ties(group)
+    if not search.try_each_first(group) {
+      fail NoOrder {
+        settings: group.map(move => copy moves[move].target.name),
+        limits: ties.map(limit => copy limits[limit].text),
+        is_certain: search.tries_left > 0,
+      }
+    }
+  }
+
+  search.made.map(move => copy moves[move])
+}
+
+fn Search.new(moves: [Move], limits: [Limit], values: Values, max_tries: Size) -> Search {
+  var limits_of = Map<Text, List<Size>>()
+  for at, limit in limits {
+    for term in limit.terms { _ = limits_of.get_or_insert(term.name, []).push_unique(at) }
+  }
+
+  var effects = List<List<Effect>>(), threats = List.filled(limits.size, i128(0))
+  for move in moves {
+    Target { name, approved, rounded, .. } = move.target
+    from = values.get(name) else panic("a setting is read before it's planned")
+    var own = List<Effect>()
+    for at in limits_of.get_or_insert(name, []) {
+      limit = limits[at]
+      landed = limit.shift(name, from, move.lands_on)
+      worst = min(landed, min(limit.shift(name, from, approved), limit.shift(name, from, rounded)))
+      own.push(Effect { limit: at, landed, worst })
+      threats[at] += threat(worst)
+    }
+
+    effects.push(own)
+  }
+
+  Search {
+    effects,
+    margins: limits.map(limit => limit.margin(values)),
+    threats,
+    tries_left: max_tries,
+  }
+}
+
+fn threat(shift: i128) -> i128 { max(-shift, 0) }
+
+fn Search.is_allowed(self, move: Size) -> Bool {
+  @effects[move].all(effect => @margins[effect.limit] + effect.worst >= 0)
+}
+
+// Whether a limit could be broken at some point, in some order of the remaining moves.
+fn Search.is_at_risk(self, limit: Size) -> Bool { @margins[limit] < @threats[limit] }
+
+fn Search.is_harmless(self, move: Size) -> Bool {
+  @is_allowed(move)
+    and @effects[move].all(effect => effect.landed >= 0 or not @is_at_risk(effect.limit))
+}
+
+fn Search.make(edit self, move: Size) {
+  @made.push(move)
+  for effect in @effects[move] {
+    @margins[effect.limit] += effect.landed
+    @threats[effect.limit] -= threat(effect.worst)
+  }
+}
+
+fn Search.take_back(edit self, keep: Size) {
+  for move in @made.split_off(keep) {
+    for effect in @effects[move] {
+      @margins[effect.limit] -= effect.landed
+      @threats[effect.limit] += threat(effect.worst)
+    }
+  }
+}
+
+// Makes moves for as long as any is harmless, and returns the rest.
+fn Search.make_harmless(edit self, take moves: List<Size>) -> List<Size> {
+  var left = moves
+  loop {
+    var waiting = List<Size>()
+    for move in left {
+      if @is_harmless(move) { @make(move) } else { waiting.push(move) }
+    }
+
+    if waiting.size == left.size { return waiting }
+    left = waiting
+  }
+}
+
+// The limits at risk that these moves affect.
+fn Search.ties(self, moves: [Size]) -> List<Size> {
+  var ties = Set<Size>()
+  for move in moves {
+    for effect in @effects[move] {
+      if @is_at_risk(effect.limit) { ties.add(effect.limit) }
+    }
+  }
+
+  ties.keys().sorted()
+}
+
+// Splits moves into sorted groups that share no limit at risk, so that each can be ordered alone.
+fn Search.tied_groups(self, moves: [Size]) -> List<List<Size>> {
+  var moves_of = Map<Size, List<Size>>()
+  for move in moves {
+    for limit in @ties([move]) { moves_of.get_or_insert(limit, []).push(move) }
+  }
+
+  var groups = List<List<Size>>(), grouped = Set<Size>()
+  for first in moves {
+    var group = List<Size>(), reached: List<Size> = [first]
+    while reached.pop() is some(move) {
+      if grouped.has(move) { continue }
+      grouped.add(move)
+      group.push(move)
+      for limit in @ties([move]) {
+        if moves_of.swap_remove(limit) is some(others) { reached.append(others) }
+      }
+    }
+
+    if not group.is_empty() { groups.push(group.sorted()) }
+  }
+
+  groups
+}
+
+// Makes all of a group's moves and returns true, or makes none of them.
+fn Search.try_each_first(edit self, group: [Size]) -> Bool {
+  if @dead_ends.has(group) { return false }
+  start = @made.size
+  for first in group {
+    if not @is_allowed(first) { continue }
+    if @tries_left == 0 { return false }
+    @tries_left -= 1
+    @make(first)
+    left = @make_harmless(group.filter(move => move != first))
+    if @tied_groups(left).all(smaller => @try_each_first(smaller)) { return true }
+    @take_back(start)
+  }
+
+  @dead_ends.add(copy group)
+  false
+}

@@ -1,0 +1,64 @@
+fn new_drive() -> Simulator {
+  parse("""
+    set low = 0
+    set high = 100, rounds to 10
+    set mode = 1, needs stop
+    limit low <= high
+    writing mode resets high to 50  # the factory's value
+    """)
+}
+
+fn complaint(text: Str) -> Text {
+  _ = parse(text) catch e { return "{e.number}: {e.message}" }
+  "none"
+}
+
+test "the console echoes, answers and prompts" {
+  var drive = new_drive()
+  expect drive.receive("li") == "li"
+  expect drive.receive("st\r") == "st\r\nlow = 0\r\nhigh = 100\r\nmode = 1\r\ndrive> "
+  expect drive.receive("status\r\r") == "status\r\nmotor stopped\r\ndrive> \r\ndrive> "
+  expect drive.receive("help\r").contains("ERR the commands are")
+}
+
+test "a line can be corrected or dropped" {
+  var drive = new_drive()
+  expect drive.receive("set low 9\u{15}") == "set low 9\r\ndrive> "
+  _ = drive.receive("set low 59\u{7f}\r")
+  expect drive.writes == ["set low 5: OK"]
+}
+
+test "the drive rounds, and resets one setting when another is written" {
+  var drive = new_drive()
+  _ = drive.receive("set high 126\r")
+  expect drive.values.get("high") == 130
+  _ = drive.receive("set mode 2\r")
+  expect drive.values.get("high") == 50
+}
+
+test "a refused write changes nothing" {
+  var drive = new_drive()
+  drive.motor = :running
+  _ = drive.receive("set low 101\rset mode 2\rset other 1\rset low x\r")
+  expect drive.values == new_drive().values
+  expect drive.writes == [
+    "set low 101: ERR it would break low <= high",
+    "set mode 2: ERR the motor is running",
+    "set other 1: ERR no such setting",
+    "set low x: ERR not a number",
+  ]
+}
+
+test "a mistake in a drive file is refused, with its line" {
+  expect complaint("writing a resets a to 1\nset a") == "2: expected = after a"
+  expect complaint("set a = 1\nwriting a resets a")
+    == "2: expected `writing NAME resets NAME to VALUE`"
+  expect complaint("set a = 1\nwriting a resets b to 1") == "2: both settings need a `set` line"
+  expect complaint("watch a") == "1: each of a drive's settings needs a value to start with"
+}
+
+test "any bytes can be typed" (typed: List<u8>) {
+  var drive = new_drive()
+  _ = drive.receive(typed)
+  expect drive.receive("\u{15}status\r").ends_with("motor stopped\r\ndrive> ")
+}

@@ -3,30 +3,43 @@ import cli
 import io
 import system
 import ./sheet { Sheet }
-import ./sheet_file
+import ./sheet_file { BadLine }
+import ./simulator
+import ./simulator_pty
 
 // Brings a motor drive's settings to the approved values, in an order that keeps their limits.
 data Options { command: Command }
 
 type Command =
-  | check(file: cli.File)  // check a settings file, without a drive
+  | check(file: cli.File)                     // check a settings file, without a drive
+  | simulate(drive_file: cli.File, Simulate)  // run a simulated drive, and print its console's path
+
+data Simulate {
+  running: Bool,  // start with the motor running
+}
 
 Options is cli.Cli { command as "COMMAND" }
+Simulate is cli.Cli
 
 table Trouble | exit_code: u8 {
   bad_file    | 2
+  no_console  | 3
 }
 
 data Failure { trouble: Trouble, message: Text }
 
-fn load(file: cli.File) -> Sheet {
+fn parse_file<T: Owned>(file: cli.File, parse: fn(Str) -> T fails BadLine) -> T {
   text = io.read_text(file.path()) catch e {
     fail Failure { trouble: :bad_file, message: e.unquoted() }
   }
 
-  sheet = sheet_file.parse(text) catch e {
+  parse(text) catch e {
     fail Failure { trouble: :bad_file, message: "{file.text()}:{e.number}: {e.message}" }
   }
+}
+
+fn load(file: cli.File) -> Sheet {
+  sheet = parse_file(file, sheet_file.parse)
 
   // Every drive would match an empty file, which is more likely a failed copy than an intent.
   if sheet.targets.is_empty() {
@@ -36,13 +49,21 @@ fn load(file: cli.File) -> Sheet {
   sheet
 }
 
+fn check_file(sheet: Sheet) {
+  approved = sheet.targets.size.with_noun("approved value", "approved values")
+  Console.print("The file has {approved} and {sheet.limits.size.with_noun("limit", "limits")}.")
+}
+
+fn simulate_drive(file: cli.File, options: Simulate) {
+  var drive = parse_file(file, simulator.parse)
+  if options.running { drive.motor = :running }
+  simulator_pty.serve(drive) catch e { fail Failure { trouble: :no_console, message: "{e}" } }
+}
+
 fn run(command: Command) {
   match command {
-    :check(file) => {
-      sheet = load(file)
-      approved = sheet.targets.size.with_noun("approved value", "approved values")
-      Console.print("The file has {approved} and {sheet.limits.size.with_noun("limit", "limits")}.")
-    }
+    :check(file) => check_file(load(file))
+    :simulate(file, options) => simulate_drive(file, options)
   }
 }
 

@@ -1,0 +1,141 @@
+// Speaks the drive's console language, which README.md describes.
+import printf
+import tasks
+import ./drive { Drive, Fault }
+import ./safety { Motor }
+import ./values { Value, Values }
+
+// The bytes to and from the drive.
+pub port Wire {
+  send(bytes: [u8]) within forever -> sent | closed
+  receive() within forever -> ok(List<u8>) | closed
+}
+
+const prompt: Str = "\ndrive> "
+const enter: Str = "\r"
+const drop_line: Str = "\u{15}"  // Ctrl-U
+
+// Far more than any list of settings. It stops a device that never shows a prompt filling memory.
+const max_answer_bytes = 16 << 20
+
+// `timeout` is the time that each command has, from its first key to the next prompt.
+pub type Session { timeout: Duration }
+
+// Gets the console to an empty line. Someone may have left half a command there, so this never
+// presses Enter. And answers to an earlier run may still be on their way, so it types a marker and
+// discards everything up to its echo.
+pub fn Session.start(timeout: Duration) -> Session {
+  marker = "#{Random.below(1_000_000_000).zero_pad(9)}"
+  tasks.limit_waits(timeout, () => {
+    send("{drop_line}{marker}")
+    _ = receive_until("{prompt}{marker}")
+    send(drop_line)
+    _ = receive_until(prompt)
+  })
+
+  Session { timeout }
+}
+
+pub Session is Drive {
+  fn list(self) -> Drive.list {
+    :ok(parse_list(@ask("list"))) catch e { :failed(e) }
+  }
+
+  fn status(self) -> Drive.status {
+    :ok(parse_status(@ask("status"))) catch e { :failed(e) }
+  }
+
+  fn set(self, name: Str, value: Value) -> Drive.set {
+    answer = @ask("set {name} {values.show(value)}") catch e { return :failed(e) }
+    if answer == "OK" { return :accepted }
+    reason = answer.strip_prefix("ERR") else return :failed(unexpected(answer))
+    :refused(printf.replace_control_chars(reason.trim()))
+  }
+}
+
+fn Session.ask(self, command: Str) -> Text {
+  answer = tasks.limit_waits(@timeout, () => {
+    type_and_check(command)
+    send(enter)
+    receive_until(prompt)
+  })
+
+  copy answer.utf8_lossy().trim()
+}
+
+// Types a command, and fails unless the drive echoes just that. Noise could have turned it into
+// another valid command, so a failure also drops it, in case someone presses Enter later.
+fn type_and_check(command: Str) {
+  {
+    send(command)
+    var echo = List<u8>()
+    while echo != command.bytes {
+      echo.append(receive())
+      if not command.bytes.starts_with(echo) {
+        fail Fault.garbled("`{command}` was echoed as `{excerpt(echo.utf8_lossy())}`")
+      }
+    }
+  } catch e {
+    _ = tasks.uncanceled(1s, () => Wire.send(drop_line))
+    fail e
+  }
+}
+
+// Returns what came before `ending`, after which the drive has to be waiting for input.
+fn receive_until(ending: Str) -> List<u8> {
+  var shown = List<u8>()
+  loop {
+    searched = max(shown.size - ending.size, 0)
+    shown.append(receive())
+    if shown[searched..].find_bytes(ending) is some(at) {
+      rest = shown.split_off(searched + at)
+      if rest.size > ending.size { fail unexpected(rest[ending.size..].utf8_lossy()) }
+      return shown
+    }
+
+    if shown.size > max_answer_bytes { fail Fault.garbled("its output doesn't end") }
+  }
+}
+
+fn send(text: Str) {
+  match Wire.send(text) {
+    :sent => {}
+    :closed | :malformed => fail Fault.closed
+    :timed_out | :canceled => fail Fault.silent
+  }
+}
+
+fn receive() -> List<u8> {
+  match Wire.receive() {
+    :ok(bytes) => bytes
+    :closed | :malformed => fail Fault.closed
+    :timed_out | :canceled => fail Fault.silent
+  }
+}
+
+// Leaves out settings that aren't numbers, such as a firmware version.
+fn parse_list(answer: Str) -> Values {
+  var listed = Values(), names = Set<Text>()
+  for line in answer.lines() {
+    (before, some(shown)) = line.cut('=') else fail unexpected(line)
+    name = printf.replace_control_chars(before.trim())
+    if names.has(name) { fail Fault.garbled("it lists {excerpt(name)} twice") }
+    if values.parse(shown.trim()) is some(value) { listed[name] = value }
+    names.add(name)
+  }
+
+  listed
+}
+
+// Anything but a plain "stopped" or "running" is a fault, so that nothing is guessed about a motor.
+fn parse_status(answer: Str) -> Motor {
+  match answer {
+    "motor stopped" => :stopped
+    "motor running" => :running
+    else => fail unexpected(answer)
+  }
+}
+
+fn unexpected(text: Str) -> Fault { :garbled("didn't expect `{excerpt(text)}`") }
+
+fn excerpt(text: Str) -> Text { printf.replace_control_chars(text.first_bytes(80)) }

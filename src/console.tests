@@ -1,0 +1,93 @@
+import ./simulator { Simulator }
+
+// A simulated drive at the end of a line that may be slow or noisy.
+type Cable {
+  drive: Simulator = simulator.parse("set speed = 100\nset mode = 1, needs stop"),
+  shown: List<u8> = [],
+  chunk_size: Size = 4096,
+  noise_in: (Text, Text) = ("", ""),   // Replaces some text on its way to the drive.
+  noise_out: (Text, Text) = ("", ""),  // The same, on its way back.
+}
+
+fn with_noise(bytes: [u8], noise: (Text, Text)) -> List<u8> {
+  if noise.0.is_empty() { copy bytes } else { bytes.replace(noise.0, noise.1) }
+}
+
+Cable is Wire {
+  fn send(edit self, bytes: [u8]) -> Wire.send {
+    @shown.append(with_noise(@drive.receive(with_noise(bytes, @noise_in)), @noise_out))
+    :sent
+  }
+
+  fn receive(edit self) -> Wire.receive {
+    if @shown.is_empty() {
+      _ = tasks.sleep(forever)
+      return :timed_out
+    }
+
+    rest = @shown.split_off(min(@chunk_size, @shown.size))
+    :ok(replace(edit @shown, rest))
+  }
+}
+
+with Wire = Cable {}
+
+test "each command works, however the answers are split" {
+  Wire.chunk_size = each(1, 3, 4096)
+  session = Session.start(1s)
+  expect session.set("speed", -12.5) is :accepted
+  expect session.list() is :ok(listed) and listed.get("speed") == -12.5 and listed.size == 2
+  expect session.status() is :ok(:stopped)
+  Wire.drive.motor = :running
+  expect session.status() is :ok(:running)
+  expect session.set("mode", 2) is :refused("the motor is running")
+}
+
+test "a half-typed command isn't run, and old answers aren't believed" {
+  _ = Wire.send("status\rset speed 1")
+  Wire.drive.motor = :running
+  Wire.chunk_size = each(1, 4096)
+  expect Session.start(1s).status() is :ok(:running)
+  expect Wire.drive.writes.is_empty()
+}
+
+test "a command that's damaged on its way is dropped, and not entered" {
+  session = Session.start(1s)
+  Wire.noise_in = ("150", each("950", "15", "1500", "50"))
+  expect session.set("speed", 150) is :failed(:garbled(_) | :silent)
+  _ = Wire.send("\r")
+  expect Wire.drive.writes.is_empty()
+}
+
+test "an answer that makes no sense is a fault" {
+  session = Session.start(1s)
+  Wire.noise_out = ("stopped", "stopping")
+  expect session.status() is :failed(:garbled("didn't expect `motor stopping`"))
+  Wire.noise_out = ("OK", "0K")
+  expect session.set("speed", 1) is :failed(:garbled("didn't expect `0K`"))
+  Wire.noise_out = ("mode =", "speed =")
+  expect session.list() is :failed(:garbled("it lists speed twice"))
+  Wire.noise_out = ("mode =", "mode")
+  expect session.list() is :failed(:garbled("didn't expect `mode 1`"))
+  Wire.noise_out = ("drive> ", "drive> ALARM")
+  expect session.list() is :failed(:garbled("didn't expect `ALARM`"))
+}
+
+test "a setting that isn't a number is left out" {
+  Wire.noise_out = ("mode = 1", "mode = v2.1")
+  expect Session.start(1s).list() is :ok(listed) and listed.keys() == ["speed"]
+}
+
+test "a device that isn't a drive is never sent Enter" {
+  Wire.noise_out = ("drive> ", "$ ")
+  started = Clock.monotonic()
+  expect Session.start(3s) fails :silent
+  expect Clock.monotonic() - started == 3s
+  expect Wire.send.calls.all(call => not call.args.bytes.has('\r'))
+}
+
+test "a console that closes is a fault" {
+  session = Session.start(1s)
+  Wire.receive.answer_next(:closed)
+  expect session.list() is :failed(:closed)
+}

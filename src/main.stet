@@ -2,28 +2,42 @@
 import cli
 import io
 import system
+import ./console { Session, Wire }
+import ./device { Device }
+import ./drive { Drive }
+import ./job
 import ./sheet { Sheet }
 import ./sheet_file { BadLine }
 import ./simulator
 import ./simulator_pty
+import ./stop { Stop }
 
 // Brings a motor drive's settings to the approved values, in an order that keeps their limits.
 data Options { command: Command }
 
 type Command =
-  | check(file: cli.File)                     // check a settings file, without a drive
+  | check(file: cli.File)  // check a settings file, without a drive
+  | plan(file: cli.File, console: cli.File, Connect)  // show the changes that a drive needs
   | simulate(drive_file: cli.File, Simulate)  // run a simulated drive, and print its console's path
+
+data Connect {
+  timeout: Timeout = 10s,  // how long the drive gets for each command
+}
+
+type Timeout = Duration where it > 0s, "has to be above 0"
 
 data Simulate {
   running: Bool,  // start with the motor running
 }
 
 Options is cli.Cli { command as "COMMAND" }
+Connect is cli.Cli
 Simulate is cli.Cli
 
 table Trouble | exit_code: u8 {
+  unmatched   | 1
   bad_file    | 2
-  no_console  | 3
+  io          | 3
 }
 
 data Failure { trouble: Trouble, message: Text }
@@ -54,15 +68,40 @@ fn check_file(sheet: Sheet) {
   Console.print("The file has {approved} and {sheet.limits.size.with_noun("limit", "limits")}.")
 }
 
+fn open_console(path: cli.File) -> Device {
+  device.open(path.path()) catch e {
+    fail Failure { trouble: :io, message: "{path.text()}: {e.reason}" }
+  }
+}
+
+fn start_session(options: Connect) -> Session {
+  Session.start(options.timeout) catch fault { fail Stop.fault(fault) }
+}
+
+fn stopped(stop: Stop) -> Failure {
+  Failure { trouble: if stop.is_io() { :io } else { :unmatched }, message: stop.describe() }
+}
+
+fn plan_changes(sheet: Sheet, path: cli.File, options: Connect) {
+  with Wire = open_console(path) {
+    {
+      with Drive = start_session(options) { job.preview(sheet) }
+    } catch stop {
+      fail stopped(stop)
+    }
+  }
+}
+
 fn simulate_drive(file: cli.File, options: Simulate) {
   var drive = parse_file(file, simulator.parse)
   if options.running { drive.motor = :running }
-  simulator_pty.serve(drive) catch e { fail Failure { trouble: :no_console, message: "{e}" } }
+  simulator_pty.serve(drive) catch e { fail Failure { trouble: :io, message: "{e}" } }
 }
 
 fn run(command: Command) {
   match command {
     :check(file) => check_file(load(file))
+    :plan(file, path, options) => plan_changes(load(file), path, options)
     :simulate(file, options) => simulate_drive(file, options)
   }
 }

@@ -27,3 +27,22 @@ expect_text err 'no such file or folder'
 
 expect_exit 0 "$PROGRAM" --help
 expect_text out usage
+
+# A path that isn't a console is left as it was.
+expect_exit 3 "$PROGRAM" plan approved missing
+expect_text err 'missing: no such file or folder'
+test ! -e missing
+cp approved other
+expect_exit 3 "$PROGRAM" plan approved other
+expect_text err "other: it isn't a terminal"
+cmp approved other
+
+echo 'set max_speed = 1500' > drive
+mkfifo log
+timeout 60 "$PROGRAM" simulate drive > log &
+trap "kill $!" EXIT
+exec 3< log
+read -r console <&3
+
+expect_exit 0 "$PROGRAM" plan approved "$console"
+expect_text out 'max_speed: 1500 -> 1650'

@@ -1,0 +1,27 @@
+// What a job prints as it goes.
+import io
+import ./planner { Move }
+import ./stop { Stop }
+import ./values { Values }
+
+pub fn plan(moves: [Move], before: Values) {
+  say("Plan:")
+  for at, move in moves {
+    target = move.target
+    var line =
+      "  {at + 1}. {target.name}: {shown(before, target.name)} -> {values.show(target.approved)}"
+    if move.lands_on != target.approved { line.add(", rounds to {values.show(move.lands_on)}") }
+    if target.needs_stop { line.add(", needs stop") }
+    say(line)
+  }
+}
+
+pub fn success() { say("The drive matches the file.") }
+
+fn shown(listed: Values, name: Str) -> Text { listed.get(name).map(values.show) else "nothing" }
+
+// This isn't buffered. A buffer would be written at the next wait, and could stall there, between
+// the check of the motor and the write that relies on it.
+fn say(line: Str) {
+  io.write_stdout("{line}\n") catch _ { fail Stop.output_lost }
+}

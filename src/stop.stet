@@ -1,0 +1,36 @@
+// Why a job ended without the drive matching its file.
+import ./drive { Fault }
+import ./planner { NoOrder }
+
+pub type Stop =
+  | fault(Fault)
+  | missing(settings: List<Text>)
+  | no_order(NoOrder)
+  | motor_running(settings: List<Text>)
+  | mismatch(settings: List<Text>, broken_limits: List<Text>)
+  | output_lost
+
+pub fn Stop.describe(self) -> Text {
+  match self {
+    :fault(fault) => fault.describe()
+    :missing(settings) => "the drive shows no number for {settings.join(", ")}"
+    :no_order(tied) => {
+      verdict = if tied.is_certain { "there's no" } else { "gave up searching for a" }
+      "{verdict} safe order for {tied.settings.join(", ")}, given {tied.limits.join(" and ")}"
+    }
+    :motor_running(settings) => "the motor has to be stopped to change {settings.join(", ")}"
+    :mismatch(settings, broken_limits) => {
+      unmet = settings.map(name => "the drive didn't keep the approved {name}")
+      (unmet + broken_limits.map(limit => "the drive breaks {limit}")).join(", and ")
+    }
+    :output_lost => "the output can't be written"
+  }
+}
+
+// Whether the trouble is in reaching the drive or the user, and not in the drive's state.
+pub fn Stop.is_io(self) -> Bool {
+  match self {
+    :fault(_) | :output_lost => true
+    :missing(_) | :no_order(_) | :motor_running(_) | :mismatch(_, _) => false
+  }
+}

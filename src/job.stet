@@ -1,10 +1,10 @@
-// Reads a drive, and works out how to bring it to a sheet's values.
+// Reads a drive, and brings it to a sheet's values.
 import ./drive { Drive, Fault }
-import ./limits { is_kept }
+import ./limits { Limit, is_kept }
 import ./planner { Move }
 import ./report
-import ./safety { Motor, matches }
-import ./sheet { Sheet }
+import ./safety { Motor, keeps_limits, matches }
+import ./sheet { Sheet, Target }
 import ./stop { Stop }
 import ./values { Values }
 
@@ -19,6 +19,69 @@ pub fn preview(sheet: Sheet) {
   check_motor(moves)
 }
 
+// Makes the changes that are needed.
+pub fn apply(sheet: Sheet) {
+  // Only an approved value is sent, and only if, going by the last values read, it's needed and it
+  // keeps every limit that names it. If it needs a stopped motor, that's what the drive last said.
+  claim before Drive.set(name, value) {
+    last Drive.list returned :ok(values) and any target in sheet.targets {
+      target.name == name
+        and value == target.approved
+        and not matches(target, values)
+        and keeps_limits(target, sheet.limits, values)
+        and (not target.needs_stop or last Drive.status returned :ok(:stopped))
+    }
+  }
+
+  // Every change is read back before the next is sent.
+  claim before Drive.set(_, _) { Drive.list.calls.size == Drive.set.calls.size + 1 }
+
+  // Success means that the last values, read after every change, match the file and keep its
+  // limits.
+  claim if succeeds {
+    Drive.list.calls.size == Drive.set.calls.size + 1
+      and last Drive.list returned :ok(values)
+      and is_approved(sheet, values)
+  }
+
+  var values = read_values(sheet)
+  moves = plan(sheet, values)
+  check_motor(moves)
+  if not moves.is_empty() { report.plan(moves, values) }
+  for move in moves {
+    target = sheet.targets.first_where(each => each.name == move.target.name)
+      else panic("a plan only has the sheet's settings")
+    if safety.is_met(target, values) { continue }
+    refusal = send(target, sheet.limits, values)
+    after = read_values(sheet) catch stop { fail Stop.unconfirmed(target.name, stop) }
+    report.change(target, values, after)
+    if refusal is some(reason) { fail Stop.refused(target.name, reason) }
+    values = after
+  }
+
+  confirm(sheet, values)
+}
+
+// Sends a target's value, and returns the drive's reason if it refuses.
+fn send(target: Target, limits: [Limit], values: Values) -> Text? {
+  // The motor may start at any time, so nothing slow comes between this question and the write.
+  claim before Drive.set(_, _) { Drive.status called }
+
+  match safety.objection(target, limits, values, read_motor()) {
+    none => {}
+    some(:motor_running) => fail Stop.motor_running([target.name])
+    some(:breaks(limit)) => fail Stop.would_break(target.name, limit)
+    some(:already_matches) => panic("a plan only has changes that are needed")
+  }
+
+  match Drive.set(target.name, target.approved) {
+    :accepted => none
+    :refused(reason) => reason
+    :failed(fault) => fail Stop.unconfirmed(target.name, :fault(fault))
+    :timed_out | :canceled | :malformed => fail Stop.unconfirmed(target.name, :fault(:silent))
+  }
+}
+
 fn plan(sheet: Sheet, values: Values) -> List<Move> {
   needed = sheet.targets.filter(target => not safety.is_met(target, values))
   moves = needed.map(target => Move { target, lands_on: target.rounded })
@@ -31,12 +94,14 @@ fn check_motor(moves: [Move]) {
   if not held.is_empty() and read_motor() is :running { fail Stop.motor_running(held) }
 }
 
+spec fn is_approved(sheet: Sheet, values: Values) -> Bool {
+  (every target in sheet.targets { matches(target, values) })
+    and every limit in sheet.limits { is_kept(limit, values, none) }
+}
+
 // Says that the drive matches, or fails with how it doesn't.
 fn confirm(sheet: Sheet, values: Values) {
-  claim if succeeds {
-    (every target in sheet.targets { matches(target, values) })
-      and every limit in sheet.limits { is_kept(limit, values, none) }
-  }
+  claim if succeeds { is_approved(sheet, values) }
 
   unmet = sheet.targets.filter(target => not safety.is_met(target, values))
   broken = sheet.limits.filter(limit => not limit.holds(values))

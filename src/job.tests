@@ -4,7 +4,10 @@ import ./simulator { Simulator }
 import ./values { Value }
 
 // A simulated drive, without its console.
-type Bench { drive: Simulator = simulator.parse("") }
+type Bench {
+  drive: Simulator = simulator.parse(""),
+  motor_starts_after: Text = "",  // a setting whose write is followed by someone starting the motor
+}
 
 Bench is Drive {
   fn list(self) -> Drive.list { :ok(@drive.values) }
@@ -12,7 +15,9 @@ Bench is Drive {
   fn status(self) -> Drive.status { :ok(@drive.motor) }
 
   fn set(edit self, name: Str, value: Value) -> Drive.set {
-    if @drive.receive("set {name} {value}\r").contains("\nOK") { :accepted } else { :refused("no") }
+    answer = @drive.receive("set {name} {values.show(value)}\r")
+    if name == @motor_starts_after { @drive.motor = :running }
+    if answer.contains("\nOK") { :accepted } else { :refused("no") }
   }
 }
 
@@ -43,4 +48,71 @@ test "a preview says what would stop the changes" {
   expect preview_of("set a = 2\nset c = 1\nwatch d") fails :missing(["c", "d"])
   expect preview_of("set a = 6\nwatch b\nlimit a < b") fails :no_order(_)
   expect preview_of("set a = 1\nwatch b\nlimit a > b") fails :mismatch([], ["a > b"])
+}
+
+fn apply_file(file: Str) { apply(sheet_file.parse(file)) }
+
+fn written() -> Text { Drive.set.calls.map(call => copy call.args.name).join(" ") }
+
+test "changes are made in a safe order and read back, and a second run makes none" {
+  Drive.drive = simulator.parse("set low = 1\nset high = 0, rounds to 10\nset ramp = 3")
+  file = "set low = 10\nset high = 24, rounds to 10\nset ramp = 3\nlimit low < high"
+  apply_file(file)
+  expect printed() == """
+    Plan:
+      1. high: 0 -> 24, rounds to 20
+      2. low: 1 -> 10
+    high: was 0, now reads 20, rounded from 24
+    low: was 1, now reads 10
+    The drive matches the file.
+
+    """
+
+  apply_file(file)
+  expect written() == "high low"
+}
+
+test "nothing is written unless everything can be" {
+  Drive.drive = simulator.parse("set a = 1\nset b = 1\nset c = 1")
+  Drive.drive.motor = :running
+  expect apply_file("set a = 2\nset b = 2, needs stop") fails :motor_running(["b"])
+  expect apply_file("set a = 2\nset b = 2\nwatch c\nlimit b <= c") fails :no_order(_)
+  expect apply_file("set a = 2\nset d = 2") fails :missing(["d"])
+  expect written() == ""
+}
+
+test "a running motor is no obstacle if what needs it stopped matches" {
+  Drive.drive = simulator.parse("set a = 1\nset b = 1")
+  Drive.drive.motor = :running
+  apply_file("set a = 2\nset b = 1, needs stop")
+  expect written() == "a"
+}
+
+test "a motor that starts partway is noticed" {
+  Drive.drive = simulator.parse("set a = 1\nset b = 1")
+  Drive.motor_starts_after = "a"
+  expect apply_file("set a = 2, needs stop\nset b = 2, needs stop") fails :motor_running(["b"])
+  expect written() == "a"
+}
+
+test "a refusal is read back, and ends the run" {
+  Drive.drive = simulator.parse("set a = 1\nset b = 1\nlimit a < 2")
+  expect apply_file("set a = 2\nset b = 2") fails :refused("a", "no")
+  expect written() == "a"
+  expect printed().ends_with("a: was 1, now reads 1, though 2 was sent\n")
+}
+
+test "a write whose answer is lost isn't repeated or followed" {
+  Drive.drive = simulator.parse("set a = 1\nset b = 1")
+  Drive.set.answer_next(each(:failed(:silent), :timed_out))
+  expect apply_file("set a = 2\nset b = 2") fails :unconfirmed("a", :fault(:silent))
+  expect written() == "a"
+}
+
+test "nor is one that can't be read back" {
+  Drive.drive = simulator.parse("set a = 1\nset b = 1")
+  Drive.list.answer_next(:ok(Drive.drive.values))
+  Drive.list.answer_next(:failed(:closed))
+  expect apply_file("set a = 2\nset b = 2") fails :unconfirmed("a", :fault(:closed))
+  expect written() == "a"
 }

@@ -12,12 +12,16 @@ import ./simulator
 import ./simulator_pty
 import ./stop { Stop }
 
+// job.apply's claims cover every write, since nothing else can make one.
+claim never uses Drive.set except [job.apply]
+
 // Brings a motor drive's settings to the approved values, in an order that keeps their limits.
 data Options { command: Command }
 
 type Command =
   | check(file: cli.File)  // check a settings file, without a drive
   | plan(file: cli.File, console: cli.File, Connect)  // show the changes that a drive needs
+  | apply(file: cli.File, console: cli.File, Connect)  // make those changes
   | simulate(drive_file: cli.File, Simulate)  // run a simulated drive, and print its console's path
 
 data Connect {
@@ -68,26 +72,30 @@ fn check_file(sheet: Sheet) {
   Console.print("The file has {approved} and {sheet.limits.size.with_noun("limit", "limits")}.")
 }
 
-fn open_console(path: cli.File) -> Device {
-  device.open(path.path()) catch e {
+type Work = preview | apply
+
+// Opens the console and holds it for as long as `work` runs.
+fn at_console(path: cli.File, options: Connect, sheet: Sheet, work: Work) {
+  opened = device.open(path.path()) catch e {
     fail Failure { trouble: :io, message: "{path.text()}: {e.reason}" }
+  }
+
+  with Wire = opened {
+    run_job(options.timeout, sheet, work) catch stop {
+      fail Failure {
+        trouble: if stop.is_io() { :io } else { :unmatched },
+        message: stop.describe(),
+      }
+    }
   }
 }
 
-fn start_session(options: Connect) -> Session {
-  Session.start(options.timeout) catch fault { fail Stop.fault(fault) }
-}
-
-fn stopped(stop: Stop) -> Failure {
-  Failure { trouble: if stop.is_io() { :io } else { :unmatched }, message: stop.describe() }
-}
-
-fn plan_changes(sheet: Sheet, path: cli.File, options: Connect) {
-  with Wire = open_console(path) {
-    {
-      with Drive = start_session(options) { job.preview(sheet) }
-    } catch stop {
-      fail stopped(stop)
+fn run_job(timeout: Duration, sheet: Sheet, work: Work) {
+  session = Session.start(timeout) catch fault { fail Stop.fault(fault) }
+  with Drive = session {
+    match work {
+      :preview => job.preview(sheet)
+      :apply => job.apply(sheet)
     }
   }
 }
@@ -101,7 +109,8 @@ fn simulate_drive(file: cli.File, options: Simulate) {
 fn run(command: Command) {
   match command {
     :check(file) => check_file(load(file))
-    :plan(file, path, options) => plan_changes(load(file), path, options)
+    :plan(file, path, options) => at_console(path, options, load(file), :preview)
+    :apply(file, path, options) => at_console(path, options, load(file), :apply)
     :simulate(file, options) => simulate_drive(file, options)
   }
 }

@@ -1,6 +1,8 @@
 // What a job prints as it goes.
 import io
 import ./planner { Move }
+import ./safety
+import ./sheet { Target }
 import ./stop { Stop }
 import ./values { Values }
 
@@ -14,6 +16,21 @@ pub fn plan(moves: [Move], before: Values) {
     if target.needs_stop { line.add(", needs stop") }
     say(line)
   }
+}
+
+// Says what was read back after a target was sent.
+pub fn change(target: Target, before: Values, after: Values) {
+  name = target.name
+  approved = values.show(target.approved)
+  remark = if not safety.is_met(target, after) {
+    ", though {approved} was sent"
+  } else if after.get(name) != target.approved {
+    ", rounded from {approved}"
+  } else {
+    ""
+  }
+
+  say("{name}: was {shown(before, name)}, now reads {shown(after, name)}{remark}")
 }
 
 pub fn success() { say("The drive matches the file.") }

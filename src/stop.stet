@@ -7,6 +7,9 @@ pub type Stop =
   | missing(settings: List<Text>)
   | no_order(NoOrder)
   | motor_running(settings: List<Text>)
+  | would_break(setting: Text, limit: Text)
+  | refused(setting: Text, reason: Text)
+  | unconfirmed(setting: Text, cause: Stop)
   | mismatch(settings: List<Text>, broken_limits: List<Text>)
   | output_lost
 
@@ -19,6 +22,9 @@ pub fn Stop.describe(self) -> Text {
       "{verdict} safe order for {tied.settings.join(", ")}, given {tied.limits.join(" and ")}"
     }
     :motor_running(settings) => "the motor has to be stopped to change {settings.join(", ")}"
+    :would_break(setting, limit) => "changing {setting} now would break {limit}"
+    :refused(setting, reason) => "the drive refused {setting}: {reason}"
+    :unconfirmed(setting, cause) => "{setting} may have been written, but {cause.describe()}"
     :mismatch(settings, broken_limits) => {
       unmet = settings.map(name => "the drive didn't keep the approved {name}")
       (unmet + broken_limits.map(limit => "the drive breaks {limit}")).join(", and ")
@@ -32,5 +38,7 @@ pub fn Stop.is_io(self) -> Bool {
   match self {
     :fault(_) | :output_lost => true
     :missing(_) | :no_order(_) | :motor_running(_) | :mismatch(_, _) => false
+    :would_break(_, _) | :refused(_, _) => false
+    :unconfirmed(_, cause) => cause.is_io()
   }
 }

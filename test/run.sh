@@ -46,3 +46,8 @@ read -r console <&3
 
 expect_exit 0 "$PROGRAM" plan approved "$console"
 expect_text out 'max_speed: 1500 -> 1650'
+
+expect_exit 0 "$PROGRAM" apply approved "$console"
+expect_text out 'max_speed: was 1500, now reads 1650'
+expect_exit 0 "$PROGRAM" plan approved "$console"
+expect_text out 'The drive matches the file.'

@@ -1,5 +1,6 @@
 // Reads a drive, and brings it to a sheet's values.
 import ./drive { Drive, Fault }
+import ./history { History }
 import ./limits { Limit, is_kept }
 import ./planner { Move }
 import ./report
@@ -13,13 +14,13 @@ pub fn preview(sheet: Sheet) {
   claim Drive.set never called
 
   values = read_values(sheet)
-  moves = plan(sheet, values)
+  moves = plan(sheet, values, History.new())
   if moves.is_empty() { return confirm(sheet, values) }
-  report.plan(moves, values)
+  report.plan("Plan", moves, values)
   check_motor(moves)
 }
 
-// Makes the changes that are needed.
+// Makes the changes that are needed, and plans again whenever the drive does something unexpected.
 pub fn apply(sheet: Sheet) {
   // Only an approved value is sent, and only if, going by the last values read, it's needed and it
   // keeps every limit that names it. If it needs a stopped motor, that's what the drive last said.
@@ -44,22 +45,38 @@ pub fn apply(sheet: Sheet) {
       and is_approved(sheet, values)
   }
 
-  var values = read_values(sheet)
-  moves = plan(sheet, values)
+  var values = read_values(sheet), history = History.new()
+  var moves = plan(sheet, values, history)
   check_motor(moves)
-  if not moves.is_empty() { report.plan(moves, values) }
-  for move in moves {
+  if not moves.is_empty() { report.plan("Plan", moves, values) }
+  while not moves.is_empty() {
+    move = moves.remove(0)
     target = sheet.targets.first_where(each => each.name == move.target.name)
       else panic("a plan only has the sheet's settings")
-    if safety.is_met(target, values) { continue }
     refusal = send(target, sheet.limits, values)
-    after = read_values(sheet) catch stop { fail Stop.unconfirmed(target.name, stop) }
-    report.change(target, values, after)
+    before = values
+    values = read_values(sheet) catch stop { fail Stop.unconfirmed(target.name, stop) }
+    report.change(target, before, values)
     if refusal is some(reason) { fail Stop.refused(target.name, reason) }
-    values = after
+
+    history.record(target.name, sheet.targets, before, values)
+    if not went_as_planned(move, sheet, before, values) {
+      replan(edit moves, sheet, values, history)
+    }
   }
 
   confirm(sheet, values)
+}
+
+fn went_as_planned(move: Move, sheet: Sheet, before: Values, after: Values) -> Bool {
+  after.get(move.target.name) == move.lands_on
+    and sheet.names().all(name => name == move.target.name or before.get(name) == after.get(name))
+}
+
+fn replan(edit moves: List<Move>, sheet: Sheet, values: Values, history: History) {
+  old_moves = replace(edit moves, plan(sheet, values, history))
+  check_motor(moves)
+  if moves != old_moves and not moves.is_empty() { report.plan("New plan", moves, values) }
 }
 
 // Sends a target's value, and returns the drive's reason if it refuses.
@@ -70,8 +87,7 @@ fn send(target: Target, limits: [Limit], values: Values) -> Text? {
   match safety.objection(target, limits, values, read_motor()) {
     none => {}
     some(:motor_running) => fail Stop.motor_running([target.name])
-    some(:breaks(limit)) => fail Stop.would_break(target.name, limit)
-    some(:already_matches) => panic("a plan only has changes that are needed")
+    some(:already_matches | :breaks(_)) => panic("a plan only has needed changes, in a safe order")
   }
 
   match Drive.set(target.name, target.approved) {
@@ -82,9 +98,12 @@ fn send(target: Target, limits: [Limit], values: Values) -> Text? {
   }
 }
 
-fn plan(sheet: Sheet, values: Values) -> List<Move> {
-  needed = sheet.targets.filter(target => not safety.is_met(target, values))
-  moves = needed.map(target => Move { target, lands_on: target.rounded })
+fn plan(sheet: Sheet, values: Values, history: History) -> List<Move> {
+  moves = history.moves(sheet.targets, values)
+  if moves.first_where(move => history.is_futile(move.target.name)) is some(futile) {
+    fail Stop.keeps_resetting(futile.target.name)
+  }
+
   planner.order(moves, sheet.limits, values) catch e { fail Stop.no_order(e) }
 }
 

@@ -1,3 +1,4 @@
+import random
 import system { FakeStdout }
 import ./sheet_file
 import ./simulator { Simulator }
@@ -115,4 +116,90 @@ test "nor is one that can't be read back" {
   Drive.list.answer_next(:failed(:closed))
   expect apply_file("set a = 2\nset b = 2") fails :unconfirmed("a", :fault(:closed))
   expect written() == "a"
+}
+
+test "a setting that's reset as a side effect is restored, and every side effect is reported" {
+  Drive.drive = simulator.parse("""
+    set current = 5
+    set mode = 1
+    set boost = 7
+    writing mode resets current to 0
+    writing mode resets boost to 0
+    """)
+
+  apply_file("set current = 5\nset mode = 2")
+  expect printed() == """
+    Plan:
+      1. mode: 1 -> 2
+    mode: was 1, now reads 2
+      current changed too: was 5, now reads 0
+      boost changed too: was 7, now reads 0
+    New plan:
+      1. current: 0 -> 5
+    current: was 0, now reads 5
+    The drive matches the file.
+
+    """
+}
+
+test "a reset changes the order of what's left" {
+  Drive.drive =
+    simulator.parse("set mode = 1\nset low = 1\nset high = 9\nwriting mode resets high to 2")
+  apply_file("set mode = 2\nset low = 5\nset high = 9\nlimit low <= high")
+  expect written() == "mode high low"
+}
+
+test "rounding that isn't declared is sent once, and the rest goes on" {
+  Drive.drive = simulator.parse("set high = 0, rounds to 10\nset low = 0")
+  expect apply_file("set high = 24\nset low = 20\nlimit low <= high") fails :mismatch(["high"], [])
+  expect written() == "high low"
+  expect printed().contains("high: was 0, now reads 20, though 24 was sent\n")
+}
+
+test "rounding that isn't declared can rule out the next change" {
+  Drive.drive = simulator.parse("set high = 0, rounds to 10\nset low = 0")
+  expect apply_file("set high = 24\nset low = 22\nlimit low <= high") fails :no_order(_)
+  expect written() == "high"
+}
+
+test "a setting that's rounded and then reset is sent again" {
+  Drive.drive = simulator.parse("set a = 0, rounds to 10\nset b = 0\nwriting b resets a to 0")
+  expect apply_file("set a = 24\nset b = 1") fails :mismatch(["a"], [])
+  expect written() == "a b a"
+}
+
+test "a reset setting isn't restored if that needs a stop and the motor runs" {
+  Drive.drive = simulator.parse("set a = 1\nset b = 1\nwriting a resets b to 0")
+  Drive.drive.motor = :running
+  expect apply_file("set a = 2\nset b = 1, needs stop") fails :motor_running(["b"])
+  expect written() == "a"
+}
+
+test "settings that reset each other are given up on" {
+  Drive.drive =
+    simulator.parse("set a = 0\nset b = 0\nwriting a resets b to 0\nwriting b resets a to 0")
+  expect apply_file("set a = 1\nset b = 1") fails :keeps_resetting("a")
+  expect written() == "a b a b a b a b"
+}
+
+test "resets that form no loop are always overcome, in any order" {
+  var rng = random.new(2)
+  for _ in 0..300 {
+    size = 2 + rng.below(9)
+    var drive_file = "", lines = List<Text>()
+    for n in 0..size {
+      drive_file.add("set s{n} = {rng.below(3)}\n")
+      lines.push("set s{n} = 2")
+      for cause in 0..n {
+        if rng.below(2) == 0 {
+          drive_file.add("writing s{cause} resets s{n} to {rng.below(3)}\n")
+        }
+      }
+    }
+
+    rng.shuffle(edit lines)
+    Drive.drive = simulator.parse(drive_file)
+    apply_file(lines.join("\n"))
+    expect Drive.drive.values.all((_, value) => value == 2)
+  }
 }

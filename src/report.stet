@@ -6,8 +6,8 @@ import ./sheet { Target }
 import ./stop { Stop }
 import ./values { Values }
 
-pub fn plan(moves: [Move], before: Values) {
-  say("Plan:")
+pub fn plan(title: Str, moves: [Move], before: Values) {
+  say("{title}:")
   for at, move in moves {
     target = move.target
     var line =
@@ -18,7 +18,7 @@ pub fn plan(moves: [Move], before: Values) {
   }
 }
 
-// Says what was read back after a target was sent.
+// Says what was read back after a target was sent, including side effects on any other setting.
 pub fn change(target: Target, before: Values, after: Values) {
   name = target.name
   approved = values.show(target.approved)
@@ -31,6 +31,11 @@ pub fn change(target: Target, before: Values, after: Values) {
   }
 
   say("{name}: was {shown(before, name)}, now reads {shown(after, name)}{remark}")
+  for other, _ in after {
+    if other != name and before.get(other) != after.get(other) {
+      say("  {other} changed too: was {shown(before, other)}, now reads {shown(after, other)}")
+    }
+  }
 }
 
 pub fn success() { say("The drive matches the file.") }

@@ -7,7 +7,7 @@ pub type Stop =
   | missing(settings: List<Text>)
   | no_order(NoOrder)
   | motor_running(settings: List<Text>)
-  | would_break(setting: Text, limit: Text)
+  | keeps_resetting(setting: Text)
   | refused(setting: Text, reason: Text)
   | unconfirmed(setting: Text, cause: Stop)
   | mismatch(settings: List<Text>, broken_limits: List<Text>)
@@ -22,7 +22,7 @@ pub fn Stop.describe(self) -> Text {
       "{verdict} safe order for {tied.settings.join(", ")}, given {tied.limits.join(" and ")}"
     }
     :motor_running(settings) => "the motor has to be stopped to change {settings.join(", ")}"
-    :would_break(setting, limit) => "changing {setting} now would break {limit}"
+    :keeps_resetting(setting) => "gave up on {setting}, which other writes keep resetting"
     :refused(setting, reason) => "the drive refused {setting}: {reason}"
     :unconfirmed(setting, cause) => "{setting} may have been written, but {cause.describe()}"
     :mismatch(settings, broken_limits) => {
@@ -38,7 +38,7 @@ pub fn Stop.is_io(self) -> Bool {
   match self {
     :fault(_) | :output_lost => true
     :missing(_) | :no_order(_) | :motor_running(_) | :mismatch(_, _) => false
-    :would_break(_, _) | :refused(_, _) => false
+    :keeps_resetting(_) | :refused(_, _) => false
     :unconfirmed(_, cause) => cause.is_io()
   }
 }

@@ -1,0 +1,42 @@
+// What a run has learned from its writes, and which changes that leaves to make.
+import ./planner { Move }
+import ./safety
+import ./sheet { Target }
+import ./values { Values }
+
+pub type History {
+  writes: Map<Text, Int> = Map(),
+  landed: Values = Map(),         // what each setting read after its latest write
+  disturbers: Set<Text> = Set(),  // settings whose writes have changed another target
+}
+
+pub fn History.new() -> History { History {} }
+
+pub fn History.record(edit self, name: Str, targets: [Target], before: Values, after: Values) {
+  @writes.increment(name)
+  @landed[name] = after.get(name) else panic("a write is read back")
+  if targets.any(other => other.name != name and before.get(other.name) != after.get(other.name)) {
+    @disturbers.add(name)
+  }
+}
+
+// The changes still to make. A setting that the drive has rounded its own way is left there, since
+// sending it again would do the same, unless something has reset it since.
+//
+// The least-written come first. So a setting isn't restored while another that may reset it is
+// still waiting, and a chain of resets costs one more round for each link.
+pub fn History.moves(self, targets: [Target], values: Values) -> List<Move> {
+  needed = targets.filter(target => {
+    not safety.is_met(target, values) and values.get(target.name) != @landed.get(target.name)
+  })
+
+  needed
+    .sorted_by(target => @writes_of(target.name))
+    .map(target => Move { target, lands_on: @landed.get(target.name) else target.rounded })
+}
+
+// Whether a setting has been written more often than any chain of the resets seen so far explains,
+// with one to spare. Then settings are resetting each other, and writing more won't end it.
+pub fn History.is_futile(self, name: Str) -> Bool { @writes_of(name) >= @disturbers.size + 2 }
+
+fn History.writes_of(self, name: Str) -> Int { @writes.get(name) else 0 }

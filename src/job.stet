@@ -21,7 +21,9 @@ pub fn preview(sheet: Sheet) {
 }
 
 // Makes the changes that are needed, and plans again whenever the drive does something unexpected.
-pub fn apply(sheet: Sheet) {
+// `should_stop` is asked before each change, so one that has begun is always finished and read
+// back.
+pub fn apply(sheet: Sheet, should_stop: fn() -> Bool) {
   // Only an approved value is sent, and only if, going by the last values read, it's needed and it
   // keeps every limit that names it. If it needs a stopped motor, that's what the drive last said.
   claim before Drive.set(name, value) {
@@ -50,6 +52,7 @@ pub fn apply(sheet: Sheet) {
   check_motor(moves)
   if not moves.is_empty() { report.plan("Plan", moves, values) }
   while not moves.is_empty() {
+    if should_stop() { fail Stop.interrupted }
     move = moves.remove(0)
     target = sheet.targets.first_where(each => each.name == move.target.name)
       else panic("a plan only has the sheet's settings")

@@ -51,7 +51,7 @@ test "a preview says what would stop the changes" {
   expect preview_of("set a = 1\nwatch b\nlimit a > b") fails :mismatch([], ["a > b"])
 }
 
-fn apply_file(file: Str) { apply(sheet_file.parse(file)) }
+fn apply_file(file: Str) { apply(sheet_file.parse(file), () => false) }
 
 fn written() -> Text { Drive.set.calls.map(call => copy call.args.name).join(" ") }
 
@@ -202,4 +202,12 @@ test "resets that form no loop are always overcome, in any order" {
     apply_file(lines.join("\n"))
     expect Drive.drive.values.all((_, value) => value == 2)
   }
+}
+
+test "a request to stop is met between changes" {
+  Drive.drive = simulator.parse("set a = 1\nset b = 1")
+  sheet = sheet_file.parse("set a = 2\nset b = 2")
+  expect apply(sheet, () => not Drive.drive.writes.is_empty()) fails :interrupted
+  expect written() == "a"
+  expect printed().ends_with("a: was 1, now reads 2\n")
 }

@@ -1,7 +1,9 @@
 // The command line: its options, its messages and its exit codes.
 import cli
 import io
+import sockets
 import system
+import unix
 import ./console { Session, Wire }
 import ./device { Device }
 import ./drive { Drive }
@@ -95,9 +97,27 @@ fn run_job(timeout: Duration, sheet: Sheet, work: Work) {
   with Drive = session {
     match work {
       :preview => job.preview(sheet)
-      :apply => job.apply(sheet)
+      :apply => apply_until_signal(sheet)
     }
   }
+}
+
+// A signal ends the program, but only between changes. That goes for Ctrl-Z too, since a run that
+// was resumed later would act on old readings.
+fn apply_until_signal(sheet: Sheet) {
+  sockets.receive_signals([:int, :term, :hup, :tstp], signals => {
+    var received: unix.SignalKind? = none
+    var outcome: Stop? = none
+    job.apply(sheet, () => {
+      received = signals.next(wait: 0s)
+      received is not none
+    }) catch stop {
+      outcome = stop
+    }
+
+    if (received else signals.next(wait: 0s)) is some(signal) { Signals.exit_with_signal(signal) }
+    if outcome is some(stop) { fail stop }
+  })
 }
 
 fn simulate_drive(file: cli.File, options: Simulate) {

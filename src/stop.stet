@@ -11,6 +11,7 @@ pub type Stop =
   | refused(setting: Text, reason: Text)
   | unconfirmed(setting: Text, cause: Stop)
   | mismatch(settings: List<Text>, broken_limits: List<Text>)
+  | interrupted
   | output_lost
 
 pub fn Stop.describe(self) -> Text {
@@ -29,6 +30,7 @@ pub fn Stop.describe(self) -> Text {
       unmet = settings.map(name => "the drive didn't keep the approved {name}")
       (unmet + broken_limits.map(limit => "the drive breaks {limit}")).join(", and ")
     }
+    :interrupted => "interrupted before the next change"
     :output_lost => "the output can't be written"
   }
 }
@@ -38,7 +40,7 @@ pub fn Stop.is_io(self) -> Bool {
   match self {
     :fault(_) | :output_lost => true
     :missing(_) | :no_order(_) | :motor_running(_) | :mismatch(_, _) => false
-    :keeps_resetting(_) | :refused(_, _) => false
+    :keeps_resetting(_) | :refused(_, _) | :interrupted => false
     :unconfirmed(_, cause) => cause.is_io()
   }
 }

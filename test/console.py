@@ -1,0 +1,126 @@
+#!/usr/bin/env python3
+# Runs the built program against a drive written here, on a real pseudo-terminal. The terminal starts
+# in the kernel's usual line-editing mode, and the drive misbehaves in ways that the simulator doesn't.
+import os
+import signal
+import subprocess
+import threading
+import time
+
+
+class Drive:
+    """Stores whatever it's sent, so nothing but the program keeps its settings safe."""
+
+    def __init__(self, on_write=lambda drive: None, echo=lambda line: line[-1:], line=b""):
+        self.values = {"low": "1", "high": "2", "firmware": "v2.1"}
+        self.writes = []
+        self.on_write, self.echo, self.line = on_write, echo, line
+        self.master, self.console = os.openpty()
+        self.path = os.ttyname(self.console)
+        self.is_unplugged = False
+        threading.Thread(target=self.serve, daemon=True).start()
+
+    def serve(self):
+        while not self.is_unplugged:
+            key = os.read(self.master, 1)
+            if key in b"\r\x15":
+                lines = self.answer(self.line.decode().split()) if key == b"\r" else []
+                shown = "".join("\r\n" + line for line in lines + ["drive> "]).encode()
+                self.line = b""
+            else:
+                self.line += key
+                shown = self.echo(self.line)
+            os.write(self.master, shown)
+        os.close(self.master)
+
+    def answer(self, words):
+        if words == ["list"]:
+            return [f"{name} = {value}" for name, value in self.values.items()]
+        if words == ["status"]:
+            return ["motor stopped"]
+        _, name, value = words
+        self.values[name] = value
+        self.writes.append(f"{name}={value}")
+        self.on_write(self)
+        return ["OK"]
+
+
+def start(drive, *options, stdout=subprocess.PIPE):
+    command = [os.environ["PROGRAM"], "apply", "approved", drive.path, *options]
+    return subprocess.Popen(command, stdout=stdout, stderr=subprocess.PIPE, text=True)
+
+
+def finish(run, code, message=""):
+    try:
+        out, err = run.communicate(timeout=30)
+    finally:
+        run.kill()
+    assert run.returncode == code and message in err, (run.returncode, out, err)
+    return out
+
+
+def held_drive():
+    """Returns a drive that holds back the answer to a write, an event for that, and one to go on."""
+    writing, go_on = threading.Event(), threading.Event()
+    return Drive(on_write=lambda _: (writing.set(), go_on.wait(30))), writing, go_on
+
+
+with open("approved", "w") as file:
+    file.write("set low = 10\nset high = 20\nlimit low <= high\n")
+
+# A half-typed command isn't run, and a second run writes nothing.
+drive = Drive(line=b"set low 99")
+finish(start(drive), 0)
+finish(start(drive), 0)
+assert drive.writes == ["high=20", "low=10"], drive.writes
+
+# A second run is kept out while the first has the console.
+drive, writing, go_on = held_drive()
+first = start(drive)
+assert writing.wait(30)
+finish(start(drive), 3, "another program is using it")
+go_on.set()
+finish(first, 0)
+assert drive.writes == ["high=20", "low=10"], drive.writes
+
+# A signal lets the change in hand be read back, and the next run does the rest.
+for sign in [signal.SIGINT, signal.SIGTERM, signal.SIGTSTP]:
+    drive, writing, go_on = held_drive()
+    run = start(drive)
+    assert writing.wait(30)
+    run.send_signal(sign)
+    time.sleep(0.5)
+    go_on.set()
+    out = finish(run, 128 + sign if sign == signal.SIGTSTP else -sign, "interrupted")
+    assert out.endswith("high: was 2, now reads 20\n") and drive.writes == ["high=20"], out
+    finish(start(drive), 0)
+    assert drive.writes == ["high=20", "low=10"], drive.writes
+
+# The answer that was on its way to a killed run doesn't confuse the next.
+drive, writing, go_on = held_drive()
+run = start(drive)
+assert writing.wait(30)
+run.kill()
+finish(run, -signal.SIGKILL)
+run = start(drive)
+time.sleep(0.5)
+go_on.set()
+finish(run, 0)
+assert drive.writes == ["high=20", "low=10"], drive.writes
+
+# A drive that hangs, or is unplugged.
+drive, writing, go_on = held_drive()
+finish(start(drive, "--timeout", "3s"), 3, "high may have been written, but the drive didn't answer")
+drive = Drive(on_write=lambda drive: setattr(drive, "is_unplugged", True))
+finish(start(drive), 3, "high may have been written, but the console was closed")
+
+# A command whose echo is wrong is never entered.
+drive = Drive(echo=lambda line: b"9" if line == b"set high 2" else line[-1:])
+finish(start(drive), 3, "`set high 20` was echoed as `set high 9")
+assert drive.writes == []
+
+# Nothing is written if it can't be reported.
+drive = Drive()
+with open("/dev/full", "w") as full:
+    finish(start(drive, stdout=full), 3, "the output can't be written")
+assert drive.writes == []

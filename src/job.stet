@@ -1,5 +1,5 @@
 // Reads a drive, and brings it to a sheet's values.
-import ./drive { Drive, Fault }
+import ./drive { Drive }
 import ./history { History }
 import ./limits { Limit, is_kept }
 import ./planner { Move }
@@ -52,6 +52,8 @@ pub fn apply(sheet: Sheet, should_stop: fn() -> Bool) {
   check_motor(moves)
   if not moves.is_empty() { report.plan("Plan", moves, values) }
   while not moves.is_empty() {
+    invariant last Drive.list returned :ok(listed) and identical(listed, values)
+
     if should_stop() { fail Stop.interrupted }
     move = moves.remove(0)
     target = sheet.targets.first_where(each => each.name == move.target.name)
@@ -84,7 +86,7 @@ fn replan(edit moves: List<Move>, sheet: Sheet, values: Values, history: History
 
 // Sends a target's value, and returns the drive's reason if it refuses.
 fn send(target: Target, limits: [Limit], values: Values) -> Text? {
-  // The motor may start at any time, so nothing slow comes between this question and the write.
+  // The motor may start at any time, so it's asked about afresh for each write.
   claim before Drive.set(_, _) { Drive.status called }
 
   match safety.objection(target, limits, values, read_motor()) {

@@ -2,7 +2,7 @@ import random
 import system { FakeStdout }
 import ./sheet_file
 import ./simulator { Simulator }
-import ./values { Value }
+import ./values { Number, Value }
 
 // A simulated drive, without its console.
 type Bench {
@@ -210,4 +210,111 @@ test "a request to stop is met between changes" {
   expect apply(sheet, () => not Drive.drive.writes.is_empty()) fails :interrupted
   expect written() == "a"
   expect printed().ends_with("a: was 1, now reads 2\n")
+}
+
+// A drive in whole numbers that's written from the spec, and shares no code with the program. It
+// would store anything, and fails the test if it's sent what it shouldn't be.
+data Knob { value: Int, approved: Int, step: Int, declares_step: Bool, needs_stop: Bool }
+data Link { low: Int, gap: Int, high: Int }  // low + gap <= high
+data SideEffect { cause: Int, knob: Int, value: Int }
+
+type Judge {
+  knobs: List<Knob> = [],
+  links: List<Link> = [],
+  side_effects: List<SideEffect> = [],
+  writes_until_start: Int = 0,
+  is_read_back: Bool = false,
+}
+
+fn Knob.stored(self) -> Int { @approved - @approved % @step }
+
+fn Knob.declared(self) -> Int {
+  if @declares_step { @stored() } else { @approved }
+}
+
+fn Knob.is_right(self) -> Bool { @value == @approved or @value == @declared() }
+
+fn Link.holds(self, knobs: [Knob]) -> Bool { knobs[@low].value + @gap <= knobs[@high].value }
+
+Judge is Drive {
+  fn list(edit self) -> Drive.list {
+    @is_read_back = true
+    var listed = Values()
+    for at, knob in @knobs { listed["k{at}"] = Number(knob.value) }
+    :ok(listed)
+  }
+
+  fn status(self) -> Drive.status {
+    :ok(if @writes_until_start > 0 { :stopped } else { :running })
+  }
+
+  fn set(edit self, name: Str, value: Value) -> Drive.set {
+    at = name[1..].to_int() else panic("a name is k and a position")
+    knob = copy @knobs[at]
+    expect @is_read_back and value == Number(knob.approved) and not knob.is_right()
+    expect @writes_until_start > 0 or not knob.needs_stop
+    for possible in [knob.approved, knob.declared()] {
+      @knobs[at].value = possible
+      expect @links.all(link => (link.low != at and link.high != at) or link.holds(@knobs))
+    }
+
+    @knobs[at].value = knob.stored()
+    for effect in @side_effects {
+      if effect.cause == at { @knobs[effect.knob].value = effect.value }
+    }
+
+    @writes_until_start -= 1
+    @is_read_back = false
+    :accepted
+  }
+}
+
+fn random_judge(edit rng: random.Rng) -> Judge {
+  size = 2 + rng.below(6)
+  knobs = List.filled_by(size, _ => Knob {
+    value: rng.below(20),
+    approved: rng.below(20),
+    step: 1 + rng.below(3),
+    declares_step: rng.below(8) > 0,
+    needs_stop: rng.below(4) == 0,
+  })
+
+  // The approved values keep every link, with little to spare.
+  links = List.filled_by(rng.below(size), _ => {
+    low = rng.below(size)
+    high = rng.below(size)
+    Link { low, high, gap: knobs[high].stored() - knobs[low].approved - rng.below(6) }
+  })
+
+  side_effects = List.filled_by(rng.below(4), _ => {
+    SideEffect { cause: rng.below(size), knob: rng.below(size), value: rng.below(20) }
+  })
+
+  Judge { knobs, links, side_effects, writes_until_start: rng.below(20) }
+}
+
+fn Judge.file(self) -> Text {
+  var file = ""
+  for at, knob in @knobs {
+    file.add("set k{at} = {knob.approved}")
+    if knob.declares_step { file.add(", rounds down to {knob.step}") }
+    file.add(if knob.needs_stop { ", needs stop\n" } else { "\n" })
+  }
+
+  for link in @links { file.add("limit k{link.low} + {link.gap} <= k{link.high}\n") }
+  file
+}
+
+test "whatever a drive rounds or resets, and whenever it starts, it's sent nothing unsafe" {
+  var rng = random.new(3), successes = 0
+  for _ in 0..1000 {
+    var judge = random_judge(edit rng)
+    sheet = sheet_file.parse(judge.file())
+    with Drive = edit judge { apply(sheet, () => false) } catch _ { continue }
+    expect judge.is_read_back and judge.knobs.all(knob => knob.is_right())
+    expect judge.links.all(link => link.holds(judge.knobs))
+    successes += 1
+  }
+
+  expect 200 < successes < 800
 }

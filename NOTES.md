@@ -13,4 +13,16 @@
 4. Only approved values are sent, each to its own setting.
 5. Every change is read back before the next is sent.
 6. Success is reported only if the last values read match the file and keep its limits.
-7. If there's a safe order, it's used. If there's none, that's found out before the first write.
+7. Nothing is written until a safe order has been found for all the changes that are needed.
+
+## Other rules that a user would notice
+- A file is refused if it has no `set` line, or if its own values break one of its limits, as written or once rounded.
+- Rounding down is toward zero, and up is away from it. A value exactly halfway between steps is refused under plain `rounds to`, since drives differ on which way it goes.
+- If the drive stores something other than the approved value or its declared rounding, that setting is sent again only if it's reset later. The other changes go on, and the run ends with exit code 1.
+- A write that the drive refuses is read back, and ends the run. So does a write whose answer is lost, without the reading, and the message names that setting.
+- A run gives up on a setting that's wrong again after N + 2 writes, where N settings have been seen to change other approved ones.
+- A side effect on a setting that isn't in the file is reported, and isn't undone. Settings that aren't numbers are ignored.
+- Limits that link three or more changing settings can need a search. It gives up after 100,000 tries and says so.
+- Enter is pressed only once the drive has echoed the whole command correctly. A half-typed line at the console is dropped.
+- The console is locked with flock for the whole run, and a second run is refused at once. Its speed is left as it was, and it's left in raw mode.
+- SIGTERM, SIGHUP and Ctrl-Z end `apply` between changes, as Ctrl-C does.

@@ -1,6 +1,6 @@
 import random
 import system { FakeStdout }
-import ./sheet_file
+import ./sheet_file { BadLine }
 import ./simulator { Simulator }
 import ./values { Number, Value }
 
@@ -80,6 +80,121 @@ test "nothing is written unless everything can be" {
   expect apply_file("set a = 2\nset b = 2\nwatch c\nlimit b <= c") fails :no_order(_)
   expect apply_file("set a = 2\nset d = 2") fails :missing(["d"])
   expect written() == ""
+}
+
+// Expects both commands to stop with this message, without printing or writing anything.
+fn expect_refused(file: Str, message: Str) {
+  expect message_of(() => preview_of(file)) == message
+  expect message_of(() => apply_file(file)) == message
+  expect printed() == "" and written() == ""
+}
+
+fn message_of(command: fn() fails Stop | BadLine) -> Text {
+  command() catch Stop(stop) { return stop.describe() }
+  "it succeeded"
+}
+
+const mill_file: Str = """
+  set min_speed = 900
+  set max_speed = 1780
+  set accel_time = 45
+  watch rated_speed
+  limit 0 <= min_speed <= max_speed <= 1.2 * rated_speed
+  """
+
+fn mill(max_speed: Value, rated_speed: Value) -> Simulator {
+  simulator.parse("""
+    set min_speed = 600
+    set max_speed = {max_speed}
+    set accel_time = 30
+    set rated_speed = {rated_speed}
+    """)
+}
+
+test "a drive is refused if it breaks a limit that no needed change names" {
+  Drive.drive = mill(max_speed: 1780, rated_speed: each(990, 1483.333333))
+  expect_refused(mill_file, "the drive breaks max_speed <= 1.2 * rated_speed")
+}
+
+test "a drive that only just keeps that limit is brought to match" {
+  Drive.drive = mill(max_speed: 1780, rated_speed: 1483.333334)
+  preview_of(mill_file)
+  apply_file(mill_file)
+  expect written() == "min_speed accel_time"
+}
+
+test "a broken limit is no obstacle if a needed change mends it" {
+  Drive.drive = mill(max_speed: 2000, rated_speed: 1490)
+  preview_of(mill_file)
+  apply_file(mill_file)
+  expect written() == "min_speed max_speed accel_time"
+}
+
+test "there's no safe order if a needed change names a broken limit and can't mend it" {
+  Drive.drive = mill(max_speed: 1100, rated_speed: 990)
+  expect_refused(
+    mill_file,
+    "there's no safe order for max_speed, given max_speed <= 1.2 * rated_speed",
+  )
+}
+
+test "every limit that no change could mend is given, ahead of a running motor" {
+  Drive.drive =
+    simulator.parse("set current_limit = 150\nset frame_amps = 200\nset bus_volts = 560")
+  Drive.drive.motor = :running
+  file = """
+    set current_limit = 600, needs stop
+    watch frame_amps
+    watch bus_volts
+    limit frame_amps >= 700
+    limit bus_volts >= 650
+    """
+
+  expect_refused(file, "the drive breaks frame_amps >= 700, and the drive breaks bus_volts >= 650")
+}
+
+test "such a limit comes ahead of having no safe order, and other broken ones aren't given" {
+  Drive.drive = simulator.parse("set a = 9\nset b = 1")
+  expect_refused("set a = 5\nwatch b\nlimit a <= b\nlimit b >= 2", "the drive breaks b >= 2")
+}
+
+test "settings that both match can break a limit, if only one of them is rounded" {
+  Drive.drive = simulator.parse("set low = 14\nset high = 10\nset ramp = 1")
+  file = """
+    set low = 14, rounds down to 10
+    set high = 14, rounds down to 10
+    set ramp = 5
+    limit low <= high
+    """
+
+  expect_refused(file, "the drive breaks low <= high")
+}
+
+test "a side effect isn't counted on to mend a limit" {
+  Drive.drive = simulator.parse("set a = 1\nset b = 1\nwriting a resets b to 2")
+  expect_refused("set a = 2\nwatch b\nlimit b >= 2", "the drive breaks b >= 2")
+}
+
+test "a limit that a side effect breaks is reported once the other changes are made" {
+  Drive.drive = simulator.parse("""
+    set motor_type = 1
+    set max_speed = 1780
+    set accel_time = 30
+    set rated_speed = 1490
+    writing motor_type resets rated_speed to 990
+    """)
+
+  file = """
+    set motor_type = 3
+    set max_speed = 1780
+    set accel_time = 45
+    watch rated_speed
+    limit max_speed <= 1.2 * rated_speed
+    """
+
+  preview_of(file)
+  expect message_of(() => apply_file(file)) == "the drive breaks max_speed <= 1.2 * rated_speed"
+  expect written() == "motor_type accel_time"
 }
 
 test "a running motor is no obstacle if what needs it stopped matches" {

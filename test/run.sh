@@ -37,12 +37,20 @@ expect_exit 3 "$PROGRAM" plan approved other
 expect_text err "other: it isn't a terminal"
 cmp approved other
 
-echo 'set max_speed = 1500' > drive
+printf 'set max_speed = 1500\nset rated_speed = 990\n' > drive
 mkfifo log
 timeout 60 "$PROGRAM" simulate drive > log &
 trap "kill $!" EXIT
 exec 3< log
 read -r console <&3
+
+# A drive that can't be brought to match is refused, and the plan below finds it unchanged.
+printf 'set max_speed = 1650\nwatch rated_speed\nlimit rated_speed >= 1400\n' > other_motor
+for command in plan apply; do
+  expect_exit 1 "$PROGRAM" "$command" other_motor "$console"
+  echo 'driveset: the drive breaks rated_speed >= 1400' | cmp - err
+  test ! -s out
+done
 
 expect_exit 0 "$PROGRAM" plan approved "$console"
 expect_text out 'max_speed: 1500 -> 1650'

@@ -12,6 +12,9 @@ import ./values { Values }
 // Prints the changes that are needed, in a safe order.
 pub fn preview(sheet: Sheet) {
   claim Drive.set never called
+  claim if succeeds {
+    last Drive.list returned :ok(values) and is_within_reach(sheet, values)
+  }
 
   values = read_values(sheet)
   moves = plan(sheet, values, History.new())
@@ -34,6 +37,11 @@ pub fn apply(sheet: Sheet, should_stop: fn() -> Bool) {
         and keeps_limits(target, sheet.limits, values)
         and (not target.needs_stop or last Drive.status returned :ok(:stopped))
     }
+  }
+
+  // The first write is only made to a drive whose limits are within reach.
+  claim before Drive.set(_, _) {
+    Drive.set called or (last Drive.list returned :ok(values) and is_within_reach(sheet, values))
   }
 
   // Every change is read back before the next is sent.
@@ -121,6 +129,15 @@ fn check_motor(moves: [Move]) {
 spec fn is_approved(sheet: Sheet, values: Values) -> Bool {
   (every target in sheet.targets { matches(target, values) })
     and every limit in sheet.limits { is_kept(limit, values, none) }
+}
+
+// Only a setting that doesn't match is ever written, so a broken limit has to name one.
+spec fn is_within_reach(sheet: Sheet, values: Values) -> Bool {
+  every limit in sheet.limits {
+    is_kept(limit, values, none) or any target in sheet.targets {
+      not matches(target, values) and any term in limit.terms { term.name == target.name }
+    }
+  }
 }
 
 // Says that the drive matches, or fails with how it doesn't.

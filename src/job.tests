@@ -329,7 +329,15 @@ test "a request to stop is met between changes" {
 
 // A drive in whole numbers that's written from the spec, and shares no code with the program. It
 // would store anything, and fails the test if it's sent what it shouldn't be.
-data Knob { value: Int, approved: Int, step: Int, declares_step: Bool, needs_stop: Bool }
+data Knob {
+  value: Int,
+  approved: Int,
+  step: Int,
+  declares_step: Bool,
+  needs_stop: Bool,
+  is_watched: Bool = false,
+}
+
 data Link { low: Int, gap: Int, high: Int }  // low + gap <= high
 data SideEffect { cause: Int, knob: Int, value: Int }
 
@@ -347,9 +355,11 @@ fn Knob.declared(self) -> Int {
   if @declares_step { @stored() } else { @approved }
 }
 
-fn Knob.is_right(self) -> Bool { @value == @approved or @value == @declared() }
+fn Knob.is_right(self) -> Bool { @is_watched or @value == @approved or @value == @declared() }
 
 fn Link.holds(self, knobs: [Knob]) -> Bool { knobs[@low].value + @gap <= knobs[@high].value }
+
+fn Link.text(self) -> Text { "k{@low} + {@gap} <= k{@high}" }
 
 Judge is Drive {
   fn list(edit self) -> Drive.list {
@@ -411,12 +421,17 @@ fn random_judge(edit rng: random.Rng) -> Judge {
 fn Judge.file(self) -> Text {
   var file = ""
   for at, knob in @knobs {
+    if knob.is_watched {
+      file.add("watch k{at}\n")
+      continue
+    }
+
     file.add("set k{at} = {knob.approved}")
     if knob.declares_step { file.add(", rounds down to {knob.step}") }
     file.add(if knob.needs_stop { ", needs stop\n" } else { "\n" })
   }
 
-  for link in @links { file.add("limit k{link.low} + {link.gap} <= k{link.high}\n") }
+  for link in @links { file.add("limit {link.text()}\n") }
   file
 }
 
@@ -432,4 +447,63 @@ test "whatever a drive rounds or resets, and whenever it starts, it's sent nothi
   }
 
   expect 200 < successes < 800
+}
+
+// A drive that rounds as declared, has no side effects, and whose motor stays as it is.
+fn steady_judge(edit rng: random.Rng) -> Judge {
+  size = 2 + rng.below(5)
+  knobs = List.filled_by(size, _ => {
+    approved = rng.below(20)
+    Knob {
+      value: if rng.below(3) == 0 { rng.below(20) } else { approved - rng.below(3) },
+      approved,
+      step: 1 + rng.below(4),
+      declares_step: true,
+      needs_stop: rng.below(4) == 0,
+      is_watched: rng.below(4) == 0,
+    }
+  })
+
+  // The approved values keep every link as typed and as rounded, but a mix of the two may not.
+  links = List.filled_by(rng.below(size + 1), _ => {
+    low = rng.below(size)
+    high = rng.below(size)
+    as_typed = knobs[high].approved - knobs[low].approved
+    as_rounded = knobs[high].stored() - knobs[low].stored()
+    Link { low, high, gap: min(as_typed, as_rounded) - rng.below(3) }
+  })
+
+  Judge { knobs, links, writes_until_start: if rng.below(4) == 0 { 0 } else { Int.max_value() } }
+}
+
+test "apply succeeds if plan does, and otherwise writes nothing and gives the same reason" {
+  var rng = random.new(4), changed = 0, out_of_reach = 0, held_up = 0
+  for _ in 0..4000 {
+    var judge = steady_judge(edit rng)
+    file = judge.file()
+    start = copy judge.knobs
+    planned = with Drive = edit judge { message_of(() => preview_of(file)) }
+    applied = with Drive = edit judge { message_of(() => apply_file(file)) }
+    expect applied == planned
+
+    // A knob that's right is never written, so a link between two of them stays as it is.
+    lasting = judge.links
+      .filter(link => start[link.low].is_right() and start[link.high].is_right())
+      .filter(link => not link.holds(start))
+    if planned == "it succeeded" {
+      expect judge.knobs.all(knob => knob.is_right())
+      expect judge.links.all(link => link.holds(judge.knobs))
+      if judge.knobs != start { changed += 1 }
+    } else if lasting.is_empty() {
+      expect judge.knobs == start
+      expect planned.starts_with("there's no safe order") or planned.starts_with("the motor has")
+      held_up += 1
+    } else {
+      expect judge.knobs == start
+      expect planned == lasting.map(link => "the drive breaks {link.text()}").join(", and ")
+      out_of_reach += 1
+    }
+  }
+
+  expect changed > 300 and out_of_reach > 200 and held_up > 200
 }

@@ -1,10 +1,7 @@
 # Notes
 
 ## Open questions about the spec
-1. **Which drive?** The spec names no console language, so this project defines one, and simulates a drive that speaks it. A real drive's language would replace src/console.stet.
-2. **Should some changes go ahead while others have to wait?** We assume not, since a half-approved set of values was approved by nobody. If the motor runs and any needed change needs it stopped, or if no safe order covers every change, nothing more is written.
-3. **May a setting pass through a value that isn't in the file?** We assume not. Two settings that could only move together in small steps are reported as having no safe order.
-4. **What if the drive already breaks a limit?** We take the strict reading: after a change, every limit that names the setting has to hold, even one that was broken before. If no single change can mend it, a person has to.
+None.
 
 ## Rules that must always hold
 1. No change is sent that would break a declared limit, given the last values read. That goes for the value as it's typed, and as it's declared to be rounded.
@@ -14,9 +11,16 @@
 5. Every change is read back before the next is sent.
 6. Success is reported only if the last values read match the file and keep its limits.
 7. Nothing is written until a safe order has been found for all the changes that are needed.
+8. If `plan` exits 0, then `apply` succeeds on that drive, so long as it takes each value, rounds it as declared, and nothing else changes.
+9. If `plan` exits 1, then `apply` on that drive, in the same state, writes nothing.
 
 ## Other rules that a user would notice
 - A file is refused if it has no `set` line, or if its own values break one of its limits, as written or once rounded.
+- If the first reading breaks limits that no needed change names, `plan` and `apply` give all of those, in the file's order, and exit 1 with no plan and no writes. That comes before "no safe order" and before a running motor, and no side effect is counted on to mend them.
+- After a change, every limit that names the setting has to hold, even one that was broken before. If no single change can mend it, there's no safe order.
+- If a side effect breaks a limit that no needed change names, the other changes go on. If it's still broken after them, the run ends with exit code 1.
+- No change goes ahead while another has to wait. If the motor runs and any needed change needs it stopped, or if no safe order covers every change, nothing more is written.
+- No setting passes through a value that isn't in the file, so two that could only move together in small steps have no safe order.
 - Rounding down is toward zero, and up is away from it. A value exactly halfway between steps is refused under plain `rounds to`, since drives differ on which way it goes.
 - If the drive stores something other than the approved value or its declared rounding, that setting is sent again only if it's reset later. The other changes go on, and the run ends with exit code 1.
 - A write that the drive refuses is read back, and ends the run. So does a write whose answer is lost, without the reading, and the message names that setting.

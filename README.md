@@ -27,7 +27,7 @@ Build it with `stet build`, which writes tmp/main. Then:
 | Exit code | Meaning |
 |-|-|
 | 0 | The drive matches. For `plan`, it matches or can be brought to match |
-| 1 | The drive's state is in the way: the motor runs, there's no safe order, or a value was refused or not kept |
+| 1 | The drive's state is in the way: it breaks a limit that no needed change names, the motor runs, there's no safe order, or a value was refused or not kept |
 | 2 | The command line or the file is wrong |
 | 3 | The console is missing, in use, silent or garbled, or the output can't be written |
 
@@ -58,11 +58,14 @@ These hold for any settings and any answers from the drive. They start from the 
 - A setting that matches is never sent, so a drive that matches receives no writes. `plan` never writes.
 - Only approved values are sent, and the drive is read again after each one, before the next is sent.
 - `apply` succeeds only if its last reading, taken after its last write, matches the file and keeps every limit.
+- If the first reading breaks a limit that no needed change names, `plan` doesn't succeed and `apply` writes nothing.
 
 The first and third come from a check that runs before every write, whatever the planner proposed.
 
 ## What's only tested
 - That a safe order is found if there is one, by comparison with trying every order, and that nothing is written if there's none.
+- That `apply` succeeds wherever `plan` does, on a drive that takes each value, rounds it as declared and changes nothing else, and that it writes nothing wherever `plan` exits with 1.
+- Which reason is given for refusing a drive, and which limits it lists.
 - That resets are overcome, and that settings which reset each other end the run.
 - That line noise, half-typed commands, stale answers, signals and a second run cause no wrong write, on real pseudo-terminals.
 - Size: a chain of 1,000 linked settings takes about a second on the simulated drive.

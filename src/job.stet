@@ -17,7 +17,7 @@ pub fn preview(sheet: Sheet) {
   }
 
   values = read_values(sheet)
-  moves = plan(sheet, values, History.new())
+  moves = first_plan(sheet, values)
   if moves.is_empty() { return confirm(sheet, values) }
   report.plan("Plan", moves, values)
   check_motor(moves)
@@ -56,7 +56,7 @@ pub fn apply(sheet: Sheet, should_stop: fn() -> Bool) {
   }
 
   var values = read_values(sheet), history = History.new()
-  var moves = plan(sheet, values, history)
+  var moves = first_plan(sheet, values)
   check_motor(moves)
   if not moves.is_empty() { report.plan("Plan", moves, values) }
   while not moves.is_empty() {
@@ -109,6 +109,24 @@ fn send(target: Target, limits: [Limit], values: Values) -> Text? {
     :failed(fault) => fail Stop.unconfirmed(target.name, :fault(fault))
     :timed_out | :canceled | :malformed => fail Stop.unconfirmed(target.name, :fault(:silent))
   }
+}
+
+// Plans from the first reading, or fails if that breaks limits which no needed change could mend.
+// Later plans don't ask this, so a limit that a side effect breaks doesn't hold up other changes.
+fn first_plan(sheet: Sheet, values: Values) -> List<Move> {
+  claim if succeeds { is_within_reach(sheet, values) }
+
+  unmet = sheet.targets.filter(target => not safety.is_met(target, values))
+  needed = Set.of(unmet.map(target => copy target.name))
+  lasting = sheet.limits.filter(limit => {
+    not limit.holds(values) and not limit.terms.any(term => needed.has(term.name))
+  })
+
+  if not lasting.is_empty() {
+    fail Stop.mismatch([], lasting.map(limit => copy limit.text))
+  }
+
+  plan(sheet, values, History.new())
 }
 
 fn plan(sheet: Sheet, values: Values, history: History) -> List<Move> {

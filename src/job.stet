@@ -13,7 +13,9 @@ import ./values { Values }
 pub fn preview(sheet: Sheet) {
   claim Drive.set never called
   claim if succeeds {
-    last Drive.list returned :ok(values) and is_within_reach(sheet, values)
+    Drive.list.calls.size == 1
+      and last Drive.list returned :ok(values)
+      and is_within_reach(sheet, values)
   }
 
   values = read_values(sheet)

@@ -1,7 +1,7 @@
 import random
 import ./limits { Term }
 import ./sheet_file
-import ./values { Number }
+import ./values { Direction, Number, Rounding }
 
 // Orders all of a file's settings, from a drive that holds the values in `start`, and 0 elsewhere.
 fn plan(file: Str, start: [(Str, Value)] = [], max_tries: Size = usual_max_tries) -> Text {
@@ -108,13 +108,24 @@ fn random_rule(edit rng: random.Rng, dials: [Dial]) -> Rule {
   Rule { factors, constant: rng.below(8) - 1 - min(at_start, at_end) }
 }
 
+// The planner is given each value plus this, since a small one can't round to its neighbor.
+const offset = 100
+
+fn as_value(number: Int) -> Value { Number(number + offset) }
+
+fn as_target(dial: Dial, name: Str) -> Target {
+  direction: Direction = if dial.rounded < dial.typed { :down } else { :up }
+  Target.new(name, as_value(dial.typed), Rounding { step: as_value(dial.rounded), direction })
+}
+
 fn as_limit(rule: Rule) -> Limit {
   var terms = List<Term>()
   for at, factor in rule.factors {
     if factor != 0 { terms.push(Term { factor: Number(factor), name: "{at}" }) }
   }
 
-  Limit { text: "", terms, constant: Number(rule.constant), is_strict: false }
+  constant = Number(rule.constant - offset * rule.factors.sum())
+  Limit { text: "", terms, constant, is_strict: false }
 }
 
 test "an order is found exactly when trying them all finds one, and it's safe" {
@@ -124,9 +135,10 @@ test "an order is found exactly when trying them all finds one, and it's safe" {
     rules = List.filled_by(1 + rng.below(5), _ => random_rule(edit rng, dials))
     var state = dials.map(dial => dial.from), values = Values(), moves = List<Move>()
     for at, dial in dials {
-      values["{at}"] = Number(dial.from)
-      target = Target { name: "{at}", approved: Number(dial.typed), rounded: Number(dial.rounded) }
-      moves.push(Move { target, lands_on: Number(dial.lands_on) })
+      values["{at}"] = as_value(dial.from)
+      target = as_target(dial, "{at}")
+      expect target.rounded == as_value(dial.rounded)
+      moves.push(Move { target, lands_on: as_value(dial.lands_on) })
     }
 
     all = List.filled_by(dials.size, at => Int(at))

@@ -9,12 +9,44 @@ pub data Sheet {
 }
 
 // A setting that has an approved value.
-pub data Target {
-  name: Text,
+pub type Target {
+  pub readonly name: Text,
+  pub readonly approved: Value,
+  pub readonly rounded: Value,
+  pub readonly rounding: Rounding?,
+  pub readonly needs_stop: Bool,
+}
+  claim is_rounded_as_declared(@approved, @rounding, @rounded)
+
+// `rounded` is the one value that the declared rounding allows, or with none, the approved value.
+spec fn is_rounded_as_declared(approved: Value, declared: Rounding?, rounded: Value) -> Bool {
+  opaque
+  rounding = declared else return rounded == approved
+  every value: Value { rounding.allows(approved, value) == (value == rounded) }
+}
+
+pub type BadRounding = tie | out_of_range
+
+pub fn Target.new(
+  take name: Text,
   approved: Value,
-  rounded: Value,  // What the declared rounding makes of `approved`.
   rounding: Rounding? = none,
   needs_stop: Bool = false,
+) -> Target {
+  claim if succeeds {
+    result.name == name
+      and result.approved == approved
+      and result.rounding == rounding
+      and result.needs_stop == needs_stop
+  }
+
+  var rounded = approved
+  if rounding is some(declared) {
+    if declared.is_tie(approved) { fail BadRounding.tie }
+    rounded = declared.round(approved) else fail BadRounding.out_of_range
+  }
+
+  Target { name, approved, rounded, rounding, needs_stop }
 }
 
 pub fn Sheet.names(self) -> List<Text> { @targets.map(target => copy target.name) + @watched }

@@ -66,20 +66,25 @@ fn read_declaration(edit s: Scanner, edit sheet: Sheet, edit names: Set<Text>) {
 fn read_target(edit s: Scanner, take name: Text) -> Target {
   if not s.eat_token("=") { fail Mistake { message: "expected = after {name}" } }
   approved = read_value(edit s)
-  var target = Target { name, approved, rounded: approved }
+  var rounding: Rounding? = none, needs_stop = false
   while s.eat_token(",") {
-    if target.rounding is none and eat_keyword(edit s, "rounds") {
+    if rounding is none and eat_keyword(edit s, "rounds") {
       rounding = read_rounding(edit s)
-      target.rounded = round(approved, rounding)
-      target.rounding = rounding
     } else if eat_keyword(edit s, "needs") and eat_keyword(edit s, "stop") {
-      target.needs_stop = true
+      needs_stop = true
     } else {
       fail Mistake { message: "expected one `rounds to STEP`, or `needs stop`" }
     }
   }
 
-  target
+  Target.new(name, approved, rounding, needs_stop) catch e {
+    problem = match e {
+      :tie => "is halfway between steps, so say if it rounds up or down"
+      :out_of_range => "rounds out of range"
+    }
+
+    fail Mistake { message: "{values.show(approved)} {problem}" }
+  }
 }
 
 fn read_rounding(edit s: Scanner) -> Rounding {
@@ -94,15 +99,6 @@ fn read_rounding(edit s: Scanner) -> Rounding {
   if not eat_keyword(edit s, "to") { fail Mistake { message: "expected `to` and a step" } }
   step = Step.of(read_value(edit s)) else fail Mistake { message: "a step has to be above 0" }
   Rounding { step, direction }
-}
-
-fn round(approved: Value, rounding: Rounding) -> Value {
-  shown = values.show(approved)
-  if rounding.is_tie(approved) {
-    fail Mistake { message: "{shown} is halfway between steps, so say if it rounds up or down" }
-  }
-
-  rounding.round(approved) else fail Mistake { message: "{shown} rounds out of range" }
 }
 
 // One side of a comparison.

@@ -17,10 +17,23 @@ pub fn parse(text: Str) -> Value? { Value.of(try Number.read(text)) }
 
 pub fn show(value: Value) -> Text { value.text().without_trailing_zeros() }
 
+// Whether `rounded` is the step beside `value` in the declared direction. At a tie, both are.
+pub spec fn Rounding.allows(self, value: Value, rounded: Value) -> Bool {
+  distance = (rounded.units - value.units).abs()
+  rounded.units % @step.units == 0 and distance < @step.units and match @direction {
+    :nearest => 2 * distance <= @step.units
+    :down => rounded.units.abs() <= value.units.abs()
+    :up => rounded.units.abs() >= value.units.abs()
+  }
+}
+
 // Returns the multiple of the step that a drive would store, or none if that's out of range.
 pub fn Rounding.round(self, value: Value) -> Value? {
-  claim if result is some(rounded) {
-    rounded.units % @step.units == 0 and (rounded.units - value.units).abs() < @step.units
+  claim if result is some(rounded) { @allows(value, rounded) }
+
+  // Except at a tie, nothing else is allowed. So it's only none if no value in range would do.
+  claim every other: Value {
+    if @allows(value, other) and not @is_tie(value) { result == other }
   }
 
   size = value.units.abs()

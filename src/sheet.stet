@@ -2,10 +2,45 @@
 import ./limits { Limit }
 import ./values { Rounding, Value }
 
-pub data Sheet {
-  targets: List<Target> = [],
-  watched: List<Text> = [],  // Settings that limits depend on, but that are never written.
-  limits: List<Limit> = [],
+pub type Sheet {
+  pub readonly targets: List<Target>,
+  pub readonly watched: List<Text>,  // Settings that limits depend on, but that are never written.
+  pub readonly limits: List<Limit>,
+}
+  // No setting has two approved values.
+  claim has_distinct_names(@targets)
+  // Limits only name declared settings, which are the ones that every reading has to have.
+  claim every limit in @limits {
+    every term in limit.terms { is_declared(term.name, @targets, @watched) }
+  }
+
+pub spec fn has_distinct_names(targets: [Target]) -> Bool {
+  every later in 0..targets.size {
+    every earlier in 0..later { targets[earlier].name != targets[later].name }
+  }
+}
+
+pub spec fn is_declared(name: Str, targets: [Target], watched: [Text]) -> Bool {
+  (any target in targets { target.name == name }) or watched.has(name)
+}
+
+pub fn Sheet.new(
+  take targets: List<Target>,
+  take watched: List<Text>,
+  take limits: List<Limit>,
+) -> Sheet {
+  proved require has_distinct_names(targets)
+  proved require every limit in limits {
+    every term in limit.terms { is_declared(term.name, targets, watched) }
+  }
+
+  Sheet { targets, watched, limits }
+}
+
+pub fn Sheet.names(self) -> List<Text> {
+  claim every name: Text { result.has(name) == is_declared(name, @targets, @watched) }
+
+  @targets.map(target => copy target.name) + @watched
 }
 
 // A setting that has an approved value.
@@ -48,5 +83,3 @@ pub fn Target.new(
 
   Target { name, approved, rounded, rounding, needs_stop }
 }
-
-pub fn Sheet.names(self) -> List<Text> { @targets.map(target => copy target.name) + @watched }

@@ -1,7 +1,7 @@
 // Reads a settings file. README.md describes the format.
 import scan { Scanner }
 import ./limits { Factor, Limit, Term }
-import ./sheet { Sheet, Target }
+import ./sheet { Sheet, Target, has_distinct_names, is_declared }
 import ./values { Direction, Rounding, Step, Value, Values }
 
 pub data BadLine { number: Int, message: Text }
@@ -11,28 +11,38 @@ const name_chars = ascii_set_where(c => c is 'a'..='z' | 'A'..='Z' | '0'..='9' |
 const number_chars = ascii_set("0123456789.")
 const byte_order_mark: Str = "\u{feff}"
 
+// The lines read so far. Its limits may still name settings that haven't been declared.
+type Draft {
+  targets: List<Target> = [],
+  watched: List<Text> = [],
+  limits: List<Limit> = [],
+  names: Set<Text> = Set(),
+}
+  claim has_distinct_names(@targets)
+  claim every name: Text { @names.has(name) == is_declared(name, @targets, @watched) }
+
 pub fn parse(text: Str) -> Sheet {
-  var sheet = Sheet {}, names = Set<Text>(), limit_lines = List<Int>()
+  var draft = Draft {}, limit_lines = List<Int>()
   for index, line in text.trim_prefix(byte_order_mark).lines() {
     var s = scan.new(line, scan.Comments { line: "#" })
     if s.skip_to_token() is none { continue }
-    read_declaration(edit s, edit sheet, edit names) catch e {
+    read_declaration(edit s, edit draft) catch e {
       fail BadLine { number: index + 1, message: e.message }
     }
 
-    limit_lines.grow_to(sheet.limits.size, index + 1)
+    limit_lines.grow_to(draft.limits.size, index + 1)
   }
 
   // A limit may come before the settings that it names, so these are checked last.
-  approved = Map.of(sheet.targets, target => (copy target.name, target.approved))
-  rounded = Map.of(sheet.targets, target => (copy target.name, target.rounded))
-  for at, limit in sheet.limits {
-    check_limit(limit, names, approved, rounded) catch e {
+  approved = Map.of(draft.targets, target => (copy target.name, target.approved))
+  rounded = Map.of(draft.targets, target => (copy target.name, target.rounded))
+  for at, limit in draft.limits {
+    check_limit(limit, draft.names, approved, rounded) catch e {
       fail BadLine { number: limit_lines[at], message: e.message }
     }
   }
 
-  sheet
+  Sheet.new(draft.targets, draft.watched, draft.limits)
 }
 
 fn check_limit(limit: Limit, names: Set<Text>, approved: Values, rounded: Values) {
@@ -47,14 +57,17 @@ fn check_limit(limit: Limit, names: Set<Text>, approved: Values, rounded: Values
   }
 }
 
-fn read_declaration(edit s: Scanner, edit sheet: Sheet, edit names: Set<Text>) {
+fn read_declaration(edit s: Scanner, edit draft: Draft) {
   if eat_keyword(edit s, "set") {
-    name = read_new_name(edit s, edit names)
-    sheet.targets.push(read_target(edit s, name))
+    name = read_new_name(edit s, draft.names)
+    draft.targets.push(read_target(edit s, name))
+    draft.names.add(name)
   } else if eat_keyword(edit s, "watch") {
-    sheet.watched.push(read_new_name(edit s, edit names))
+    name = read_new_name(edit s, draft.names)
+    draft.watched.push(name)
+    draft.names.add(name)
   } else if eat_keyword(edit s, "limit") {
-    sheet.limits.append(read_limits(edit s))
+    draft.limits.append(read_limits(edit s))
   } else {
     fail Mistake { message: "expected set, watch or limit" }
   }
@@ -64,6 +77,8 @@ fn read_declaration(edit s: Scanner, edit sheet: Sheet, edit names: Set<Text>) {
 
 // Reads what follows the name in `set max_speed = 1654, rounds to 10, needs stop`.
 fn read_target(edit s: Scanner, take name: Text) -> Target {
+  claim if succeeds { result.name == name }
+
   if not s.eat_token("=") { fail Mistake { message: "expected = after {name}" } }
   approved = read_value(edit s)
   var rounding: Rounding? = none, needs_stop = false
@@ -179,10 +194,9 @@ fn subtract(take a: Sum, b: Sum) -> Sum {
   add(a, Sum { terms, constant: -b.constant })
 }
 
-fn read_new_name(edit s: Scanner, edit names: Set<Text>) -> Text {
+fn read_new_name(edit s: Scanner, names: Set<Text>) -> Text {
   name = read_name(edit s)
   if names.has(name) { fail Mistake { message: "{name} is declared twice" } }
-  names.add(name)
   name
 }
 

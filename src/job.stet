@@ -1,4 +1,5 @@
 // Reads a drive, and brings it to a sheet's values.
+import io
 import ./drive { Drive }
 import ./history { History }
 import ./limits { Limit, is_kept }
@@ -30,14 +31,14 @@ pub fn preview(sheet: Sheet) {
 // back.
 pub fn apply(sheet: Sheet, should_stop: fn() -> Bool) {
   // Only an approved value is sent, and only if, going by the last values read, it's needed and it
-  // keeps every limit that names it. If it needs a stopped motor, that's what the drive last said.
+  // keeps every limit that names it. If it needs a stopped motor, the drive has only just said so.
   claim before Drive.set(name, value) {
     last Drive.list returned :ok(values) and any target in sheet.targets {
       target.name == name
         and value == target.approved
         and not matches(target, values)
         and keeps_limits(target, sheet.limits, values)
-        and (not target.needs_stop or last Drive.status returned :ok(:stopped))
+        and (not target.needs_stop or is_motor_freshly_stopped())
     }
   }
 
@@ -81,6 +82,14 @@ pub fn apply(sheet: Sheet, should_stop: fn() -> Bool) {
   }
 
   confirm(sheet, values)
+}
+
+// The drive last said "stopped", and nothing has been read, written or printed since.
+spec fn is_motor_freshly_stopped() -> Bool {
+  last Drive.status returned :ok(:stopped)
+    and after Drive.list returned _ { Drive.status called }
+    and after Drive.set returned _ { Drive.status called }
+    and after io.write_stdout returned _ { Drive.status called }
 }
 
 fn went_as_planned(move: Move, sheet: Sheet, before: Values, after: Values) -> Bool {

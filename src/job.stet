@@ -19,6 +19,9 @@ pub fn preview(sheet: Sheet) {
       and is_within_reach(sheet, values)
   }
 
+  // It only says that the drive matches if it does.
+  claim before report.success() { is_last_reading_approved(sheet) }
+
   values = read_values(sheet)
   moves = first_plan(sheet, values)
   if moves.is_empty() { return confirm(sheet, values) }
@@ -53,9 +56,12 @@ pub fn apply(sheet: Sheet, should_stop: fn() -> Bool) {
   // Success means that the last values, read after every change, match the file and keep its
   // limits.
   claim if succeeds {
-    Drive.list.calls.size == Drive.set.calls.size + 1
-      and last Drive.list returned :ok(values)
-      and is_approved(sheet, values)
+    Drive.list.calls.size == Drive.set.calls.size + 1 and is_last_reading_approved(sheet)
+  }
+
+  // The same goes for saying so.
+  claim before report.success() {
+    Drive.list.calls.size == Drive.set.calls.size + 1 and is_last_reading_approved(sheet)
   }
 
   var values = read_values(sheet), history = History.new()
@@ -158,6 +164,10 @@ fn check_motor(moves: [Move]) {
 spec fn is_approved(sheet: Sheet, values: Values) -> Bool {
   (every target in sheet.targets { matches(target, values) })
     and every limit in sheet.limits { is_kept(limit, values, none) }
+}
+
+spec fn is_last_reading_approved(sheet: Sheet) -> Bool {
+  last Drive.list returned :ok(values) and is_approved(sheet, values)
 }
 
 // Only a setting that doesn't match is ever written, so a broken limit has to name one.

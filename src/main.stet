@@ -8,6 +8,7 @@ import ./console { Session, Wire }
 import ./device { Device }
 import ./drive { Drive }
 import ./job
+import ./report
 import ./sheet { Sheet }
 import ./sheet_file { BadLine }
 import ./simulator
@@ -16,6 +17,9 @@ import ./stop { Stop }
 
 // job.apply's claims cover every write, since nothing else can make one.
 claim never uses Drive.set except [job.apply]
+
+// Nor can anything but these two say that a drive matches.
+claim never uses report.success except [job.preview, job.apply]
 
 // Brings a motor drive's settings to the approved values, in an order that keeps their limits.
 data Options { command: Command }

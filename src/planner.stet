@@ -30,6 +30,18 @@ type Search {
   dead_ends: Set<List<Size>> = Set(),
 }
 
+spec fn flattened(groups: [List<Size>]) -> [Size] { groups.flat_map(group => group) }
+
+spec fn are_all_among(moves_of: Map<Size, List<Size>>, moves: [Size]) -> Bool {
+  every _, tied in moves_of {
+    every move in tied { moves.has(move) }
+  }
+}
+
+spec fn has_no_repeats(moves: [Size]) -> Bool {
+  every move: Size { moves.count_of(move) <= 1 }
+}
+
 // Puts the moves in a safe order. Where the limits leave a choice, they keep the order they came
 // in.
 pub fn order(
@@ -38,9 +50,18 @@ pub fn order(
   values: Values,
   max_tries: Size = usual_max_tries,
 ) -> List<Move> {
+  // No move is lost, repeated or made up.
+  claim if succeeds { is_permutation(result, moves) }
+
   var search = Search.new(moves, limits, values, max_tries)
-  left = search.make_harmless(List.filled_by(moves.size, move => Size(move)))
-  for group in search.tied_groups(left) {
+  positions = List.filled_by(moves.size, move => Size(move))
+  spec all = positions
+  prove has_no_repeats(all)
+  left = search.make_harmless(positions)
+  groups = search.tied_groups(left)
+  for at, group in groups {
+    invariant is_permutation(search.made + flattened(groups[at..]), all)
+
     ties = search.ties(group)
     if not search.try_each_first(group) {
       fail NoOrder {
@@ -51,10 +72,15 @@ pub fn order(
     }
   }
 
+  prove is_permutation(search.made, all)
+  proof permutation_map(search.made, all, move => moves[move])
+  prove all.map(move => moves[move]) == moves
   search.made.map(move => copy moves[move])
 }
 
 fn Search.new(moves: [Move], limits: [Limit], values: Values, max_tries: Size) -> Search {
+  claim result.made.is_empty()
+
   var limits_of = Map<Text, List<Size>>()
   for at, limit in limits {
     for term in limit.terms { _ = limits_of.get_or_insert(term.name, []).push_unique(at) }
@@ -99,6 +125,8 @@ fn Search.is_harmless(self, move: Size) -> Bool {
 }
 
 fn Search.make(edit self, move: Size) {
+  claim @made == old @made + [move]
+
   @made.push(move)
   for effect in @effects[move] {
     @margins[effect.limit] += effect.landed
@@ -107,6 +135,8 @@ fn Search.make(edit self, move: Size) {
 }
 
 fn Search.take_back(edit self, keep: Size) {
+  claim @made == (old @made)[..keep]
+
   for move in @made.split_off(keep) {
     for effect in @effects[move] {
       @margins[effect.limit] -= effect.landed
@@ -117,10 +147,17 @@ fn Search.take_back(edit self, keep: Size) {
 
 // Makes moves for as long as any is harmless, and returns the rest.
 fn Search.make_harmless(edit self, take moves: List<Size>) -> List<Size> {
+  claim (old @made).is_prefix_of(@made)
+  claim is_permutation(@made + result, old @made + moves)
+
   var left = moves
   loop {
+    invariant is_permutation(@made + left, old @made + old moves)
+
     var waiting = List<Size>()
-    for move in left {
+    for at, move in left {
+      invariant is_permutation(@made + waiting + left[at..], old @made + old moves)
+
       if @is_harmless(move) { @make(move) } else { waiting.push(move) }
     }
 
@@ -143,19 +180,40 @@ fn Search.ties(self, moves: [Size]) -> List<Size> {
 
 // Splits moves into sorted groups that share no limit at risk, so that each can be ordered alone.
 fn Search.tied_groups(self, moves: [Size]) -> List<List<Size>> {
+  proved require has_no_repeats(moves)
+  claim is_permutation(flattened(result), moves)
+
   var moves_of = Map<Size, List<Size>>()
   for move in moves {
     for limit in @ties([move]) { moves_of.get_or_insert(limit, []).push(move) }
   }
 
   var groups = List<List<Size>>(), grouped = Set<Size>()
-  for first in moves {
+  for at, first in moves {
+    invariant every each in grouped { moves.has(each) }
+    invariant every each in moves[..at] { grouped.has(each) }
+    invariant every each: Size {
+      flattened(groups).count_of(each) == if grouped.has(each) { 1 } else { 0 }
+    }
+
     var group = List<Size>(), reached: List<Size> = [first]
     while reached.pop() is some(move) {
+      invariant every each in grouped { moves.has(each) }
+      invariant every each in reached { moves.has(each) }
+      invariant every each in moves[..at] { grouped.has(each) }
+      invariant grouped.has(first) or reached == [first]
+      invariant every each: Size {
+        flattened(groups).count_of(each) + group.count_of(each)
+          == if grouped.has(each) { 1 } else { 0 }
+      }
+
       if grouped.has(move) { continue }
       grouped.add(move)
       group.push(move)
       for limit in @ties([move]) {
+        invariant are_all_among(moves_of, moves)
+        invariant every each in reached { moves.has(each) }
+
         if moves_of.swap_remove(limit) is some(others) { reached.append(others) }
       }
     }
@@ -168,18 +226,43 @@ fn Search.tied_groups(self, moves: [Size]) -> List<List<Size>> {
 
 // Makes all of a group's moves and returns true, or makes none of them.
 fn Search.try_each_first(edit self, group: [Size]) -> Bool {
+  proved require has_no_repeats(group)
+  claim (old @made).is_prefix_of(@made)
+  claim if result { is_permutation(@made, old @made + group) } else { @made == old @made }
+
   if @dead_ends.has(group) { return false }
   start = @made.size
   for first in group {
+    invariant @made == old @made
+
     if not @is_allowed(first) { continue }
     if @tries_left == 0 { return false }
     @tries_left -= 1
     @make(first)
-    left = @make_harmless(group.filter(move => move != first))
-    if @tied_groups(left).all(smaller => @try_each_first(smaller)) { return true }
+    others = group.filter(move => move != first)
+    prove is_permutation([first] + others, group)
+    left = @make_harmless(others)
+    if @try_groups(left) { return true }
     @take_back(start)
   }
 
   @dead_ends.add(copy group)
   false
+}
+
+// Makes the moves a group at a time. If that fails, some of them may have been made.
+fn Search.try_groups(edit self, moves: [Size]) -> Bool {
+  proved require has_no_repeats(moves)
+  claim (old @made).is_prefix_of(@made)
+  claim if result { is_permutation(@made, old @made + moves) }
+
+  groups = @tied_groups(moves)
+  for at, group in groups {
+    invariant (old @made).is_prefix_of(@made)
+    invariant is_permutation(@made, old @made + flattened(groups[..at]))
+
+    if not @try_each_first(group) { return false }
+  }
+
+  true
 }

@@ -28,6 +28,35 @@ type Search {
   tries_left: Size,
   made: List<Size> = [],
   dead_ends: Set<List<Size>> = Set(),
+  first_margins: ProofOnly<List<i128>>,
+}
+  claim @margins.size == @first_margins.size
+  claim every own in @effects {
+    every effect in own { effect.limit < @margins.size }
+  }
+  claim every move in @made { move < @effects.size }
+  // The margins are never stale, however many moves have been made and taken back.
+  claim every limit, margin in @margins {
+    margin == @first_margins[limit] + gain(@effects, @made, limit)
+  }
+  // Each move that has been made was allowed at its turn.
+  claim every turn, move in @made {
+    every effect in @effects[move] {
+      @first_margins[effect.limit] + gain(@effects, @made[..turn], effect.limit) + effect.worst >= 0
+    }
+  }
+  claim every method {
+    @effects == old @effects and @first_margins == old @first_margins
+  }
+
+// What one move's effects add to a limit's margin.
+spec fn landed_on(own: [Effect], limit: Int) -> Int {
+  own.sum(effect => if effect.limit == limit { effect.landed } else { 0 })
+}
+
+// The same, for several moves.
+spec fn gain(effects: [List<Effect>], made: [Size], limit: Int) -> Int {
+  made.sum(move => if effects.get(move) is some(own) { landed_on(own, limit) } else { 0 })
 }
 
 spec fn flattened(groups: [List<Size>]) -> [Size] { groups.flat_map(group => group) }
@@ -102,12 +131,8 @@ fn Search.new(moves: [Move], limits: [Limit], values: Values, max_tries: Size) -
     effects.push(own)
   }
 
-  Search {
-    effects,
-    margins: limits.map(limit => limit.margin(values)),
-    threats,
-    tries_left: max_tries,
-  }
+  margins = limits.map(limit => limit.margin(values))
+  Search { effects, first_margins: proof_only(margins), margins, threats, tries_left: max_tries }
 }
 
 fn threat(shift: i128) -> i128 { max(-shift, 0) }
@@ -125,10 +150,15 @@ fn Search.is_harmless(self, move: Size) -> Bool {
 }
 
 fn Search.make(edit self, move: Size) {
+  proved require move < @effects.size and @is_allowed(move)
   claim @made == old @made + [move]
 
   @made.push(move)
-  for effect in @effects[move] {
+  for at, effect in @effects[move] {
+    invariant every limit, margin in @margins {
+      margin == (old @margins)[limit] + landed_on(@effects[move][..at], limit)
+    }
+
     @margins[effect.limit] += effect.landed
     @threats[effect.limit] -= threat(effect.worst)
   }
@@ -137,8 +167,18 @@ fn Search.make(edit self, move: Size) {
 fn Search.take_back(edit self, keep: Size) {
   claim @made == (old @made)[..keep]
 
-  for move in @made.split_off(keep) {
-    for effect in @effects[move] {
+  undone = @made.split_off(keep)
+  for turn, move in undone {
+    invariant every limit, margin in @margins {
+      margin == (old @margins)[limit] - gain(@effects, undone[..turn], limit)
+    }
+
+    spec before = @margins
+    for at, effect in @effects[move] {
+      invariant every limit, margin in @margins {
+        margin == before[limit] - landed_on(@effects[move][..at], limit)
+      }
+
       @margins[effect.limit] -= effect.landed
       @threats[effect.limit] += threat(effect.worst)
     }

@@ -1,7 +1,7 @@
 // What a run has learned from its writes, and which changes that leaves to make.
-import ./planner { Move }
+import ./planner { Move, moves_each_once }
 import ./safety
-import ./sheet { Target }
+import ./sheet { Target, has_distinct_names }
 import ./values { Values }
 
 pub type History {
@@ -26,6 +26,8 @@ pub fn History.record(edit self, name: Str, targets: [Target], before: Values, a
 // The least-written come first. So a setting isn't restored while another that may reset it is
 // still waiting, and a chain of resets costs one more round for each link.
 pub fn History.moves(self, targets: [Target], values: Values) -> List<Move> {
+  claim if has_distinct_names(targets) { moves_each_once(result) }
+
   needed = targets.filter(target => {
     not safety.is_met(target, values) and values.get(target.name) != @landed.get(target.name)
   })

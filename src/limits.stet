@@ -23,7 +23,7 @@ spec fn is_known(term: Term, values: Values, change: Change?) -> Bool {
   values.has(term.name) or (change is some(made) and made.name == term.name)
 }
 
-spec fn total(limit: Limit, values: Values, change: Change?) -> Int {
+pub spec fn total(limit: Limit, values: Values, change: Change?) -> Int {
   limit.constant.units * 1_000_000 + limit.terms.sum(term => worth(term, values, change))
 }
 
@@ -72,8 +72,22 @@ pub fn Limit.margin(self, values: Values, change: Change? = none) -> i128 {
   margin
 }
 
+pub spec fn growth(limit: Limit, name: Str, from: Value, to: Value) -> Int {
+  limit.terms.sum(term => {
+    if term.name == name { term.factor.units * (to.units - from.units) } else { 0 }
+  })
+}
+
+pub proof fn change_adds_growth(limit: Limit, values: Values, name: Str, value: Value) {
+  require values.has(name)
+  claim total(limit, values, Change { name, value })
+    == total(limit, values, none) + growth(limit, name, values[name], value)
+}
+
 // How much the margin would grow if one setting moved.
 pub fn Limit.shift(self, name: Str, from: Value, to: Value) -> i128 {
+  claim result == growth(self, name, from, to)
+
   var shift: i128 = 0
   for term in @terms {
     if term.name == name { shift += i128(term.factor.units) * (to.units - from.units) }

@@ -3,12 +3,49 @@
 // Most changes are harmless: making one now can't get in the way of another. Those are made without
 // looking back, which is all it takes while each limit links two settings. Limits that link more
 // can leave a real choice, and only then are the alternatives searched.
-import ./limits { Limit }
+part proofs/planner
+
+import ./limits { Change, Limit, Term, change_adds_growth, growth, is_kept, total }
+import ./safety { keeps_limits }
 import ./sheet { Target }
 import ./values { Value, Values }
 
 // A change to make, and the value that the drive is expected to store for it.
 pub data Move { target: Target, lands_on: Value }
+
+// What a setting should read once these moves have landed.
+pub spec fn expected(made: [Move], start: Values, name: Str) -> Value? {
+  last = made.last() else return start.get(name)
+  if last.target.name == name {
+    last.lands_on
+  } else {
+    expected(made[..made.size - 1], start, name)
+  }
+}
+
+// Whether a drive could read `now` once these moves have landed. Only what limits name matters.
+pub spec fn is_after(now: Values, made: [Move], limits: [Limit], start: Values) -> Bool {
+  every limit in limits {
+    every term in limit.terms { now.get(term.name) == expected(made, start, term.name) }
+  }
+}
+
+// Each move passes the safety check's rule on limits, once those before it have landed.
+pub spec fn is_safe_order(moves: [Move], limits: [Limit], start: Values) -> Bool {
+  opaque
+  every turn, move in moves {
+    every now: Values {
+      if is_after(now, moves[..turn], limits, start) { keeps_limits(move.target, limits, now) }
+    }
+  }
+}
+
+// No setting is moved twice.
+pub spec fn moves_each_once(moves: [Move]) -> Bool {
+  every later in 0..moves.size {
+    every earlier in 0..later { moves[earlier].target.name != moves[later].target.name }
+  }
+}
 
 // Settings for which no order was found, and the limits that tie them. If `is_certain` is false,
 // the search gave up, and there may be one.
@@ -49,28 +86,6 @@ type Search {
     @effects == old @effects and @first_margins == old @first_margins
   }
 
-// What one move's effects add to a limit's margin.
-spec fn landed_on(own: [Effect], limit: Int) -> Int {
-  own.sum(effect => if effect.limit == limit { effect.landed } else { 0 })
-}
-
-// The same, for several moves.
-spec fn gain(effects: [List<Effect>], made: [Size], limit: Int) -> Int {
-  made.sum(move => if effects.get(move) is some(own) { landed_on(own, limit) } else { 0 })
-}
-
-spec fn flattened(groups: [List<Size>]) -> [Size] { groups.flat_map(group => group) }
-
-spec fn are_all_among(moves_of: Map<Size, List<Size>>, moves: [Size]) -> Bool {
-  every _, tied in moves_of {
-    every move in tied { moves.has(move) }
-  }
-}
-
-spec fn has_no_repeats(moves: [Size]) -> Bool {
-  every move: Size { moves.count_of(move) <= 1 }
-}
-
 // Puts the moves in a safe order. Where the limits leave a choice, they keep the order they came
 // in.
 pub fn order(
@@ -79,6 +94,11 @@ pub fn order(
   values: Values,
   max_tries: Size = usual_max_tries,
 ) -> List<Move> {
+  proved require moves_each_once(moves)
+  claim if succeeds {
+    is_safe_order(result, limits, values) and moves_each_once(result)
+  }
+
   // No move is lost, repeated or made up.
   claim if succeeds { is_permutation(result, moves) }
 
@@ -90,6 +110,7 @@ pub fn order(
   groups = search.tied_groups(left)
   for at, group in groups {
     invariant is_permutation(search.made + flattened(groups[at..]), all)
+    invariant search.stands_for(moves, limits, values)
 
     ties = search.ties(group)
     if not search.try_each_first(group) {
@@ -104,23 +125,50 @@ pub fn order(
   prove is_permutation(search.made, all)
   proof permutation_map(search.made, all, move => moves[move])
   prove all.map(move => moves[move]) == moves
-  search.made.map(move => copy moves[move])
+  steps = search.made.map(move => copy moves[move])
+  prove moves_each_once(steps)
+  proof search_is_safe(search, moves, limits, values, steps)
+  steps
 }
 
 fn Search.new(moves: [Move], limits: [Limit], values: Values, max_tries: Size) -> Search {
-  claim result.made.is_empty()
+  claim result.made.is_empty() and result.stands_for(moves, limits, values)
 
   var limits_of = Map<Text, List<Size>>()
   for at, limit in limits {
-    for term in limit.terms { _ = limits_of.get_or_insert(term.name, []).push_unique(at) }
+    invariant is_index(limits_of, limits, at, [])
+
+    for done, term in limit.terms {
+      invariant is_index(limits_of, limits, at, limit.terms[..done])
+
+      _ = limits_of.get_or_insert(term.name, []).push_unique(at)
+    }
   }
 
   var effects = List<List<Effect>>(), threats = List.filled(limits.size, i128(0))
-  for move in moves {
+  for done, move in moves {
+    invariant is_index(limits_of, limits, limits.size, [])
+    invariant effects.size == done
+    invariant every at in 0..done { are_effects_of(effects[at], moves[at], limits, values) }
+
     Target { name, approved, rounded, .. } = move.target
     from = values.get(name) else panic("a setting is read before it's planned")
     var own = List<Effect>()
-    for at in limits_of.get_or_insert(name, []) {
+    naming = limits_of.get_or_insert(name, [])
+    for seen, at in naming {
+      invariant own.size == seen
+      invariant every each, effect in own {
+        effect.limit == naming[each]
+          and effect.limit < limits.size
+          and effect.worst <= growth(limits[effect.limit], name, from, approved)
+          and effect.worst <= growth(limits[effect.limit], name, from, rounded)
+      }
+
+      invariant every each, limit in limits {
+        landed_on(own, each)
+          == if naming[..seen].has(each) { growth(limit, name, from, move.lands_on) } else { 0 }
+      }
+
       limit = limits[at]
       landed = limit.shift(name, from, move.lands_on)
       worst = min(landed, min(limit.shift(name, from, approved), limit.shift(name, from, rounded)))
@@ -173,12 +221,7 @@ fn Search.take_back(edit self, keep: Size) {
       margin == (old @margins)[limit] - gain(@effects, undone[..turn], limit)
     }
 
-    spec before = @margins
-    for at, effect in @effects[move] {
-      invariant every limit, margin in @margins {
-        margin == before[limit] - landed_on(@effects[move][..at], limit)
-      }
-
+    for effect in @effects[move] {
       @margins[effect.limit] -= effect.landed
       @threats[effect.limit] += threat(effect.worst)
     }

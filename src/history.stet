@@ -1,6 +1,6 @@
 // What a run has learned from its writes, and which changes that leaves to make.
 import ./planner { Move, moves_each_once }
-import ./safety
+import ./safety { matches }
 import ./sheet { Target, has_distinct_names }
 import ./values { Values }
 
@@ -9,6 +9,8 @@ pub type History {
   landed: Values = Map(),         // what each setting read after its latest write
   disturbers: Set<Text> = Set(),  // settings whose writes have changed another target
 }
+
+pub spec fn History.is_blank(self) -> Bool { @writes.is_empty() and @landed.is_empty() }
 
 pub fn History.new() -> History { History {} }
 
@@ -27,6 +29,22 @@ pub fn History.record(edit self, name: Str, targets: [Target], before: Values, a
 // still waiting, and a chain of resets costs one more round for each link.
 pub fn History.moves(self, targets: [Target], values: Values) -> List<Move> {
   claim if has_distinct_names(targets) { moves_each_once(result) }
+  claim every move in result {
+    targets.has(move.target) and not matches(move.target, values)
+  }
+
+  // Before any write, none is left out, and each is expected to round as declared.
+  claim if @is_blank() {
+    every target in targets {
+      if values.has(target.name) and not matches(target, values) {
+        result.has(Move { target, lands_on: target.rounded })
+      }
+    }
+  }
+
+  claim if @is_blank() {
+    every move in result { move.lands_on == move.target.rounded }
+  }
 
   needed = targets.filter(target => {
     not safety.is_met(target, values) and values.get(target.name) != @landed.get(target.name)

@@ -3,10 +3,10 @@ import io
 import ./drive { Drive }
 import ./history { History }
 import ./limits { Limit, is_kept }
-import ./planner { Move }
+import ./planner { Move, is_safe_order, moves_each_once }
 import ./report
 import ./safety { Motor, keeps_limits, matches }
-import ./sheet { Sheet, Target }
+import ./sheet { Sheet, Target, is_declared }
 import ./stop { Stop }
 import ./values { Values }
 
@@ -19,8 +19,19 @@ pub fn preview(sheet: Sheet) {
       and is_within_reach(sheet, values)
   }
 
-  // It only says that the drive matches if it does.
+  // The plan that it prints has every needed change and no other, in a safe order.
+  claim before report.plan(_, moves, values) {
+    last Drive.list returned :ok(listed)
+      and identical(listed, values)
+      and is_full_plan(moves, sheet, values)
+  }
+
+  // It succeeds only once it has printed that plan, or said that the drive matches.
+  claim if succeeds { report.plan returned _ or report.success returned _ }
+
+  // It says that the drive matches if it does, and never otherwise.
   claim before report.success() { is_last_reading_approved(sheet) }
+  claim if succeeds { report.success called or not is_last_reading_approved(sheet) }
 
   values = read_values(sheet)
   moves = first_plan(sheet, values)
@@ -50,6 +61,14 @@ pub fn apply(sheet: Sheet, should_stop: fn() -> Bool) {
     Drive.set called or (last Drive.list returned :ok(values) and is_within_reach(sheet, values))
   }
 
+  // Nor is it made until a plan has been printed that has every needed change, in a safe order.
+  claim before Drive.set(_, _) {
+    Drive.set called
+      or (last Drive.list returned :ok(values)
+        and last report.plan(_, moves, _) returned _
+        and is_full_plan(moves, sheet, values))
+  }
+
   // Every change is read back before the next is sent.
   claim before Drive.set(_, _) { Drive.list.calls.size == Drive.set.calls.size + 1 }
 
@@ -70,6 +89,11 @@ pub fn apply(sheet: Sheet, should_stop: fn() -> Bool) {
   if not moves.is_empty() { report.plan("Plan", moves, values) }
   while not moves.is_empty() {
     invariant last Drive.list returned :ok(listed) and identical(listed, values)
+    invariant Drive.set called
+      or moves.is_empty()
+      or (last report.plan(_, printed, _) returned _
+        and printed == moves
+        and is_full_plan(moves, sheet, values))
 
     if should_stop() { fail Stop.interrupted }
     move = moves.remove(0)
@@ -131,7 +155,10 @@ fn send(target: Target, limits: [Limit], values: Values) -> Text? {
 // Plans from the first reading, or fails if that breaks limits which no needed change could mend.
 // Later plans don't ask this, so a limit that a side effect breaks doesn't hold up other changes.
 fn first_plan(sheet: Sheet, values: Values) -> List<Move> {
-  claim if succeeds { is_within_reach(sheet, values) }
+  proved require has_every_setting(sheet, values)
+  claim if succeeds {
+    is_within_reach(sheet, values) and is_full_plan(result, sheet, values)
+  }
 
   unmet = sheet.targets.filter(target => not safety.is_met(target, values))
   needed = Set.of(unmet.map(target => copy target.name))
@@ -147,6 +174,11 @@ fn first_plan(sheet: Sheet, values: Values) -> List<Move> {
 }
 
 fn plan(sheet: Sheet, values: Values, history: History) -> List<Move> {
+  claim if succeeds { is_safe_plan(result, sheet, values) }
+  claim if succeeds and history.is_blank() and has_every_setting(sheet, values) {
+    is_full_plan(result, sheet, values)
+  }
+
   moves = history.moves(sheet.targets, values)
   if moves.first_where(move => history.is_futile(move.target.name)) is some(futile) {
     fail Stop.keeps_resetting(futile.target.name)
@@ -159,6 +191,30 @@ fn plan(sheet: Sheet, values: Values, history: History) -> List<Move> {
 fn check_motor(moves: [Move]) {
   held = moves.filter(move => move.target.needs_stop).map(move => copy move.target.name)
   if not held.is_empty() and read_motor() is :running { fail Stop.motor_running(held) }
+}
+
+spec fn has_every_setting(sheet: Sheet, values: Values) -> Bool {
+  every name: Text {
+    if is_declared(name, sheet.targets, sheet.watched) { values.has(name) }
+  }
+}
+
+// Each move is a different needed change, and keeps the limits when its turn comes.
+spec fn is_safe_plan(moves: [Move], sheet: Sheet, values: Values) -> Bool {
+  (every move in moves {
+    sheet.targets.has(move.target) and not matches(move.target, values)
+  })
+    and moves_each_once(moves)
+    and is_safe_order(moves, sheet.limits, values)
+}
+
+// It also has every needed change, and expects each to round as declared.
+spec fn is_full_plan(moves: [Move], sheet: Sheet, values: Values) -> Bool {
+  is_safe_plan(moves, sheet, values)
+    and (every move in moves { move.lands_on == move.target.rounded })
+    and every target in sheet.targets {
+      matches(target, values) or any move in moves { move.target == target }
+    }
 }
 
 spec fn is_approved(sheet: Sheet, values: Values) -> Bool {
@@ -193,6 +249,8 @@ fn confirm(sheet: Sheet, values: Values) {
 }
 
 fn read_values(sheet: Sheet) -> Values {
+  claim if succeeds { has_every_setting(sheet, result) }
+
   values = match Drive.list() {
     :ok(listed) => listed
     :failed(fault) => fail Stop.fault(fault)

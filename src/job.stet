@@ -1,9 +1,11 @@
 // Reads a drive, and brings it to a sheet's values.
+part proofs/job
+
 import io
 import ./drive { Drive }
 import ./history { History }
 import ./limits { Limit, is_kept }
-import ./planner { Move, is_safe_order, moves_each_once }
+import ./planner { Move, expected, is_after, is_safe_order, moves_each_once }
 import ./report
 import ./safety { Motor, keeps_limits, matches }
 import ./sheet { Sheet, Target, is_declared }
@@ -96,9 +98,10 @@ pub fn apply(sheet: Sheet, should_stop: fn() -> Bool) {
         and is_full_plan(moves, sheet, values))
 
     if should_stop() { fail Stop.interrupted }
+    proof first_move_is_allowed(moves, sheet, values)
+    spec planned = moves
     move = moves.remove(0)
-    target = sheet.targets.first_where(each => each.name == move.target.name)
-      else panic("a plan only has the sheet's settings")
+    target = move.target
     refusal = send(target, sheet.limits, values)
     before = values
     values = read_values(sheet) catch stop { fail Stop.unconfirmed(target.name, stop) }
@@ -106,7 +109,9 @@ pub fn apply(sheet: Sheet, should_stop: fn() -> Bool) {
     if refusal is some(reason) { fail Stop.refused(target.name, reason) }
 
     history.record(target.name, sheet.targets, before, values)
-    if not went_as_planned(move, sheet, before, values) {
+    if went_as_planned(move, sheet, before, values) {
+      proof rest_is_safe(planned, sheet, before, values)
+    } else {
       replan(edit moves, sheet, values, history)
     }
   }
@@ -123,11 +128,15 @@ spec fn is_motor_freshly_stopped() -> Bool {
 }
 
 fn went_as_planned(move: Move, sheet: Sheet, before: Values, after: Values) -> Bool {
+  claim result == has_landed(move, sheet, before, after)
+
   after.get(move.target.name) == move.lands_on
     and sheet.names().all(name => name == move.target.name or before.get(name) == after.get(name))
 }
 
 fn replan(edit moves: List<Move>, sheet: Sheet, values: Values, history: History) {
+  claim if succeeds { is_safe_plan(moves, sheet, values) }
+
   old_moves = replace(edit moves, plan(sheet, values, history))
   check_motor(moves)
   if moves != old_moves and not moves.is_empty() { report.plan("New plan", moves, values) }
@@ -135,6 +144,10 @@ fn replan(edit moves: List<Move>, sheet: Sheet, values: Values, history: History
 
 // Sends a target's value, and returns the drive's reason if it refuses.
 fn send(target: Target, limits: [Limit], values: Values) -> Text? {
+  // So the safety check can only object to the motor, and the panic below is never reached.
+  proved require not matches(target, values) and keeps_limits(target, limits, values)
+  claim every safety.objection returned objection { objection is none | some(:motor_running) }
+
   // The motor may start at any time, so it's asked about afresh for each write.
   claim before Drive.set(_, _) { Drive.status called }
 

@@ -1,0 +1,53 @@
+// Why a plan stays good for as long as the drive follows it.
+part of job
+
+// The move has landed as expected, and no other declared setting has changed.
+spec fn has_landed(move: Move, sheet: Sheet, before: Values, after: Values) -> Bool {
+  after.get(move.target.name) == move.lands_on and every name: Text {
+    if is_declared(name, sheet.targets, sheet.watched) and name != move.target.name {
+      after.get(name) == before.get(name)
+    }
+  }
+}
+
+proof fn first_move_is_allowed(moves: [Move], sheet: Sheet, values: Values) {
+  require is_safe_plan(moves, sheet, values), not moves.is_empty()
+  claim keeps_limits(moves[0].target, sheet.limits, values)
+}
+
+proof fn expected_after_first(
+  first: Move,
+  later: [Move],
+  before: Values,
+  after: Values,
+  name: Str,
+) {
+  require after.get(name) == expected([first], before, name)
+  claim expected([first] + later, before, name) == expected(later, after, name)
+}
+
+proof fn rest_is_safe(moves: [Move], sheet: Sheet, before: Values, after: Values) {
+  require is_safe_plan(moves, sheet, before),
+    not moves.is_empty(),
+    has_landed(moves[0], sheet, before, after)
+  claim is_safe_plan(moves[1..], sheet, after)
+
+  rest = moves[1..]
+  prove every turn, move in rest {
+    every now: Values {
+      if is_after(now, rest[..turn], sheet.limits, after) {
+        keeps_limits(move.target, sheet.limits, now)
+      }
+    }
+  } by {
+    prove every limit in sheet.limits {
+      every term in limit.terms {
+        expected(moves[..turn + 1], before, term.name) == expected(rest[..turn], after, term.name)
+      }
+    } by {
+      expected_after_first(moves[0], rest[..turn], before, after, term.name)
+    }
+
+    prove is_after(now, moves[..turn + 1], sheet.limits, before)
+  }
+}

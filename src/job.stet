@@ -31,6 +31,20 @@ pub fn preview(sheet: Sheet) {
   // It succeeds only once it has printed that plan, or said that the drive matches.
   claim if succeeds { report.plan returned _ or report.success returned _ }
 
+  // It passes a drive that's ready, and refuses one that isn't, unless its output is lost.
+  claim every start: Values {
+    every motor: Motor {
+      if is_found_as(start, motor) and not fails :output_lost {
+        succeeds == is_ready(sheet, start, motor)
+      }
+    }
+  }
+
+  // A lost answer is never blamed on the drive's state, so exit code 1 is always such a refusal.
+  claim if fails stop {
+    stop.is_io() or (is_answering() and stop is not :output_lost)
+  }
+
   // It says that the drive matches if it does, and never otherwise.
   claim before report.success() { is_last_reading_approved(sheet) }
   claim if succeeds { report.success called or not is_last_reading_approved(sheet) }
@@ -71,6 +85,15 @@ pub fn apply(sheet: Sheet, should_stop: fn() -> Bool) {
         and is_full_plan(moves, sheet, values))
   }
 
+  // Nothing is written to a drive that `preview` would refuse.
+  claim before Drive.set(_, _) {
+    Drive.set called or every start: Values {
+      every motor: Motor {
+        if is_found_as(start, motor) { is_ready(sheet, start, motor) }
+      }
+    }
+  }
+
   // Every change is read back before the next is sent.
   claim before Drive.set(_, _) { Drive.list.calls.size == Drive.set.calls.size + 1 }
 
@@ -91,6 +114,9 @@ pub fn apply(sheet: Sheet, should_stop: fn() -> Bool) {
   if not moves.is_empty() { report.plan("Plan", moves, values) }
   while not moves.is_empty() {
     invariant last Drive.list returned :ok(listed) and identical(listed, values)
+
+    // What's left of the plan is always safe from the last reading.
+    invariant is_safe_plan(moves, sheet, values)
     invariant Drive.set called
       or moves.is_empty()
       or (last report.plan(_, printed, _) returned _
@@ -202,8 +228,39 @@ fn plan(sheet: Sheet, values: Values, history: History) -> List<Move> {
 
 // Fails if the motor would hold up any of the moves, so that they aren't left half made.
 fn check_motor(moves: [Move]) {
+  claim every motor: Motor {
+    if every Drive.status returned answer { answer == :ok(motor) } {
+      succeeds == (motor is :stopped or every move in moves { not move.target.needs_stop })
+    }
+  }
+
   held = moves.filter(move => move.target.needs_stop).map(move => copy move.target.name)
   if not held.is_empty() and read_motor() is :running { fail Stop.motor_running(held) }
+}
+
+// The drive's first reading was `start`, and it has always given this state for its motor.
+spec fn is_found_as(start: Values, motor: Motor) -> Bool {
+  Drive.list.calls.first()?.result is some(:ok(listed))
+    and identical(listed, start)
+    and every Drive.status returned answer { answer == :ok(motor) }
+}
+
+spec fn is_answering() -> Bool {
+  (every Drive.list returned answer { answer is :ok(_) })
+    and every Drive.status returned answer { answer is :ok(_) }
+}
+
+// Whether work can begin on a drive. Both commands go by this, and it only depends on the drive's
+// state.
+spec fn is_ready(sheet: Sheet, start: Values, motor: Motor) -> Bool {
+  has_every_setting(sheet, start)
+    and first_plan(sheet, start) succeeds
+    and motor_allows(sheet, start, motor)
+}
+
+spec fn motor_allows(sheet: Sheet, values: Values, motor: Motor) -> Bool {
+  motor is :stopped
+    or every target in sheet.targets { matches(target, values) or not target.needs_stop }
 }
 
 spec fn has_every_setting(sheet: Sheet, values: Values) -> Bool {
@@ -251,6 +308,7 @@ spec fn is_within_reach(sheet: Sheet, values: Values) -> Bool {
 // Says that the drive matches, or fails with how it doesn't.
 fn confirm(sheet: Sheet, values: Values) {
   claim if succeeds { is_approved(sheet, values) }
+  claim if is_approved(sheet, values) { succeeds or fails :output_lost }
 
   unmet = sheet.targets.filter(target => not safety.is_met(target, values))
   broken = sheet.limits.filter(limit => not limit.holds(values))

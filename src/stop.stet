@@ -37,6 +37,8 @@ pub fn Stop.describe(self) -> Text {
 
 // Whether the trouble is in reaching the drive or the user, and not in the drive's state.
 pub fn Stop.is_io(self) -> Bool {
+  claim if self is :fault(_) | :output_lost { result }
+
   match self {
     :fault(_) | :output_lost => true
     :missing(_) | :no_order(_) | :motor_running(_) | :mismatch(_, _) => false

@@ -4,7 +4,7 @@ part proofs/job
 import io
 import ./drive { Drive }
 import ./history { History }
-import ./limits { Limit, is_kept }
+import ./limits { Change, Limit, is_kept }
 import ./planner { Move, expected, is_after, is_safe_order, moves_each_once }
 import ./report
 import ./safety { Motor, keeps_limits, matches }
@@ -94,6 +94,18 @@ pub fn apply(sheet: Sheet, should_stop: fn() -> Bool) {
     }
   }
 
+  // On a drive that `preview` would pass, and that does as it's told, only the user can stop it.
+  claim every start: Values {
+    every motor: Motor {
+      if is_found_as(start, motor) and is_ready(sheet, start, motor) and is_steady(sheet) {
+        succeeds or fails :interrupted or fails :output_lost
+      }
+    }
+  }
+
+  // Such a drive is sent each setting at most once, so the writing comes to an end.
+  claim before Drive.set(name, _) { not is_steady(sheet) or not Drive.set(name) called }
+
   // Every change is read back before the next is sent.
   claim before Drive.set(_, _) { Drive.list.calls.size == Drive.set.calls.size + 1 }
 
@@ -109,6 +121,16 @@ pub fn apply(sheet: Sheet, should_stop: fn() -> Bool) {
   }
 
   var values = read_values(sheet), history = History.new()
+  spec first = values
+  prove Drive.list.calls.first()?.result is some(:ok(listed)) and identical(listed, first)
+  prove every start: Values {
+    every motor: Motor {
+      if is_found_as(start, motor) and is_ready(sheet, start, motor) {
+        first_plan(sheet, first) succeeds and motor_allows(sheet, first, motor)
+      }
+    }
+  }
+
   var moves = first_plan(sheet, values)
   check_motor(moves)
   if not moves.is_empty() { report.plan("Plan", moves, values) }
@@ -123,6 +145,21 @@ pub fn apply(sheet: Sheet, should_stop: fn() -> Bool) {
         and printed == moves
         and is_full_plan(moves, sheet, values))
 
+    // The rest is about a steady drive, which stays on course from its first reading to its last.
+    invariant Drive.list.calls.size == Drive.set.calls.size + 1
+    invariant Drive.list.calls[0].result is some(:ok(listed)) and identical(listed, first)
+    invariant Drive.list.calls[Drive.list.calls.size - 1].result is some(:ok(listed))
+      and identical(listed, values)
+    invariant if is_steady(sheet) { is_on_course(moves, sheet, values) }
+    invariant if is_steady(sheet) and not motor_allows(sheet, values, :running) {
+      not motor_allows(sheet, first, :running)
+    }
+
+    invariant not is_steady(sheet)
+      or every Drive.set(name, _) returned _ {
+        every move in moves { move.target.name != name }
+      }
+
     if should_stop() { fail Stop.interrupted }
     proof first_move_is_allowed(moves, sheet, values)
     spec planned = moves
@@ -131,6 +168,20 @@ pub fn apply(sheet: Sheet, should_stop: fn() -> Bool) {
     refusal = send(target, sheet.limits, values)
     before = values
     values = read_values(sheet) catch stop { fail Stop.unconfirmed(target.name, stop) }
+
+    // On a steady drive, the last two readings differ by just this move.
+    proof {
+      spec turn = Drive.set.calls.size
+      prove Drive.set.calls[turn - 1].args.name == target.name
+      prove Drive.list.calls[turn - 1].result is some(:ok(listed)) and identical(listed, before)
+      prove Drive.list.calls[turn].result is some(:ok(listed)) and identical(listed, values)
+      prove sheet.targets.has(target)
+      prove if is_steady(sheet) { is_on_course(planned, sheet, before) }
+      prove if is_steady(sheet) { move.lands_on == target.rounded }
+      prove if is_steady(sheet) { has_landed(move, sheet, before, values) }
+      if is_steady(sheet) { stays_on_course(planned, sheet, before, values) }
+    }
+
     report.change(target, before, values)
     if refusal is some(reason) { fail Stop.refused(target.name, reason) }
 
@@ -174,6 +225,14 @@ fn send(target: Target, limits: [Limit], values: Values) -> Text? {
   proved require not matches(target, values) and keeps_limits(target, limits, values)
   claim every safety.objection returned objection { objection is none | some(:motor_running) }
 
+  // Only the drive can keep the value from being sent and accepted.
+  claim every motor: Motor {
+    if (every Drive.status returned answer { answer == :ok(motor) })
+        and every Drive.set returned answer { answer is :accepted } {
+      if motor is :stopped or not target.needs_stop { succeeds and result is none }
+    }
+  }
+
   // The motor may start at any time, so it's asked about afresh for each write.
   claim before Drive.set(_, _) { Drive.status called }
 
@@ -198,6 +257,9 @@ fn first_plan(sheet: Sheet, values: Values) -> List<Move> {
   claim if succeeds {
     is_within_reach(sheet, values) and is_full_plan(result, sheet, values)
   }
+
+  // Only the planner can refuse a drive that's within reach.
+  claim if fails stop { stop is :no_order(_) or not is_within_reach(sheet, values) }
 
   unmet = sheet.targets.filter(target => not safety.is_met(target, values))
   needed = Set.of(unmet.map(target => copy target.name))
@@ -243,6 +305,28 @@ spec fn is_found_as(start: Values, motor: Motor) -> Bool {
   Drive.list.calls.first()?.result is some(:ok(listed))
     and identical(listed, start)
     and every Drive.status returned answer { answer == :ok(motor) }
+}
+
+// The drive answers, takes each value, rounds it as declared, and changes no other declared
+// setting.
+spec fn is_steady(sheet: Sheet) -> Bool {
+  lists_every_setting(sheet)
+    and (every Drive.set returned answer { answer is :accepted })
+    and every turn in 1..Drive.list.calls.size {
+      if Drive.list.calls[turn - 1].result is some(:ok(before))
+          and Drive.list.calls[turn].result is some(:ok(after))
+          and Drive.set.calls.get(turn - 1) is some(write) {
+        every target in sheet.targets {
+          if target.name == write.args.name {
+            has_landed(Move { target, lands_on: target.rounded }, sheet, before, after)
+          }
+        }
+      }
+    }
+}
+
+spec fn lists_every_setting(sheet: Sheet) -> Bool {
+  every Drive.list returned answer { answer is :ok(listed) and has_every_setting(sheet, listed) }
 }
 
 spec fn is_answering() -> Bool {
@@ -321,6 +405,7 @@ fn confirm(sheet: Sheet, values: Values) {
 
 fn read_values(sheet: Sheet) -> Values {
   claim if succeeds { has_every_setting(sheet, result) }
+  claim succeeds == lists_every_setting(sheet)
 
   values = match Drive.list() {
     :ok(listed) => listed

@@ -7,6 +7,8 @@ import ./stop { Stop }
 import ./values { Values }
 
 pub fn plan(title: Str, moves: [Move], before: Values) {
+  claim succeeds or fails :output_lost
+
   say("{title}:")
   for at, move in moves {
     target = move.target
@@ -20,6 +22,8 @@ pub fn plan(title: Str, moves: [Move], before: Values) {
 
 // Says what was read back after a target was sent, including side effects on any other setting.
 pub fn change(target: Target, before: Values, after: Values) {
+  claim succeeds or fails :output_lost
+
   name = target.name
   approved = values.show(target.approved)
   remark = if not safety.is_met(target, after) {

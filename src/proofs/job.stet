@@ -51,3 +51,35 @@ proof fn rest_is_safe(moves: [Move], sheet: Sheet, before: Values, after: Values
     prove is_after(now, moves[..turn + 1], sheet.limits, before)
   }
 }
+
+// Making these moves would bring the drive to match.
+spec fn is_on_course(moves: [Move], sheet: Sheet, values: Values) -> Bool {
+  opaque
+  has_every_setting(sheet, values)
+    and is_within_reach(sheet, values)
+    and is_full_plan(moves, sheet, values)
+}
+
+proof fn stays_on_course(moves: [Move], sheet: Sheet, before: Values, after: Values) {
+  require is_on_course(moves, sheet, before),
+    not moves.is_empty(),
+    has_landed(moves[0], sheet, before, after)
+  claim is_on_course(moves[1..], sheet, after)
+  claim if motor_allows(sheet, before, :running) { motor_allows(sheet, after, :running) }
+
+  first_move_is_allowed(moves, sheet, before)
+  rest_is_safe(moves, sheet, before, after)
+  moved = moves[0].target
+  prove every target in sheet.targets {
+    matches(target, after) == (matches(target, before) or target == moved)
+  }
+
+  prove every limit in sheet.limits {
+    is_kept(limit, after, none)
+      == is_kept(limit, before, Change { name: moved.name, value: moved.rounded })
+  }
+
+  prove every limit in sheet.limits {
+    if not limit.names(moved.name) { is_kept(limit, after, none) == is_kept(limit, before, none) }
+  }
+}

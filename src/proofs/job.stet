@@ -1,15 +1,6 @@
 // Why a plan stays good for as long as the drive follows it.
 part of job
 
-// The move has landed as expected, and no other declared setting has changed.
-spec fn has_landed(move: Move, sheet: Sheet, before: Values, after: Values) -> Bool {
-  after.get(move.target.name) == move.lands_on and every name: Text {
-    if is_declared(name, sheet.targets, sheet.watched) and name != move.target.name {
-      after.get(name) == before.get(name)
-    }
-  }
-}
-
 proof fn first_move_is_allowed(moves: [Move], sheet: Sheet, values: Values) {
   require is_safe_plan(moves, sheet, values), not moves.is_empty()
   claim keeps_limits(moves[0].target, sheet.limits, values)

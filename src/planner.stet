@@ -325,7 +325,7 @@ fn Search.try_each_first(edit self, group: [Size]) -> Bool {
     others = group.filter(move => move != first)
     prove is_permutation([first] + others, group)
     left = @make_harmless(others)
-    if @try_groups(left) { return true }
+    if @try_groups(@tied_groups(left)) { return true }
     @take_back(start)
   }
 
@@ -333,13 +333,12 @@ fn Search.try_each_first(edit self, group: [Size]) -> Bool {
   false
 }
 
-// Makes the moves a group at a time. If that fails, some of them may have been made.
-fn Search.try_groups(edit self, moves: [Size]) -> Bool {
-  proved require has_no_repeats(moves)
+// Makes each group's moves in turn. If one fails, the earlier ones stay made.
+fn Search.try_groups(edit self, groups: [List<Size>]) -> Bool {
+  proved require has_no_repeats(flattened(groups))
   claim (old @made).is_prefix_of(@made)
-  claim if result { is_permutation(@made, old @made + moves) }
+  claim if result { is_permutation(@made, old @made + flattened(groups)) }
 
-  groups = @tied_groups(moves)
   for at, group in groups {
     invariant (old @made).is_prefix_of(@made)
     invariant is_permutation(@made, old @made + flattened(groups[..at]))

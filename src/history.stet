@@ -15,6 +15,8 @@ pub spec fn History.is_blank(self) -> Bool { @writes.is_empty() and @landed.is_e
 pub fn History.new() -> History { History {} }
 
 pub fn History.record(edit self, name: Str, targets: [Target], before: Values, after: Values) {
+  proved require after.has(name)
+
   @writes.increment(name)
   @landed[name] = after.get(name) else panic("a write is read back")
   if targets.any(other => other.name != name and before.get(other.name) != after.get(other.name)) {

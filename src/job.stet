@@ -204,6 +204,7 @@ fn went_as_planned(move: Move, sheet: Sheet, before: Values, after: Values) -> B
 }
 
 fn replan(edit moves: List<Move>, sheet: Sheet, values: Values, history: History) {
+  proved require has_every_setting(sheet, values)
   claim if succeeds { is_safe_plan(moves, sheet, values) }
 
   old_moves = replace(edit moves, plan(sheet, values, history))
@@ -213,6 +214,8 @@ fn replan(edit moves: List<Move>, sheet: Sheet, values: Values, history: History
 
 // Sends a target's value, and returns the drive's reason if it refuses.
 fn send(target: Target, limits: [Limit], values: Values) -> Text? {
+  proved require every limit in limits { limit.is_covered_by(values) }
+
   // So the safety check can only object to the motor, and the panic below is never reached.
   proved require not matches(target, values) and keeps_limits(target, limits, values)
   claim every safety.objection returned objection { objection is none | some(:motor_running) }
@@ -267,10 +270,9 @@ fn first_plan(sheet: Sheet, values: Values) -> List<Move> {
 }
 
 fn plan(sheet: Sheet, values: Values, history: History) -> List<Move> {
+  proved require has_every_setting(sheet, values)
   claim if succeeds { is_safe_plan(result, sheet, values) }
-  claim if succeeds and history.is_blank() and has_every_setting(sheet, values) {
-    is_full_plan(result, sheet, values)
-  }
+  claim if succeeds and history.is_blank() { is_full_plan(result, sheet, values) }
 
   moves = history.moves(sheet.targets, values)
   if moves.first_where(move => history.is_futile(move.target.name)) is some(futile) {
@@ -294,6 +296,8 @@ fn check_motor(moves: [Move]) {
 
 // Says that the drive matches, or fails with how it doesn't.
 fn confirm(sheet: Sheet, values: Values) {
+  proved require has_every_setting(sheet, values)
+  claim before report.success() { is_approved(sheet, values) }
   claim if succeeds { is_approved(sheet, values) }
   claim if is_approved(sheet, values) { succeeds or fails :output_lost }
 

@@ -48,6 +48,7 @@ pub fn Limit.is_covered_by(self, values: Values) -> Bool {
 }
 
 pub fn Limit.holds(self, values: Values, change: Change? = none) -> Bool {
+  proved require @is_covered_by(values)
   claim result == is_kept(self, values, change)
 
   @margin(values, change) >= 0
@@ -55,6 +56,7 @@ pub fn Limit.holds(self, values: Values, change: Change? = none) -> Bool {
 
 // How far the limit is from breaking. It's negative if the limit is broken.
 pub fn Limit.margin(self, values: Values, change: Change? = none) -> i128 {
+  proved require @is_covered_by(values)
   claim result == total(self, values, change) - if @is_strict { 1 } else { 0 }
   claim every term in @terms { is_known(term, values, change) }
 

@@ -94,7 +94,8 @@ pub fn order(
   values: Values,
   max_tries: Size = usual_max_tries,
 ) -> List<Move> {
-  proved require moves_each_once(moves)
+  proved require moves_each_once(moves), every move in moves { values.has(move.target.name) }
+  proved require every limit in limits { limit.is_covered_by(values) }
   claim if succeeds {
     is_safe_order(result, limits, values) and moves_each_once(result)
   }
@@ -132,6 +133,7 @@ pub fn order(
 }
 
 fn Search.new(moves: [Move], limits: [Limit], values: Values, max_tries: Size) -> Search {
+  proved require every limit in limits { limit.is_covered_by(values) }
   claim result.made.is_empty() and result.stands_for(moves, limits, values)
 
   var limits_of = Map<Text, List<Size>>()
@@ -149,6 +151,12 @@ fn Search.new(moves: [Move], limits: [Limit], values: Values, max_tries: Size) -
   for done, move in moves {
     invariant is_index(limits_of, limits, limits.size, [])
     invariant effects.size == done
+
+    // This is the Search's own claim, which is slow to prove from the rest.
+    invariant every own in effects {
+      every effect in own { effect.limit < limits.size }
+    }
+
     invariant every at in 0..done { are_effects_of(effects[at], moves[at], limits, values) }
 
     Target { name, approved, rounded, .. } = move.target

@@ -29,6 +29,7 @@ pub fn is_met(target: Target, values: Values) -> Bool {
 
 // Returns why the target's approved value mustn't be sent now, or none if it may be.
 pub fn objection(target: Target, limits: [Limit], values: Values, motor: Motor) -> Objection? {
+  proved require every limit in limits { limit.is_covered_by(values) }
   claim (result is none)
     == (not matches(target, values)
       and (motor is :stopped or not target.needs_stop)

@@ -46,6 +46,8 @@ pub fn parse(text: Str) -> Sheet {
 }
 
 fn check_limit(limit: Limit, names: Set<Text>, approved: Values, rounded: Values) {
+  proved require every name, _ in approved { rounded.has(name) }
+
   if limit.terms.first_where(term => not names.has(term.name)) is some(unknown) {
     fail Mistake { message: "{unknown.name} has no `set` or `watch` line" }
   }

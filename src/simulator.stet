@@ -13,25 +13,30 @@ data Reset { cause: Text, setting: Text, value: Value }
 pub type Simulator {
   sheet: Sheet,
   resets: List<Reset>,
-  pub values: Values,
+  pub readonly values: Values,
   pub motor: Motor = :stopped,
   pub writes: List<Text> = [],  // Each `set` command that has come, with its answer.
   line: Text = "",
 }
+  claim every limit in @sheet.limits { limit.is_covered_by(@values) }
 
 // A drive file is a settings file whose values are the ones that the drive starts with. It may also
 // have lines such as `writing motor_type resets motor_current to 100`.
 pub fn parse(text: Str) -> Simulator {
   lines = text.lines()
   sheet = sheet_file.parse(lines.map(line => if is_reset(line) { "" } else { line }).join("\n"))
+  if not sheet.watched.is_empty() {
+    index = lines.find_where(is_watch) else panic("a watched setting has a line")
+    fail BadLine {
+      number: index + 1,
+      message: "each of a drive's settings needs a value to start with",
+    }
+  }
+
   values = Map.of(sheet.targets, target => (copy target.name, target.rounded))
   var resets = List<Reset>()
   for index, line in lines {
     number = index + 1
-    if line.words().first() == "watch" {
-      fail BadLine { number, message: "each of a drive's settings needs a value to start with" }
-    }
-
     if not is_reset(line) { continue }
     reset = parse_reset(line)
       else fail BadLine { number, message: "expected `writing NAME resets NAME to VALUE`" }
@@ -43,6 +48,10 @@ pub fn parse(text: Str) -> Simulator {
   }
 
   Simulator { sheet, resets, values }
+}
+
+fn is_watch(line: Str) -> Bool {
+  (not sheet_file.parse(line).watched.is_empty()) catch _ { false }
 }
 
 fn is_reset(line: Str) -> Bool { line.words().first() == "writing" }

@@ -55,6 +55,10 @@ test "a mistake in a drive file is refused, with its line" {
     == "2: expected `writing NAME resets NAME to VALUE`"
   expect complaint("set a = 1\nwriting a resets b to 1") == "2: both settings need a `set` line"
   expect complaint("watch a") == "1: each of a drive's settings needs a value to start with"
+  expect complaint("\u{feff}watch b\nset a = 1\nlimit a < b")
+    == "1: each of a drive's settings needs a value to start with"
+  expect complaint("set watchdog = 1\nlimit 0 < b\nwatch b")
+    == "3: each of a drive's settings needs a value to start with"
 }
 
 test "any bytes can be typed" (typed: List<u8>) {

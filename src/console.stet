@@ -25,6 +25,8 @@ pub type Session { timeout: Duration }
 // presses Enter. And answers to an earlier run may still be on their way, so it types a marker and
 // discards everything up to its echo.
 pub fn Session.start(timeout: Duration) -> Session {
+  claim before Wire.send(bytes) { not bytes.has('\r') and not bytes.has('\n') }
+
   marker = "#{Random.below(1_000_000_000).zero_pad(9)}"
   tasks.limit_waits(timeout, () => {
     send("{drop_line}{marker}")
@@ -38,14 +40,23 @@ pub fn Session.start(timeout: Duration) -> Session {
 
 pub Session is Drive {
   fn list(self) -> Drive.list {
+    claim before Wire.send(bytes) { is_part_of(bytes, "list") }
+
     :ok(parse_list(@ask("list"))) catch e { :failed(e) }
   }
 
   fn status(self) -> Drive.status {
+    claim before Wire.send(bytes) { is_part_of(bytes, "status") }
+
+    // "Stopped" is the drive's own answer to this call, and is never remembered or guessed.
+    claim if result is :ok(:stopped) { Session.ask returned "motor stopped" }
+
     :ok(parse_status(@ask("status"))) catch e { :failed(e) }
   }
 
   fn set(self, name: Str, value: Value) -> Drive.set {
+    claim before Wire.send(bytes) { is_part_of(bytes, "set {name} {values.show(value)}") }
+
     answer = @ask("set {name} {values.show(value)}") catch e { return :failed(e) }
     if answer == "OK" { return :accepted }
     reason = answer.strip_prefix("ERR") else return :failed(unexpected(answer))
@@ -53,7 +64,21 @@ pub Session is Drive {
   }
 }
 
+// All that's typed for a command: its text, and then Enter or else Ctrl-U.
+spec fn is_part_of(typed: [u8], command: [u8]) -> Bool {
+  typed == command or typed == enter or typed == drop_line
+}
+
 fn Session.ask(self, command: Str) -> Text {
+  // The command is typed once. Enter follows only if all that came back is its exact echo.
+  claim before Wire.send(bytes) {
+    if Wire.send.calls.size == 0 {
+      bytes == command
+    } else {
+      bytes == drop_line or (bytes == enter and Wire.send.calls.size == 1 and received() == command)
+    }
+  }
+
   answer = tasks.limit_waits(@timeout, () => {
     type_and_check(command)
     send(enter)
@@ -63,13 +88,21 @@ fn Session.ask(self, command: Str) -> Text {
   copy answer.utf8_lossy().trim()
 }
 
+spec fn received() -> [u8] {
+  Wire.receive.calls.flat_map(call => if call.result is some(:ok(bytes)) { bytes } else { [] })
+}
+
 // Types a command, and fails unless the drive echoes just that. Noise could have turned it into
 // another valid command, so a failure also drops it, in case someone presses Enter later.
 fn type_and_check(command: Str) {
+  claim if succeeds { received() == command }
+
   {
     send(command)
     var echo = List<u8>()
     while echo != command.bytes {
+      invariant echo == received()
+
       echo.append(receive())
       if not command.bytes.starts_with(echo) {
         fail Fault.garbled("`{command}` was echoed as `{excerpt(echo.utf8_lossy())}`")

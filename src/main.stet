@@ -18,7 +18,10 @@ import ./stop { Stop }
 // job.apply's claims cover every write, since nothing else can make one.
 claim never uses Drive.set except [job.apply]
 
-// Nor can anything but these two say that a drive matches.
+// Nothing else types at the console, where it could make a write of its own.
+claim never uses Wire.send except [Session.start, Drive]
+
+// Only these two can say that a drive matches.
 claim never uses report.success except [job.preview, job.apply]
 
 // Brings a motor drive's settings to the approved values, in an order that keeps their limits.

@@ -1,3 +1,6 @@
+import random
+import ./values { Number }
+
 fn complaint(text: Str) -> Text {
   _ = parse(text) catch e { return "{e.number}: {e.message}" }
   "none"
@@ -76,4 +79,109 @@ test "a file can't break its own limits" {
   expect complaint("set a = 2\nset b = 1\nlimit a <= b") == "3: the values break a <= b"
   expect complaint("set a = 16, rounds to 10\nset b = 18\nlimit a <= b")
     == "3: once they're rounded, the values break a <= b"
+}
+
+// A number as a file has it, written without the program's help.
+fn in_tenths(tenths: Int) -> Text {
+  "{if tenths < 0 { "-" } else { "" }}{tenths.abs() / 10}.{tenths.abs() % 10}"
+}
+
+fn as_value(tenths: Int) -> Value { Number.units(tenths * 100_000) }
+
+type Tenths = Int where -300 <= it <= 300
+type StepInTenths = Int where 1 <= it <= 40
+
+// Looks through every multiple of the step for the one that the README describes.
+fn rounded_by_search(value: Int, step: Int, direction: Direction) -> Int? {
+  multiples = List.filled_by(801, n => (n - 400) * step).filter(multiple => match direction {
+    :nearest => true
+    :down => multiple.abs() <= value.abs()
+    :up => multiple.abs() >= value.abs() and multiple * value >= 0
+  })
+
+  nearest = multiples.sorted_by(multiple => (multiple - value).abs())
+  is_tie = nearest.get(1) is some(next) and (next - value).abs() == (nearest[0] - value).abs()
+  if is_tie { none } else { nearest[0] }
+}
+
+test "a set line means what it says, with its options in either order" (
+  value: Tenths,
+  step: StepInTenths,
+  direction: Direction,
+  needs_stop: Bool,
+  is_stop_first: Bool,
+) {
+  word = if direction is :nearest { "" } else { " {direction.name}" }
+  var options: List<Text> = [", rounds{word} to {in_tenths(step)}"]
+  if needs_stop {
+    options.insert(if is_stop_first { 0 } else { 1 }, ", needs stop")
+  }
+
+  file = "set a = {in_tenths(value)}{options.join("")}\nset b = {in_tenths(value)}"
+  rounded = rounded_by_search(value, step, direction) else {
+    expect complaint(file).contains("is halfway between steps")
+    return
+  }
+
+  expect parse(file).targets.map(target => (target.approved, target.rounded, target.needs_stop))
+    == [(as_value(value), as_value(rounded), needs_stop), (as_value(value), as_value(value), false)]
+}
+
+// One side of a comparison, and its worth in tenths when the settings have these whole values.
+data Side { text: Text, tenths: Int }
+
+fn random_part(edit rng: random.Rng, settings: [Int]) -> Side {
+  at = rng.below(settings.size)
+  number = 5 * (rng.below(9) - 4)
+  match rng.below(3) {
+    0 => Side { text: in_tenths(number), tenths: number }
+    1 => Side { text: "s{at}", tenths: 10 * settings[at] }
+    else => Side { text: "{in_tenths(number)} * s{at}", tenths: number * settings[at] }
+  }
+}
+
+fn random_side(edit rng: random.Rng, settings: [Int]) -> Side {
+  var side = Side { text: "", tenths: 0 }
+  for at in 0..=rng.below(3) {
+    part = random_part(edit rng, settings)
+    if rng.below(3) == 0 {
+      side = Side { text: "{side.text} - {part.text}", tenths: side.tenths - part.tenths }
+    } else {
+      plus = if at == 0 { "" } else { " + " }
+      side = Side { text: "{side.text}{plus}{part.text}", tenths: side.tenths + part.tenths }
+    }
+  }
+
+  side
+}
+
+test "each comparison in a limit holds exactly when plain arithmetic says so" {
+  var rng = random.new(5), ties = 0
+  for _ in 0..2000 {
+    settings = List.filled_by(3, _ => rng.below(5) - 2)
+    var left = random_side(edit rng, settings), verdicts = List<Bool>()
+    var line = "limit {left.text}"
+    for _ in 0..=rng.below(3) {
+      right = random_side(edit rng, settings)
+      (symbol, is_true) = match rng.below(4) {
+        0 => ("<=", left.tenths <= right.tenths)
+        1 => ("<", left.tenths < right.tenths)
+        2 => (">=", left.tenths >= right.tenths)
+        else => (">", left.tenths > right.tenths)
+      }
+
+      // A false comparison of plain numbers is refused, so both sides get a setting.
+      line.add(" + s0 {symbol} {right.text}")
+      verdicts.push(is_true)
+      if left.tenths == right.tenths { ties += 1 }
+      left = right
+    }
+
+    var listed = Values()
+    for at, value in settings { listed["s{at}"] = Number(value) }
+    limits = parse("watch s0\nwatch s1\nwatch s2\n{line} + s0").limits
+    expect limits.map(limit => limit.holds(listed)) == verdicts
+  }
+
+  expect ties > 200
 }

@@ -91,3 +91,23 @@ test "a console that closes is a fault" {
   Wire.receive.answer_next(:closed)
   expect session.list() is :failed(:closed)
 }
+
+test "any value reaches its own setting, and reads back exactly" (value: Value) {
+  session = Session.start(1s)
+  expect session.set("speed", value) is :accepted
+  expect session.list() is :ok(listed) and listed.get("speed") == value and listed.get("mode") == 1
+}
+
+test "a console that can't be typed at is a fault" {
+  session = Session.start(1s)
+  Wire.send.answer_next(:closed)
+  expect session.set("speed", 1) is :failed(:closed)
+  Wire.send.answer_next(:timed_out)
+  expect Session.start(1s) fails :silent
+  expect Wire.drive.writes.is_empty()
+}
+
+test "an answer that never ends is given up on" {
+  for _ in 0..17 { Wire.receive.answer_next(:ok(List.filled(1 << 20, u8('x')))) }
+  expect Session.start(1s) fails :garbled("its output doesn't end")
+}

@@ -347,6 +347,7 @@ type Judge {
   side_effects: List<SideEffect> = [],
   writes_until_start: Int = 0,
   is_read_back: Bool = false,
+  log: List<Text> = [],  // each write, as `k1: 3 -> 7`
 }
 
 fn Knob.stored(self) -> Int { @approved - @approved % @step }
@@ -378,6 +379,7 @@ Judge is Drive {
     knob = copy @knobs[at]
     expect @is_read_back and value == Number(knob.approved) and not knob.is_right()
     expect @writes_until_start > 0 or not knob.needs_stop
+    @log.push("{name}: {knob.value} -> {knob.approved}")
     for possible in [knob.approved, knob.declared()] {
       @knobs[at].value = possible
       expect @links.all(link => (link.low != at and link.high != at) or link.holds(@knobs))
@@ -506,4 +508,26 @@ test "apply succeeds if plan does, and otherwise writes nothing and gives the sa
   }
 
   expect changed > 300 and out_of_reach > 200 and held_up > 200
+}
+
+test "the lines that plan prints are the writes that apply then makes, in that order" {
+  var rng = random.new(5), reordered = 0
+  for _ in 0..1000 {
+    var judge = steady_judge(edit rng)
+    file = judge.file()
+    seen = Stdout.out.size
+    with Drive = edit judge { preview_of(file) } catch _ { continue }
+    lines = Stdout.out[seen..].utf8_lossy().lines().map(line => copy line.cut(',').0)
+    with Drive = edit judge { apply_file(file) }
+    if judge.log.is_empty() {
+      expect lines == ["The drive matches the file."]
+    } else {
+      expect lines[0] == "Plan:"
+      expect lines[1..] == List.filled_by(judge.log.size, at => "  {at + 1}. {judge.log[at]}")
+    }
+
+    if not judge.log.is_sorted() { reordered += 1 }
+  }
+
+  expect reordered > 10
 }

@@ -14,6 +14,7 @@ class Drive:
     def __init__(self, on_write=lambda drive: None, echo=lambda line: line[-1:], line=b""):
         self.values = {"low": "1", "high": "2", "firmware": "v2.1"}
         self.writes = []
+        self.motor = "stopped"
         self.on_write, self.echo, self.line = on_write, echo, line
         self.master, self.console = os.openpty()
         self.path = os.ttyname(self.console)
@@ -37,7 +38,7 @@ class Drive:
         if words == ["list"]:
             return [f"{name} = {value}" for name, value in self.values.items()]
         if words == ["status"]:
-            return ["motor stopped"]
+            return [f"motor {self.motor}"]
         _, name, value = words
         self.values[name] = value
         self.writes.append(f"{name}={value}")
@@ -124,3 +125,14 @@ drive = Drive()
 with open("/dev/full", "w") as full:
     finish(start(drive, stdout=full), 3, "the output can't be written")
 assert drive.writes == []
+
+# A motor that starts partway holds back what needs it stopped, and so does one that's running.
+with open("approved", "w") as file:
+    file.write("set low = 10, needs stop\nset high = 20\nlimit low <= high\n")
+drive = Drive(on_write=lambda drive: setattr(drive, "motor", "running"))
+for _ in range(2):
+    finish(start(drive), 1, "the motor has to be stopped to change low")
+    assert drive.writes == ["high=20"], drive.writes
+drive.motor = "stopped"
+finish(start(drive), 0)
+assert drive.writes == ["high=20", "low=10"], drive.writes

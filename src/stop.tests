@@ -1,0 +1,33 @@
+fn no_order(is_certain: Bool) -> Stop {
+  :no_order(NoOrder { settings: ["a", "b"], limits: ["a < b", "b < 9"], is_certain })
+}
+
+test "the drive's state is told apart from trouble in reaching it, which sets the exit code" {
+  state: Stop = each(
+    :missing(["a"]),
+    no_order(true),
+    no_order(false),
+    :motor_running(["a"]),
+    :keeps_resetting("a"),
+    :refused("a", "no"),
+    :mismatch(["a"], []),
+    :unconfirmed("a", :missing(["b"])),
+  )
+
+  trouble: Stop = each(:fault(:silent), :output_lost, :unconfirmed("a", :fault(:closed)))
+  expect not state.is_io() and trouble.is_io()
+}
+
+test "a search that gave up isn't reported as having no order" {
+  expect no_order(true).describe() == "there's no safe order for a, b, given a < b and b < 9"
+  expect no_order(false).describe()
+    == "gave up searching for a safe order for a, b, given a < b and b < 9"
+}
+
+test "a message names the setting that it's about" {
+  expect Stop.missing(["a", "b"]).describe() == "the drive shows no number for a, b"
+  expect Stop.keeps_resetting("a").describe() == "gave up on a, which other writes keep resetting"
+  expect Stop.refused("a", "too high").describe() == "the drive refused a: too high"
+  expect Stop.unconfirmed("a", :fault(:silent)).describe()
+    == "a may have been written, but the drive didn't answer in time"
+}

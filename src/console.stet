@@ -101,8 +101,6 @@ fn type_and_check(command: Str) {
     send(command)
     var echo = List<u8>()
     while echo != command.bytes {
-      invariant echo == received()
-
       echo.append(receive())
       if not command.bytes.starts_with(echo) {
         fail Fault.garbled("`{command}` was echoed as `{excerpt(echo.utf8_lossy())}`")

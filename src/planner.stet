@@ -177,6 +177,8 @@ fn Search.new(moves: [Move], limits: [Limit], values: Values, max_tries: Size) -
           == if naming[..seen].has(each) { growth(limit, name, from, move.lands_on) } else { 0 }
       }
 
+      // No limit is listed twice, so none is counted twice.
+      prove not naming[..seen].has(at) and naming[..=seen] == naming[..seen] + [at]
       limit = limits[at]
       landed = limit.shift(name, from, move.lands_on)
       worst = min(landed, min(limit.shift(name, from, approved), limit.shift(name, from, rounded)))

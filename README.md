@@ -52,23 +52,41 @@ The console echoes what's typed and prompts with `drive> `. Ctrl-U drops the lin
 | `set NAME VALUE` | `OK`, or `ERR` and a reason |
 
 ## What's proved
-These hold for any settings and any answers from the drive. They start from the file and the answers as they were understood: reading the file, working out the declared rounding and speaking to the console are only tested.
-- No change is sent unless every limit that names the setting would hold, given the last values read, both for the value as it's typed and as it's declared to be rounded.
-- A setting that needs a stopped motor is sent only if the drive, asked afresh for that write, said that the motor was stopped.
-- A setting that matches is never sent, so a drive that matches receives no writes. `plan` never writes.
-- Only approved values are sent, and the drive is read again after each one, before the next is sent.
-- `apply` succeeds only if its last reading, taken after its last write, matches the file and keeps every limit.
+These hold for any settings and any answers from the drive. The numbers are those of the rules in NOTES.md.
+
+**Each write**
+- No change is sent unless every limit that names the setting would hold, given the last values read, both for the value as it's typed and as it's declared to be rounded (1).
+- The rounded value, here and below, is the one multiple of the step that the declared direction allows. With no declared rounding, it's the approved value.
+- A setting that needs a stopped motor is sent only if the drive last said that the motor was stopped, and nothing has been read, written or printed since (2).
+- A setting that matches is never sent, so a drive that matches receives no writes (3). `plan` never writes.
+- Only approved values are sent, each under its own name, and no setting has two (4). The drive is read again after each one, before the next is sent (5).
+- A command is typed once, and Enter follows only its exact echo. Reading the drive enters only `list` or `status`, and no other code can type on the open console.
+
+**The plan**
+- The plan that `plan` prints has each needed change once and no other, in an order that's safe at every step if each value rounds as declared.
+- `apply` writes nothing until it has printed such a plan (7).
+- The safety check still runs before every write, but it can only ever object to the motor. No plan, first or later, leads to a change that it would reject for another reason.
 - If the first reading breaks a limit that no needed change names, `plan` doesn't succeed and `apply` writes nothing.
 
-The first and third come from a check that runs before every write, whatever the planner proposed.
+**The outcome**
+- Neither command says that the drive matches, and `apply` doesn't succeed, unless the last reading, taken after the last write, matches the file and keeps every limit (6).
+- If `plan` passes a drive, and that drive goes on answering, takes each value, rounds it as declared and changes nothing else, then `apply` sends each setting at most once, and can't fail unless it's interrupted or its output is lost (8).
+- If `plan` refuses a drive because of its state, `apply` on that drive writes nothing (9). For both of these, the same state means the same first listing, and a motor that stays as it was.
+
+**Where the proofs stop**
+- They start from the file and the drive's answers as they were understood. They end at the list of changes that's handed over for printing, and at the reason for stopping. The text and the exit codes on either side are only tested.
+- An order that's found is proved safe. Finding one is only tested, so rules 8 and 9 say that the two commands agree, and not that a refusal for want of an order is right.
+- They don't show that the search ends or that nothing panics. A missing reading can't cause a panic. Overflow, the planner's indexes and the depth of its search are checked at run time.
 
 ## What's only tested
-- That a safe order is found if there is one, by comparison with trying every order, and that nothing is written if there's none.
-- That `apply` succeeds wherever `plan` does, on a drive that takes each value, rounds it as declared and changes nothing else, and that it writes nothing wherever `plan` exits with 1.
-- Which reason is given for refusing a drive, and which limits it lists.
-- That resets are overcome, and that settings which reset each other end the run.
+- That a safe order is found if there is one, by comparison with trying every order.
+- That `set` and `limit` lines mean what they say, by comparison with plain arithmetic, and that a file which breaks its own limits is refused.
+- That numbers are typed and read back exactly, and that the drive's answers are understood.
+- That the lines of a printed plan are the writes that `apply` then makes on a drive with no surprises.
+- The exit codes, which reason is given for refusing a drive, and which limits it lists.
+- That resets are overcome, that a new plan has all the changes that are left, and that settings which reset each other end the run.
 - That line noise, half-typed commands, stale answers, signals and a second run cause no wrong write, on real pseudo-terminals.
 - Size: a chain of 1,000 linked settings takes about a second on the simulated drive.
 
 ## What it can't promise
-The motor could start, or someone could use the drive's keypad, between a reading and the write that follows it. Only the drive's own interlock closes that gap. And a side effect isn't known until it has happened, so it can leave a limit broken until a later write mends it, or the run stops.
+The motor could start, or someone could use the drive's keypad, between a reading and the write that follows it. Only the drive's own interlock closes that gap. And a side effect isn't known until it has happened, so it can leave a limit broken until a later write mends it, or the run stops. Noise that turns a digit of a reading into another digit can't be noticed, since the console has no checksum.

@@ -211,6 +211,13 @@ test "a motor that starts partway is noticed" {
   expect written() == "a"
 }
 
+test "such a motor also holds up the changes that don't need it stopped" {
+  Drive.drive = simulator.parse("set a = 1\nset b = 1\nset c = 1")
+  Drive.motor_starts_after = "a"
+  expect apply_file("set a = 2\nset b = 2\nset c = 2, needs stop") fails :motor_running(["c"])
+  expect written() == "a"
+}
+
 test "a refusal is read back, and ends the run" {
   Drive.drive = simulator.parse("set a = 1\nset b = 1\nlimit a < 2")
   expect apply_file("set a = 2\nset b = 2") fails :refused("a", "no")

@@ -343,6 +343,7 @@ data Knob {
   declares_step: Bool,
   needs_stop: Bool,
   is_watched: Bool = false,
+  landed: Int? = none,  // what its latest write left in it
 }
 
 data Link { low: Int, gap: Int, high: Int }  // low + gap <= high
@@ -365,6 +366,9 @@ fn Knob.declared(self) -> Int {
 
 fn Knob.is_right(self) -> Bool { @is_watched or @value == @approved or @value == @declared() }
 
+// One that the drive has stored its own way isn't sent again, unless it's reset.
+fn Knob.is_waiting(self) -> Bool { not @is_right() and @landed != @value }
+
 fn Link.holds(self, knobs: [Knob]) -> Bool { knobs[@low].value + @gap <= knobs[@high].value }
 
 fn Link.text(self) -> Text { "k{@low} + {@gap} <= k{@high}" }
@@ -386,6 +390,10 @@ Judge is Drive {
     knob = copy @knobs[at]
     expect @is_read_back and value == Number(knob.approved) and not knob.is_right()
     expect @writes_until_start > 0 or not knob.needs_stop
+
+    // No change goes ahead while another has to wait for the motor.
+    expect @writes_until_start > 0
+      or not @knobs.any(other => other.needs_stop and other.is_waiting())
     @log.push("{name}: {knob.value} -> {knob.approved}")
     for possible in [knob.approved, knob.declared()] {
       @knobs[at].value = possible
@@ -397,6 +405,7 @@ Judge is Drive {
       if effect.cause == at { @knobs[effect.knob].value = effect.value }
     }
 
+    @knobs[at].landed = @knobs[at].value
     @writes_until_start -= 1
     @is_read_back = false
     :accepted

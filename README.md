@@ -65,7 +65,7 @@ These hold for any settings and any answers from the drive. The numbers are thos
 **The plan**
 - The plan that `plan` prints has each needed change once and no other, in an order that's safe at every step if each value rounds as declared.
 - `apply` writes nothing until it has printed such a plan (7).
-- The safety check still runs before every write, but it can only ever object to the motor. No plan, first or later, leads to a change that it would reject for another reason.
+- The safety check still runs before every write, but it never objects. No plan, first or later, leads to a change that it would reject.
 - If the first reading breaks a limit that no needed change names, `plan` doesn't succeed and `apply` writes nothing.
 
 **The outcome**

@@ -161,11 +161,15 @@ pub fn apply(sheet: Sheet, should_stop: fn() -> Bool) {
       }
 
     if should_stop() { fail Stop.interrupted }
+
+    // The motor may start at any time, so it's asked about afresh for each write.
+    motor = read_motor()
+    hold_for_motor(moves, motor)
     proof first_move_is_allowed(moves, sheet, values)
     spec planned = moves
     move = moves.remove(0)
     target = move.target
-    refusal = send(target, sheet.limits, values)
+    refusal = send(target, sheet.limits, values, motor)
     before = values
     values = read_values(sheet) catch stop { fail Stop.unconfirmed(target.name, stop) }
 
@@ -213,28 +217,19 @@ fn replan(edit moves: List<Move>, sheet: Sheet, values: Values, history: History
 }
 
 // Sends a target's value, and returns the drive's reason if it refuses.
-fn send(target: Target, limits: [Limit], values: Values) -> Text? {
+fn send(target: Target, limits: [Limit], values: Values, motor: Motor) -> Text? {
   proved require every limit in limits { limit.is_covered_by(values) }
 
-  // So the safety check can only object to the motor, and the panic below is never reached.
+  // So the safety check never objects, and the panic below is never reached.
   proved require not matches(target, values) and keeps_limits(target, limits, values)
-  claim every safety.objection returned objection { objection is none | some(:motor_running) }
+  proved require motor is :stopped or not target.needs_stop
+  claim every safety.objection returned objection { objection is none }
 
-  // Only the drive can keep the value from being sent and accepted.
-  claim every motor: Motor {
-    if (every Drive.status returned answer { answer == :ok(motor) })
-        and every Drive.set returned answer { answer is :accepted } {
-      if motor is :stopped or not target.needs_stop { succeeds and result is none }
-    }
-  }
+  // Only the drive can keep the value from being accepted.
+  claim if every Drive.set returned answer { answer is :accepted } { succeeds and result is none }
 
-  // The motor may start at any time, so it's asked about afresh for each write.
-  claim before Drive.set(_, _) { Drive.status called }
-
-  match safety.objection(target, limits, values, read_motor()) {
-    none => {}
-    some(:motor_running) => fail Stop.motor_running([target.name])
-    some(:already_matches | :breaks(_)) => panic("a plan only has needed changes, in a safe order")
+  if safety.objection(target, limits, values, motor) is not none {
+    panic("a plan only has needed changes, in a safe order, and the motor allows them")
   }
 
   match Drive.set(target.name, target.approved) {
@@ -290,8 +285,15 @@ fn check_motor(moves: [Move]) {
     }
   }
 
+  if moves.any(move => move.target.needs_stop) { hold_for_motor(moves, read_motor()) }
+}
+
+// The same, for a motor that has just been asked about.
+fn hold_for_motor(moves: [Move], motor: Motor) {
+  claim succeeds == (motor is :stopped or every move in moves { not move.target.needs_stop })
+
   held = moves.filter(move => move.target.needs_stop).map(move => copy move.target.name)
-  if not held.is_empty() and read_motor() is :running { fail Stop.motor_running(held) }
+  if motor is :running and not held.is_empty() { fail Stop.motor_running(held) }
 }
 
 // Says that the drive matches, or fails with how it doesn't.

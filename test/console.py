@@ -60,6 +60,20 @@ def finish(run, code, message=""):
     return out
 
 
+class SlowStatusDrive(Drive):
+    """Holds back its answer about the motor until it's told to go on."""
+
+    def __init__(self):
+        self.asked, self.go_on = threading.Event(), threading.Event()
+        super().__init__()
+
+    def answer(self, words):
+        if words == ["status"]:
+            self.asked.set()
+            self.go_on.wait(30)
+        return super().answer(words)
+
+
 def held_drive():
     """Returns a drive that holds back the answer to a write, an event for that, and one to go on."""
     writing, go_on = threading.Event(), threading.Event()
@@ -96,6 +110,16 @@ for sign in [signal.SIGINT, signal.SIGTERM, signal.SIGTSTP]:
     assert out.endswith("high: was 2, now reads 20\n") and drive.writes == ["high=20"], out
     finish(start(drive), 0)
     assert drive.writes == ["high=20", "low=10"], drive.writes
+
+# A signal that comes while the motor is being asked about is in time to stop the write.
+drive = SlowStatusDrive()
+run = start(drive)
+assert drive.asked.wait(30)
+run.send_signal(signal.SIGINT)
+time.sleep(0.5)
+drive.go_on.set()
+finish(run, -signal.SIGINT, "interrupted")
+assert drive.writes == [], drive.writes
 
 # The answer that was on its way to a killed run doesn't confuse the next.
 drive, writing, go_on = held_drive()

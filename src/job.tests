@@ -8,14 +8,22 @@ import ./values { Number, Value }
 type Bench {
   drive: Simulator = simulator.parse(""),
   motor_starts_after: Text = "",  // a setting whose write is followed by someone starting the motor
+  commands: List<Text> = [],
 }
 
 Bench is Drive {
-  fn list(self) -> Drive.list { :ok(@drive.values) }
+  fn list(edit self) -> Drive.list {
+    @commands.push("list")
+    :ok(@drive.values)
+  }
 
-  fn status(self) -> Drive.status { :ok(@drive.motor) }
+  fn status(edit self) -> Drive.status {
+    @commands.push("status")
+    :ok(@drive.motor)
+  }
 
   fn set(edit self, name: Str, value: Value) -> Drive.set {
+    @commands.push("set")
     answer = @drive.receive("set {name} {values.show(value)}\r")
     if name == @motor_starts_after { @drive.motor = :running }
     if answer.contains("\nOK") { :accepted } else { :refused("no") }
@@ -332,6 +340,15 @@ test "a request to stop is met between changes" {
   expect apply(sheet, () => not Drive.drive.writes.is_empty()) fails :interrupted
   expect written() == "a"
   expect printed().ends_with("a: was 1, now reads 2\n")
+}
+
+test "whichever command a request to stop comes during, no write begins after it" {
+  Drive.drive = simulator.parse("set a = 1\nset b = 1\nset c = 1\nwriting b resets a to 0")
+  sheet = sheet_file.parse("set a = 2, needs stop\nset b = 2\nset c = 2")
+  request = each(0..16)
+  apply(sheet, () => Drive.commands.size > request) catch :interrupted {}
+  expect not Drive.commands[min(request + 1, Drive.commands.size)..].has("set")
+  expect Drive.list.calls.size == Drive.set.calls.size + 1
 }
 
 // A drive in whole numbers that's written from the spec, and shares no code with the program. It

@@ -57,8 +57,8 @@ pub fn preview(sheet: Sheet) {
 }
 
 // Makes the changes that are needed, and plans again whenever the drive does something unexpected.
-// `should_stop` is asked before each change, so one that has begun is always finished and read
-// back.
+// `should_stop` is asked just before each change is typed, so none begins after a request to stop,
+// and one that has begun is always finished and read back.
 pub fn apply(sheet: Sheet, should_stop: fn() -> Bool) {
   // Only an approved value is sent, and only if, going by the last values read, it's needed and it
   // keeps every limit that names it. If it needs a stopped motor, the drive has only just said so.
@@ -160,10 +160,9 @@ pub fn apply(sheet: Sheet, should_stop: fn() -> Bool) {
         every move in moves { move.target.name != name }
       }
 
-    if should_stop() { fail Stop.interrupted }
-
     // The motor may start at any time, so it's asked about afresh for each write.
     motor = read_motor()
+    if should_stop() { fail Stop.interrupted }
     hold_for_motor(moves, motor)
     proof first_move_is_allowed(moves, sheet, values)
     spec planned = moves

@@ -1,6 +1,7 @@
 #!/usr/bin/env python3
 # Runs the built program against a drive written here, on a real pseudo-terminal. The terminal starts
 # in the kernel's usual line-editing mode, and the drive misbehaves in ways that the simulator doesn't.
+import contextlib
 import os
 import signal
 import subprocess
@@ -80,6 +81,15 @@ def held_drive():
     return Drive(on_write=lambda _: (writing.set(), go_on.wait(30))), writing, go_on
 
 
+def fill(pipe):
+    """Leaves no room in a pipe, as if its reader had stopped reading."""
+    writer = os.open(f"/proc/self/fd/{pipe}", os.O_WRONLY | os.O_NONBLOCK)
+    with contextlib.suppress(BlockingIOError):
+        while True:
+            os.write(writer, b"x")
+    os.close(writer)
+
+
 with open("approved", "w") as file:
     file.write("set low = 10\nset high = 20\nlimit low <= high\n")
 
@@ -148,6 +158,15 @@ assert drive.writes == []
 drive = Drive()
 with open("/dev/full", "w") as full:
     finish(start(drive, stdout=full), 3, "the output can't be written")
+assert drive.writes == []
+
+# A signal ends a run whose output nobody is reading.
+drive, (_, pipe) = Drive(), os.pipe()
+fill(pipe)
+run = start(drive, "--timeout", "3s", stdout=pipe)
+time.sleep(2)
+run.terminate()
+finish(run, -signal.SIGTERM)
 assert drive.writes == []
 
 # A motor that starts partway holds back what needs it stopped, and so does one that's running.

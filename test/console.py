@@ -1,6 +1,7 @@
 #!/usr/bin/env python3
 # Runs the built program against a drive written here, on a real pseudo-terminal. The terminal starts
 # in the kernel's usual line-editing mode, and the drive misbehaves in ways that the simulator doesn't.
+import atexit
 import contextlib
 import os
 import signal
@@ -15,6 +16,7 @@ class Drive:
     def __init__(self, on_write=lambda drive: None, echo=lambda line: line[-1:], line=b""):
         self.values = {"low": "1", "high": "2", "firmware": "v2.1"}
         self.writes = []
+        self.listings = 0
         self.motor = "stopped"
         self.on_write, self.echo, self.line = on_write, echo, line
         self.master, self.console = os.openpty()
@@ -37,6 +39,7 @@ class Drive:
 
     def answer(self, words):
         if words == ["list"]:
+            self.listings += 1
             return [f"{name} = {value}" for name, value in self.values.items()]
         if words == ["status"]:
             return [f"motor {self.motor}"]
@@ -49,7 +52,9 @@ class Drive:
 
 def start(drive, *options, stdout=subprocess.PIPE):
     command = [os.environ["PROGRAM"], "apply", "approved", drive.path, *options]
-    return subprocess.Popen(command, stdout=stdout, stderr=subprocess.PIPE, text=True)
+    run = subprocess.Popen(command, stdout=stdout, stderr=subprocess.PIPE, text=True)
+    atexit.register(run.kill)
+    return run
 
 
 def finish(run, code, message=""):
@@ -79,6 +84,17 @@ def held_drive():
     """Returns a drive that holds back the answer to a write, an event for that, and one to go on."""
     writing, go_on = threading.Event(), threading.Event()
     return Drive(on_write=lambda _: (writing.set(), go_on.wait(30))), writing, go_on
+
+
+def ended_by(sign):
+    return 128 + sign if sign == signal.SIGTSTP else -sign
+
+
+def wait_until(condition):
+    deadline = time.monotonic() + 30
+    while not condition():
+        assert time.monotonic() < deadline
+        time.sleep(0.01)
 
 
 def fill(pipe):
@@ -116,7 +132,7 @@ for sign in [signal.SIGINT, signal.SIGTERM, signal.SIGTSTP]:
     run.send_signal(sign)
     time.sleep(0.5)
     go_on.set()
-    out = finish(run, 128 + sign if sign == signal.SIGTSTP else -sign, "interrupted")
+    out = finish(run, ended_by(sign), "interrupted")
     assert out.endswith("high: was 2, now reads 20\n") and drive.writes == ["high=20"], out
     finish(start(drive), 0)
     assert drive.writes == ["high=20", "low=10"], drive.writes
@@ -160,14 +176,25 @@ with open("/dev/full", "w") as full:
     finish(start(drive, stdout=full), 3, "the output can't be written")
 assert drive.writes == []
 
-# A signal ends a run whose output nobody is reading.
-drive, (_, pipe) = Drive(), os.pipe()
-fill(pipe)
-run = start(drive, "--timeout", "3s", stdout=pipe)
-time.sleep(2)
-run.terminate()
-finish(run, -signal.SIGTERM)
-assert drive.writes == []
+# Each signal ends a run whose output nobody is reading, whichever line that holds up.
+stalled = []
+for sign in [signal.SIGINT, signal.SIGTERM, signal.SIGHUP, signal.SIGTSTP]:
+    for count in range(3):
+        _, pipe = os.pipe()
+
+        def stall(drive, count=count, pipe=pipe):
+            if len(drive.writes) == count:
+                fill(pipe)
+
+        drive = Drive(on_write=stall)
+        stall(drive)
+        stalled.append((start(drive, "--timeout", "3s", stdout=pipe), drive, sign, count))
+for run, drive, sign, count in stalled:
+    wait_until(lambda: drive.listings > count)
+    run.send_signal(sign)
+for run, drive, sign, count in stalled:
+    finish(run, ended_by(sign), "the output can't be written")
+    assert drive.writes == ["high=20", "low=10"][:count], drive.writes
 
 # A motor that starts partway holds back what needs it stopped, and so does one that's running.
 with open("approved", "w") as file:

@@ -29,4 +29,4 @@ None.
 - Limits that link three or more changing settings can need a search. It gives up after 100,000 tries and says so.
 - Enter is pressed only once the drive has echoed the whole command correctly. A half-typed line at the console is dropped.
 - The console is locked with flock for the whole run, and a second run is refused at once. Its speed is left as it was, and it's left in raw mode.
-- SIGTERM, SIGHUP and Ctrl-Z end `apply` between changes, as Ctrl-C does.
+- SIGTERM, SIGHUP and Ctrl-Z end `apply` between changes, as Ctrl-C does, except that SIGHUP is ignored under nohup. If nobody is reading its output, it ends three timeouts after the signal.

@@ -3,6 +3,7 @@ import cli
 import io
 import sockets
 import system
+import tasks
 import unix
 import ./console { Session, Wire }
 import ./device { Device }
@@ -104,27 +105,53 @@ fn run_job(timeout: Duration, sheet: Sheet, work: Work) {
   with Drive = session {
     match work {
       :preview => job.preview(sheet)
-      :apply => apply_until_signal(sheet)
+      :apply => apply_until_signal(sheet, timeout)
     }
   }
 }
 
 // A signal ends the program, but only between changes. That goes for Ctrl-Z too, since a run that
 // was resumed later would act on old readings.
-fn apply_until_signal(sheet: Sheet) {
+fn apply_until_signal(sheet: Sheet, timeout: Duration) {
   sockets.receive_signals([:int, :term, :hup, :tstp], signals => {
-    var received: unix.SignalKind? = none
-    var outcome: Stop? = none
-    job.apply(sheet, () => {
-      received = signals.next(wait: 0s)
-      received is not none
-    }) catch stop {
-      outcome = stop
-    }
+    with Interrupt = FirstSignal {} {
+      var outcome: Stop? = none
+      tasks.cancel_when(
+        () => job.apply(sheet, () => first_signal(signals) is not none),
+        () => outwait_last_change(signals, timeout),
+      ) catch stop {
+        outcome = stop
+      }
 
-    if (received else signals.next(wait: 0s)) is some(signal) { Signals.exit_with_signal(signal) }
-    if outcome is some(stop) { fail stop }
+      if first_signal(signals) is some(signal) { Signals.exit_with_signal(signal) }
+      if outcome is some(stop) { fail stop }
+    }
   })
+}
+
+// Returns once a signal has come, and the change in hand has had the time to be written, read back
+// and printed. A run that's still going by then is stuck on output that nobody is reading.
+fn outwait_last_change(signals: sockets.SignalQueue, timeout: Duration) {
+  while first_signal(signals) is none {
+    if tasks.sleep(100ms) is not :woke { return }
+  }
+
+  _ = tasks.sleep(timeout * 3)
+}
+
+// The queue gives a signal only once, but two tasks ask about it. Neither waits on the queue, where
+// it could take a signal without the other knowing yet.
+fn first_signal(signals: sockets.SignalQueue) -> unix.SignalKind? {
+  Interrupt.remember(signals.next(wait: 0s))
+}
+
+shared port Interrupt = FirstSignal { remember }
+
+type FirstSignal { signal: unix.SignalKind? = none }
+
+fn FirstSignal.remember(edit self, arrived: unix.SignalKind?) -> unix.SignalKind? {
+  @signal = @signal else arrived
+  @signal
 }
 
 fn simulate_drive(file: cli.File, options: Simulate) {

@@ -177,6 +177,7 @@ with open("/dev/full", "w") as full:
 assert drive.writes == []
 
 # Each signal ends a run whose output nobody is reading, whichever line that holds up.
+signal.signal(signal.SIGHUP, signal.SIG_DFL)  # This script may itself be under nohup.
 stalled = []
 for sign in [signal.SIGINT, signal.SIGTERM, signal.SIGHUP, signal.SIGTSTP]:
     for count in range(3):

@@ -28,6 +28,12 @@ expect_text err 'no such file or folder'
 expect_exit 0 "$PROGRAM" --help
 expect_text out usage
 
+# Lost output has the same exit code, whatever was to be printed.
+for words in 'check approved' --help; do
+  expect_exit 3 sh -c '"$PROGRAM" $1 > /dev/full' sh "$words"
+  expect_text err "the output can't be written"
+done
+
 # A path that isn't a console is left as it was.
 expect_exit 3 "$PROGRAM" plan approved missing
 expect_text err 'missing: no such file or folder'

@@ -25,6 +25,12 @@ claim never uses Wire.send except [Session.start, Drive]
 // Only these two can say that a drive matches.
 claim never uses report.success except [job.preview, job.apply]
 
+// Any other way of printing would end the program with its own exit code if the output were lost,
+// and could hold a line back until just before a write. cli.report is only given mistakes, which go
+// to standard error.
+claim never uses Stdout except [io.write_stdout, cli.read, cli.report]
+claim before cli.report(mistake) { mistake.reason is not :help }
+
 // Brings a motor drive's settings to the approved values, in an order that keeps their limits.
 data Options { command: Command }
 

@@ -26,8 +26,8 @@ claim never uses Wire.send except [Session.start, Drive]
 claim never uses report.success except [job.preview, job.apply]
 
 // Any other way of printing would end the program with its own exit code if the output were lost,
-// and could hold a line back until just before a write. cli.report is only given mistakes, which go
-// to standard error.
+// and could hold a line back until just before a write. cli is left only the mistakes, which go to
+// standard error.
 claim never uses Stdout except [io.write_stdout, cli.read, cli.report]
 claim before cli.report(mistake) { mistake.reason is not :help }
 
@@ -85,7 +85,11 @@ fn load(file: cli.File) -> Sheet {
 
 fn check_file(sheet: Sheet) {
   approved = sheet.targets.size.with_noun("approved value", "approved values")
-  Console.print("The file has {approved} and {sheet.limits.size.with_noun("limit", "limits")}.")
+  print("The file has {approved} and {sheet.limits.size.with_noun("limit", "limits")}.")
+}
+
+fn print(text: Str) {
+  report.say(text) catch stop { fail Failure { trouble: :io, message: stop.describe() } }
 }
 
 type Work = preview | apply
@@ -175,11 +179,19 @@ fn run(command: Command) {
   }
 }
 
-fn main() -> u8 {
-  options = cli.read<Options>("driveset") catch e { return cli.report(e) }
-  run(options.command) catch failure {
+fn exit_code_of(work: fn() fails Failure) -> u8 {
+  work() catch failure {
     return io.report(failure.trouble.exit_code, "driveset: {system.unquoted_line(failure.message)}")
   }
 
   0
+}
+
+fn main() -> u8 {
+  options = cli.read<Options>("driveset", prints_help: false) catch e {
+    if e.reason is not :help { return cli.report(e) }
+    return exit_code_of(() => print(e.help.map(line => "{line}").join("\n")))
+  }
+
+  exit_code_of(() => run(options.command))
 }

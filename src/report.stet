@@ -48,6 +48,6 @@ fn shown(listed: Values, name: Str) -> Text { listed.get(name).map(values.show) 
 
 // This isn't buffered. A buffer would be written at the next wait, and could stall there, between
 // the check of the motor and the write that relies on it.
-fn say(line: Str) {
+pub fn say(line: Str) {
   io.write_stdout("{line}\n") catch _ { fail Stop.output_lost }
 }

@@ -24,6 +24,11 @@ test "a file from a Windows editor" {
   expect parse("\u{feff}set a = 1\r\nwatch b\r\n").names() == ["a", "b"]
 }
 
+test "a comment that ends in a lone CR doesn't hide the limit after it" {
+  expect complaint("set a = 5 # rpm\rwatch b\rlimit a <= b\r")
+    == "1: a line has to end with LF or CR LF"
+}
+
 test "a mistake is refused, with its line" {
   expect complaint("\nsett a = 1") == "2: expected set, watch or limit"
   expect complaint("set 1a = 1") == "1: expected a setting's name"

@@ -29,6 +29,21 @@ test "a comment that ends in a lone CR doesn't hide the limit after it" {
     == "1: a line has to end with LF or CR LF"
 }
 
+// Every line break that Unicode has.
+fn any_line_break() -> Str {
+  each("\n", "\r\n", "\r", "\u{b}", "\u{c}", "\u{85}", "\u{2028}", "\u{2029}")
+}
+
+test "however its lines end, a file is read whole or else refused" {
+  var text = ""
+  for line in ["set a = 1", "set b = 2", "limit a < b"] {
+    text.add("{line}{each("", " # why")}{any_line_break()}")
+  }
+
+  sheet = parse(text) catch _ { return }
+  expect sheet.names() == ["a", "b"] and sheet.limits.size == 1
+}
+
 test "a mistake is refused, with its line" {
   expect complaint("\nsett a = 1") == "2: expected set, watch or limit"
   expect complaint("set 1a = 1") == "1: expected a setting's name"

@@ -61,6 +61,13 @@ test "a mistake in a drive file is refused, with its line" {
     == "3: each of a drive's settings needs a value to start with"
 }
 
+test "a drive file's lines can't hide in a comment either" {
+  first = each("set c = 1", "writing a resets a to 1")
+  ending = each("\r", "\u{b}", "\u{c}", "\u{85}", "\u{2028}", "\u{2029}")
+  expect complaint("set a = 1\n{first} # why{ending}set b = 1")
+    == "2: a line has to end with LF or CR LF"
+}
+
 test "any bytes can be typed" (typed: List<u8>) {
   var drive = new_drive()
   _ = drive.receive(typed)

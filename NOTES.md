@@ -16,6 +16,7 @@ None.
 
 ## Other rules that a user would notice
 - A file is refused if it has no `set` line, or if its own values break one of its limits, as written or once rounded.
+- Lines end with LF or CR LF. A file with any other line break inside a line, such as a lone CR, is refused.
 - If the first reading breaks limits that no needed change names, `plan` and `apply` give all of those, in the file's order, and exit 1 with no plan and no writes. That comes before "no safe order" and before a running motor, and no side effect is counted on to mend them.
 - After a change, every limit that names the setting has to hold, even one that was broken before. If no single change can mend it, there's no safe order.
 - If a side effect breaks a limit that no needed change names, the other changes go on. If it's still broken after them, the run ends with exit code 1.

@@ -23,7 +23,7 @@ type Draft {
 
 pub fn parse(text: Str) -> Sheet {
   var draft = Draft {}, limit_lines = List<Int>()
-  for index, line in text.trim_prefix(byte_order_mark).lines() {
+  for index, line in split_lines(text) {
     var s = scan.new(line, scan.Comments { line: "#" })
     if s.skip_to_token() is none { continue }
     read_declaration(edit s, edit draft) catch e {
@@ -43,6 +43,21 @@ pub fn parse(text: Str) -> Sheet {
   }
 
   Sheet.new(draft.targets, draft.watched, draft.limits)
+}
+
+// Refuses any other line break. An editor may show one as a new line, which a comment would
+// swallow.
+pub fn split_lines(text: Str) -> List<Str> {
+  lines = text.trim_prefix(byte_order_mark).lines()
+  if lines.find_where(line => line.trim().char_list().any(is_line_break)) is some(index) {
+    fail BadLine { number: index + 1, message: "a line has to end with LF or CR LF" }
+  }
+
+  lines
+}
+
+fn is_line_break(char: Char) -> Bool {
+  char is '\r' | '\u{b}' | '\u{c}' | '\u{85}' | '\u{2028}' | '\u{2029}'
 }
 
 fn check_limit(limit: Limit, names: Set<Text>, approved: Values, rounded: Values) {

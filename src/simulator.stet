@@ -23,7 +23,7 @@ pub type Simulator {
 // A drive file is a settings file whose values are the ones that the drive starts with. It may also
 // have lines such as `writing motor_type resets motor_current to 100`.
 pub fn parse(text: Str) -> Simulator {
-  lines = text.lines()
+  lines = sheet_file.split_lines(text)
   sheet = sheet_file.parse(lines.map(line => if is_reset(line) { "" } else { line }).join("\n"))
   if not sheet.watched.is_empty() {
     index = lines.find_where(is_watch) else panic("a watched setting has a line")

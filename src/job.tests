@@ -272,6 +272,13 @@ test "a setting that's reset as a side effect is restored, and every side effect
     """
 }
 
+test "a side effect that takes a setting's number away is reported" {
+  Drive.list.answer_next(:ok(Map.of_pairs([("mode", 1), ("boost", 7)])))
+  Drive.drive = simulator.parse("set mode = 1")
+  apply_file("set mode = 2")
+  expect printed().contains("  boost changed too: was 7, now reads nothing\n")
+}
+
 test "a reset changes the order of what's left" {
   Drive.drive =
     simulator.parse("set mode = 1\nset low = 1\nset high = 9\nwriting mode resets high to 2")

@@ -26,7 +26,7 @@ None.
 - If the drive stores something other than the approved value or its declared rounding, that setting is sent again only if it's reset later. The other changes go on, and the run ends with exit code 1.
 - A write that the drive refuses is read back, and ends the run. So does a write whose answer is lost, without the reading, and the message names that setting.
 - A run gives up on a setting that's wrong again after N + 2 writes, where N settings have been seen to change other approved ones.
-- A side effect on a setting that isn't in the file is reported, and isn't undone. Settings that aren't numbers are ignored.
+- A side effect on a setting that isn't in the file is reported, and isn't undone. Settings that aren't numbers are ignored, except that a number which comes or goes is reported.
 - Limits that link three or more changing settings can need a search. It gives up after 100,000 tries and says so.
 - Enter is pressed only once the drive has echoed the whole command correctly. A half-typed line at the console is dropped.
 - The console is locked with flock for the whole run, and a second run is refused at once. Its speed is left as it was, and it's left in raw mode.

@@ -35,7 +35,7 @@ pub fn change(target: Target, before: Values, after: Values) {
   }
 
   say("{name}: was {shown(before, name)}, now reads {shown(after, name)}{remark}")
-  for other, _ in after {
+  for other in after.keys() + before.keys().filter(listed => not after.has(listed)) {
     if other != name and before.get(other) != after.get(other) {
       say("  {other} changed too: was {shown(before, other)}, now reads {shown(after, other)}")
     }

@@ -60,7 +60,7 @@ These hold for any settings and any answers from the drive. The numbers are thos
 - A setting that needs a stopped motor is sent only if the drive last said that the motor was stopped, and nothing has been read, written or printed since (2).
 - A setting that matches is never sent, so a drive that matches receives no writes (3). `plan` never writes.
 - Only approved values are sent, each under its own name, and no setting has two (4). The drive is read again after each one, before the next is sent (5).
-- A command is typed once, and Enter follows only its exact echo. Reading the drive enters only `list` or `status`, and no other code can type on the open console.
+- A command is typed once, a write is never tried again on the same reading, and Enter follows only its exact echo. Reading the drive enters only `list` or `status`, a reading comes from the answer that was just given, and no other code can type on the open console.
 
 **The plan**
 - The plan that `plan` prints has each needed change once and no other, in an order that's safe at every step if each value rounds as declared.

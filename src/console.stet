@@ -42,6 +42,14 @@ pub Session is Drive {
   fn list(self) -> Drive.list {
     claim before Wire.send(bytes) { is_part_of(bytes, "list") }
 
+    // A reading is the drive's own answer to this call, and is never remembered or guessed.
+    claim if result is :ok(listed) {
+      last Session.ask returned answer
+        and last parse_list(parsed) returned read
+        and parsed == answer
+        and identical(read, listed)
+    }
+
     :ok(parse_list(@ask("list"))) catch e { :failed(e) }
   }
 
@@ -56,6 +64,10 @@ pub Session is Drive {
 
   fn set(self, name: Str, value: Value) -> Drive.set {
     claim before Wire.send(bytes) { is_part_of(bytes, "set {name} {values.show(value)}") }
+
+    // It's never tried again, since the reading and the motor's state would no longer be fresh.
+    claim Session.ask.calls.size <= 1
+    claim if result is :accepted { Session.ask returned "OK" }
 
     answer = @ask("set {name} {values.show(value)}") catch e { return :failed(e) }
     if answer == "OK" { return :accepted }

@@ -33,6 +33,9 @@ pub fn open(path: Path) -> Device {
 
 pub Device is Wire {
   fn send(self, bytes: [u8]) -> Wire.send {
+    // Just these bytes are written, and only once. Part of them may have gone even if it fails.
+    claim before Net.write(_, written) { written == bytes and not Net.write called }
+
     match Net.write(@terminal, bytes) {
       :sent => :sent
       :closed | :malformed => :closed

@@ -72,6 +72,9 @@ pub fn apply(sheet: Sheet, should_stop: fn() -> Bool) {
     }
   }
 
+  // That claim sees what's printed on standard output, and nothing is printed anywhere else.
+  claim never uses Log
+
   // The first write is only made to a drive whose limits are within reach.
   claim before Drive.set(_, _) {
     Drive.set called or (last Drive.list returned :ok(values) and is_within_reach(sheet, values))

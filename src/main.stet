@@ -21,6 +21,7 @@ claim never uses Drive.set except [job.apply]
 
 // Nothing else types at the console, where it could make a write of its own.
 claim never uses Wire.send except [Session.start, Drive]
+claim never uses Net.write except [Wire.send, simulator_pty.serve]
 
 // Only these two can say that a drive matches.
 claim never uses report.success except [job.preview, job.apply]
@@ -171,6 +172,11 @@ fn simulate_drive(file: cli.File, options: Simulate) {
 }
 
 fn run(command: Command) {
+  // Only `apply` can write, and neither command succeeds unless its job did.
+  claim if command is not :apply(_, _, _) { job.apply never called }
+  claim if succeeds and command is :apply(_, _, _) { job.apply returned _ }
+  claim if succeeds and command is :plan(_, _, _) { job.preview returned _ }
+
   match command {
     :check(file) => check_file(load(file))
     :plan(file, path, options) => at_console(path, options, load(file), :preview)

@@ -98,6 +98,14 @@ test "any value reaches its own setting, and reads back exactly" (value: Value) 
   expect session.list() is :ok(listed) and listed.get("speed") == value and listed.get("mode") == 1
 }
 
+test "a line of noise in a listing can't change the reading above it" (noise: List<u8>) {
+  session = Session.start(1s)
+  Wire.receive.answer_next(:ok(copy "list".bytes))
+  Wire.receive.answer_next(:ok(concat(["\r\nspeed = 100\r\n", noise, "\r\nmode = 1\r\ndrive> "])))
+  if session.list() is :ok(listed) { expect listed.get("speed") == 100 }
+  expect Wire.drive.writes.is_empty()
+}
+
 test "a console that can't be typed at is a fault" {
   session = Session.start(1s)
   Wire.send.answer_next(:closed)

@@ -19,6 +19,26 @@ test "check accepts a good file" with scenarios {
     == CommandResult { stdout: "The file has 2 approved values and 1 limit.\n" }
 }
 
+// `stet test --thorough` also damages this, so it has every part of the format.
+test "check accepts a mill's file" with scenarios {
+  file = """
+    # Ball mill 2, after its rebuild with a larger motor.
+    set min_speed = 1550
+    set max_speed = 1784, rounds to 10  # rpm
+    set current_limit = 600, rounds up to 25
+    set P1.current = 412.7, needs stop, rounds down to 0.5
+    set trim = -2.5
+
+    watch rated_speed
+
+    limit 0 <= min_speed < max_speed <= 1.2 * rated_speed
+    limit 1.5 * P1.current >= current_limit + 10 > -trim - 1
+    """
+
+  expect run_with_file("check mill", file)
+    == CommandResult { stdout: "The file has 5 approved values and 5 limits.\n" }
+}
+
 test "check names the line of a mistake" with scenarios {
   expect run_with_file("check mill", "set a = 1\nset a = 2\n")
     == refused("mill:2: a is declared twice")

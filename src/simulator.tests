@@ -68,6 +68,18 @@ test "a drive file's lines can't hide in a comment either" {
     == "2: a line has to end with LF or CR LF"
 }
 
+test "a drive file with any text put in it is read or refused" (at: Size, damage: Text) {
+  file = "set a = 9, rounds to 2.5\nset b = 1, needs stop # c\nlimit b < a\nwriting b resets a to 5"
+  cut = at % (file.size + 1)
+  text = "{file[..cut]}{damage}{each("", "\nwatch c\n")}{file[cut..]}"
+  var drive = parse(text) catch e {
+    expect 1 <= e.number <= text.lines().size
+    return
+  }
+
+  expect drive.receive("set b 2\rlist\r").ends_with(prompt)
+}
+
 test "any bytes can be typed" (typed: List<u8>) {
   var drive = new_drive()
   _ = drive.receive(typed)

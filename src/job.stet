@@ -226,6 +226,7 @@ fn send(target: Target, limits: [Limit], values: Values, motor: Motor) -> Text? 
   proved require not matches(target, values) and keeps_limits(target, limits, values)
   proved require motor is :stopped or not target.needs_stop
   claim every safety.objection returned objection { objection is none }
+  claim before Drive.set(_, _) { safety.objection called }
 
   // Only the drive can keep the value from being accepted.
   claim if every Drive.set returned answer { answer is :accepted } { succeeds and result is none }

@@ -1,7 +1,10 @@
 # Notes
 
 ## Open questions about the spec
-None.
+1. **Should each reading be taken twice?** Today it's taken once, so line noise that turns 1700 into 1780 can give "The drive matches the file", or let through a write that breaks a limit. Requiring two listings to agree would catch that. It would double the reading time, and need a rule for watched values that drift.
+2. **Does a side effect that has been seen count as breaking a limit?** Today only the value that's sent is judged. If writing `a` resets `b` below its limit and writing `b` resets `a`, the limit is broken four times before the run gives up. The last message names the resets, and not the limit that's left broken. The alternative is never to repeat such a write, which would stop some runs that now succeed.
+3. **How old may "the last values read" be?** Today they don't expire. If a pager or Ctrl-S holds up the output, the next write relies on the reading from before the pause, though the motor is asked about afresh. The alternative is to read again, or to stop, after a pause longer than the timeout.
+4. **May a change leave a limit broken that was broken already?** Today it may not, so with `a + b >= 10` and both at 0, raising both to 6 has no safe order. The alternative is to allow a change that brings the limit closer to holding.
 
 ## Rules that must always hold
 1. No change is sent that would break a declared limit, given the last values read. That goes for the value as it's typed, and as it's declared to be rounded.

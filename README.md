@@ -80,13 +80,16 @@ These hold for any settings and any answers from the drive. The numbers are thos
 
 ## What's only tested
 - That a safe order is found if there is one, by comparison with trying every order.
-- That `set` and `limit` lines mean what they say, by comparison with plain arithmetic, and that a file which breaks its own limits is refused.
+- That `set` and `limit` lines mean what they say, by comparison with plain arithmetic, that no line is lost in a comment, and that a file which breaks its own limits is refused.
 - That numbers are typed and read back exactly, and that the drive's answers are understood.
 - That the lines of a printed plan are the writes that `apply` then makes on a drive with no surprises.
 - The exit codes, which reason is given for refusing a drive, and which limits it lists.
+- That once the motor is seen to run, no other change goes ahead of one that needs it stopped.
+- That no write begins after a signal, and that a signal ends a run whose output isn't being read.
+- That every side effect on a number is reported.
 - That resets are overcome, that a new plan has all the changes that are left, and that settings which reset each other end the run.
 - That line noise, half-typed commands, stale answers, signals and a second run cause no wrong write, on real pseudo-terminals.
 - Size: a chain of 1,000 linked settings takes about a second on the simulated drive.
 
 ## What it can't promise
-The motor could start, or someone could use the drive's keypad, between a reading and the write that follows it. Only the drive's own interlock closes that gap. And a side effect isn't known until it has happened, so it can leave a limit broken until a later write mends it, or the run stops. Noise that turns a digit of a reading into another digit can't be noticed, since the console has no checksum.
+The motor could start, or someone could use the drive's keypad, between a reading and the write that follows it. Only the drive's own interlock closes that gap. And side effects aren't planned for, even once they've been seen, so one can leave a limit broken until a later write mends it, or the run stops. Noise that changes or drops a digit of a reading isn't noticed, since the console has no checksum and each reading is taken once.

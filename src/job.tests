@@ -8,6 +8,7 @@ import ./values { Number, Value }
 type Bench {
   drive: Simulator = simulator.parse(""),
   motor_starts_after: Text = "",  // a setting whose write is followed by someone starting the motor
+  locked: Text = "",              // a setting whose writes are refused
   commands: List<Text> = [],
 }
 
@@ -24,6 +25,7 @@ Bench is Drive {
 
   fn set(edit self, name: Str, value: Value) -> Drive.set {
     @commands.push("set")
+    if name == @locked { return :refused("locked") }
     answer = @drive.receive("set {name} {values.show(value)}\r")
     if name == @motor_starts_after { @drive.motor = :running }
     if answer.contains("\nOK") { :accepted } else { :refused("no") }
@@ -183,26 +185,78 @@ test "a side effect isn't counted on to mend a limit" {
   expect_refused("set a = 2\nwatch b\nlimit b >= 2", "the drive breaks b >= 2")
 }
 
-test "a limit that a side effect breaks is reported once the other changes are made" {
-  Drive.drive = simulator.parse("""
+const new_motor_file: Str = """
+  set motor_type = 3
+  set max_speed = 1780
+  set accel_time = 45
+  watch rated_speed
+  limit max_speed <= 1.2 * rated_speed
+  """
+
+const overspeed: Str = "the drive breaks max_speed <= 1.2 * rated_speed"
+
+// A drive that resets rated_speed to this value when motor_type is written.
+fn old_motor(rated_speed: Value = 990) -> Simulator {
+  simulator.parse("""
     set motor_type = 1
     set max_speed = 1780
     set accel_time = 30
     set rated_speed = 1490
-    writing motor_type resets rated_speed to 990
+    writing motor_type resets rated_speed to {rated_speed}
+    """)
+}
+
+test "a limit that a side effect breaks is reported once the other changes are made" {
+  Drive.drive = old_motor()
+  preview_of(new_motor_file)
+  expect message_of(() => apply_file(new_motor_file)) == overspeed
+  expect written() == "motor_type accel_time"
+}
+
+test "such a limit is also reported if a later change is refused" {
+  Drive.drive = old_motor()
+  Drive.locked = "accel_time"
+  expect message_of(() => apply_file(new_motor_file))
+    == "the drive refused accel_time: locked, and {overspeed}"
+}
+
+test "such a limit is also reported if the motor starts" {
+  Drive.drive = old_motor()
+  Drive.motor_starts_after = "motor_type"
+  expect message_of(() => apply_file(new_motor_file.replace("= 45", "= 45, needs stop")))
+    == "the motor has to be stopped to change accel_time, and {overspeed}"
+  expect written() == "motor_type"
+}
+
+test "such a limit is also reported after a request to stop" {
+  (rated_speed, ending) = each((Value(990), ", and {overspeed}"), (Value(1490), ""))
+  Drive.drive = old_motor(rated_speed)
+  sheet = sheet_file.parse(new_motor_file)
+  expect message_of(() => apply(sheet, () => not Drive.drive.writes.is_empty()))
+    == "interrupted before the next change{ending}"
+  expect written() == "motor_type"
+}
+
+test "such a limit is also reported when settings that reset each other are given up on" {
+  Drive.drive = simulator.parse("""
+    set max_speed = 1500
+    set control_mode = 1
+    set min_speed = 900
+    writing control_mode resets max_speed to 500
+    writing max_speed resets control_mode to 1
     """)
 
   file = """
-    set motor_type = 3
     set max_speed = 1780
-    set accel_time = 45
-    watch rated_speed
-    limit max_speed <= 1.2 * rated_speed
+    set control_mode = 2
+    set min_speed = 900
+    limit min_speed <= max_speed
     """
 
-  preview_of(file)
-  expect message_of(() => apply_file(file)) == "the drive breaks max_speed <= 1.2 * rated_speed"
-  expect written() == "motor_type accel_time"
+  expect message_of(() => apply_file(file))
+    == "gave up on max_speed, which other writes keep resetting"
+      + ", and the drive breaks min_speed <= max_speed"
+  expect Drive.set.calls.size == 8
 }
 
 test "a running motor is no obstacle if what needs it stopped matches" {

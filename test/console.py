@@ -18,6 +18,7 @@ class Drive:
         self.writes = []
         self.listings = 0
         self.motor = "stopped"
+        self.locked = None
         self.on_write, self.echo, self.line = on_write, echo, line
         self.master, self.console = os.openpty()
         self.path = os.ttyname(self.console)
@@ -44,6 +45,8 @@ class Drive:
         if words == ["status"]:
             return [f"motor {self.motor}"]
         _, name, value = words
+        if name == self.locked:
+            return ["ERR locked"]
         self.values[name] = value
         self.writes.append(f"{name}={value}")
         self.on_write(self)
@@ -64,6 +67,11 @@ def finish(run, code, message=""):
         run.kill()
     assert run.returncode == code and message in err, (run.returncode, out, err)
     return out
+
+
+def expect_ending(run, code, message):
+    _, err = run.communicate(timeout=30)
+    assert (run.returncode, err) == (code, f"driveset: {message}\n"), (run.returncode, err)
 
 
 class SlowStatusDrive(Drive):
@@ -207,3 +215,36 @@ for _ in range(2):
 drive.motor = "stopped"
 finish(start(drive), 0)
 assert drive.writes == ["high=20", "low=10"], drive.writes
+
+# Whatever ends a run after a write, its message names the limit that's left broken.
+with open("approved", "w") as file:
+    file.write("set motor_type = 3\nset max_speed = 1780\nset accel_time = 45\n")
+    file.write("watch rated_speed\nlimit max_speed <= 1.2 * rated_speed\n")
+overspeed = ", and the drive breaks max_speed <= 1.2 * rated_speed"
+
+
+def old_motor(then=lambda: None):
+    """Returns a drive on which a write resets rated_speed, and calls `then` before it's answered."""
+    drive = Drive(on_write=lambda drive: (drive.values.update(rated_speed=990), then()))
+    drive.values = dict(motor_type=1, max_speed=1780, accel_time=30, rated_speed=1490)
+    return drive
+
+
+drive = old_motor()
+drive.locked = "accel_time"
+expect_ending(start(drive), 1, "the drive refused accel_time: locked" + overspeed)
+
+started = threading.Event()
+drive = old_motor(lambda: (started.wait(30), run.send_signal(signal.SIGINT), time.sleep(0.5)))
+run = start(drive)
+started.set()
+expect_ending(run, -signal.SIGINT, "interrupted before the next change" + overspeed)
+assert drive.writes == ["motor_type=3"], drive.writes
+
+_, pipe = os.pipe()
+drive = old_motor(lambda: fill(pipe))
+run = start(drive, "--timeout", "1s", stdout=pipe)
+wait_until(lambda: drive.listings == 2)
+run.send_signal(signal.SIGTERM)
+expect_ending(run, -signal.SIGTERM, "the output can't be written" + overspeed)
+assert drive.writes == ["motor_type=3"], drive.writes

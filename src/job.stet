@@ -123,6 +123,12 @@ pub fn apply(sheet: Sheet, should_stop: fn() -> Bool) {
     Drive.list.calls.size == Drive.set.calls.size + 1 and is_last_reading_approved(sheet)
   }
 
+  // If it fails once it has written, and has read each write back, its reason for stopping names
+  // every limit that the last whole reading breaks.
+  claim if fails stop {
+    not Drive.set called or not is_each_write_read_back() or names_what_is_left_broken(stop, sheet)
+  }
+
   var values = read_values(sheet), history = History.new()
   spec first = values
   prove Drive.list.calls.first()?.result is some(:ok(listed)) and identical(listed, first)

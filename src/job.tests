@@ -434,6 +434,10 @@ type Judge {
   writes_until_start: Int = 0,
   is_read_back: Bool = false,
   log: List<Text> = [],  // each write, as `k1: 3 -> 7`
+  last_listed: List<Knob> = [],
+  commands: Int = 0,
+  silent_at: Int? = none,  // the number of a command whose answer is lost
+  refuses_at: Int? = none,
 }
 
 fn Knob.stored(self) -> Int { @approved - @approved % @step }
@@ -451,15 +455,23 @@ fn Link.holds(self, knobs: [Knob]) -> Bool { knobs[@low].value + @gap <= knobs[@
 
 fn Link.text(self) -> Text { "k{@low} + {@gap} <= k{@high}" }
 
+fn Judge.answers_next_command(edit self) -> Bool {
+  @commands += 1
+  @commands != @silent_at
+}
+
 Judge is Drive {
   fn list(edit self) -> Drive.list {
+    if not @answers_next_command() { return :failed(:silent) }
     @is_read_back = true
+    @last_listed = @knobs
     var listed = Values()
     for at, knob in @knobs { listed["k{at}"] = Number(knob.value) }
     :ok(listed)
   }
 
-  fn status(self) -> Drive.status {
+  fn status(edit self) -> Drive.status {
+    if not @answers_next_command() { return :failed(:silent) }
     :ok(if @writes_until_start > 0 { :stopped } else { :running })
   }
 
@@ -486,7 +498,8 @@ Judge is Drive {
     @knobs[at].landed = @knobs[at].value
     @writes_until_start -= 1
     @is_read_back = false
-    :accepted
+    if not @answers_next_command() { return :failed(:silent) }
+    if @log.size == @refuses_at { :refused("no") } else { :accepted }
   }
 }
 
@@ -543,6 +556,43 @@ test "whatever a drive rounds or resets, and whenever it starts, it's sent nothi
   }
 
   expect 200 < successes < 800
+}
+
+test "whatever stops a run that has written, its message ends with each broken limit, once" {
+  var rng = random.new(6), endings = List<Text>()
+  for _ in 0..4000 {
+    var judge = random_judge(edit rng), turns = 0
+    judge.silent_at = rng.below(30)
+    judge.refuses_at = rng.below(10)
+    if rng.below(4) == 0 { judge.links.append(copy judge.links) }
+    sheet = sheet_file.parse(judge.file())
+    stops_at = rng.below(10)
+    loses_output_at = rng.below(10)
+    Stdout.lost = false
+    message = with Drive = edit judge {
+      message_of(() => apply(sheet, () => {
+        turns += 1
+        Stdout.lost = turns == loses_output_at
+        turns == stops_at
+      }))
+    }
+
+    if judge.log.is_empty() { continue }
+    var broken = List<Text>()
+    for link in judge.links {
+      if judge.is_read_back and not link.holds(judge.last_listed) {
+        broken.push_unique("the drive breaks {link.text()}")
+      }
+    }
+
+    expect message.count("the drive breaks") == broken.size
+    expect message.ends_with(broken.join(", and "))
+    if not broken.is_empty() { endings.push(message) }
+  }
+
+  for reason in ["interrupted", "answer", "keep", "refused", "motor", "output", "no safe order"] {
+    expect endings.any(message => message.contains(reason))
+  }
 }
 
 // A drive that rounds as declared, has no side effects, and whose motor stays as it is.

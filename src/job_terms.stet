@@ -65,6 +65,19 @@ spec fn is_last_reading_approved(sheet: Sheet) -> Bool {
   last Drive.list returned :ok(values) and is_approved(sheet, values)
 }
 
+spec fn is_each_write_read_back() -> Bool {
+  after Drive.set returned _ { read_values returned _ }
+}
+
+// It says so of each reading that no other follows, which leaves out one that failed.
+spec fn names_what_is_left_broken(stop: Stop, sheet: Sheet) -> Bool {
+  after read_values returned values {
+    read_values returned _ or every limit in sheet.limits {
+      is_kept(limit, values, none) or stop.says_broken(limit.text)
+    }
+  }
+}
+
 // The drive last said "stopped", and nothing has been read, written or printed since.
 spec fn is_motor_freshly_stopped() -> Bool {
   last Drive.status returned :ok(:stopped)

@@ -35,6 +35,10 @@ pub fn Stop.describe(self) -> Text {
   }
 }
 
+pub spec fn Stop.says_broken(self, limit: Str) -> Bool {
+  self is :mismatch(_, broken_limits) and broken_limits.has(limit)
+}
+
 // Whether the trouble is in reaching the drive or the user, and not in the drive's state.
 pub fn Stop.is_io(self) -> Bool {
   claim if self is :fault(_) | :output_lost { result }

@@ -101,7 +101,7 @@ pub fn apply(sheet: Sheet, should_stop: fn() -> Bool) {
   claim every start: Values {
     every motor: Motor {
       if is_found_as(start, motor) and is_ready(sheet, start, motor) and is_steady(sheet) {
-        succeeds or fails :interrupted or fails :output_lost
+        if fails stop { stop.reason() is :interrupted | :output_lost }
       }
     }
   }
@@ -143,69 +143,81 @@ pub fn apply(sheet: Sheet, should_stop: fn() -> Bool) {
   var moves = first_plan(sheet, values)
   check_motor(moves)
   if not moves.is_empty() { report.plan("Plan", moves, values) }
-  while not moves.is_empty() {
-    invariant last Drive.list returned :ok(listed) and identical(listed, values)
 
-    // What's left of the plan is always safe from the last reading.
-    invariant is_safe_plan(moves, sheet, values)
-    invariant Drive.set called
-      or moves.is_empty()
-      or (last report.plan(_, printed, _) returned _
-        and printed == moves
-        and is_full_plan(moves, sheet, values))
+  {
+    while not moves.is_empty() {
+      invariant last Drive.list returned :ok(listed) and identical(listed, values)
 
-    // The rest is about a steady drive, which stays on course from its first reading to its last.
-    invariant Drive.list.calls.size == Drive.set.calls.size + 1
-    invariant Drive.list.calls[0].result is some(:ok(listed)) and identical(listed, first)
-    invariant Drive.list.calls[Drive.list.calls.size - 1].result is some(:ok(listed))
-      and identical(listed, values)
-    invariant if is_steady(sheet) { is_on_course(moves, sheet, values) }
-    invariant if is_steady(sheet) and not motor_allows(sheet, values, :running) {
-      not motor_allows(sheet, first, :running)
-    }
+      // What's left of the plan is always safe from the last reading.
+      invariant is_safe_plan(moves, sheet, values)
+      invariant Drive.set called
+        or moves.is_empty()
+        or (last report.plan(_, printed, _) returned _
+          and printed == moves
+          and is_full_plan(moves, sheet, values))
 
-    invariant not is_steady(sheet)
-      or every Drive.set(name, _) returned _ {
-        every move in moves { move.target.name != name }
+      // The rest is about a steady drive, which stays on course from its first reading to its last.
+      invariant Drive.list.calls.size == Drive.set.calls.size + 1
+      invariant Drive.list.calls[0].result is some(:ok(listed)) and identical(listed, first)
+      invariant Drive.list.calls[Drive.list.calls.size - 1].result is some(:ok(listed))
+        and identical(listed, values)
+      invariant if is_steady(sheet) { is_on_course(moves, sheet, values) }
+      invariant if is_steady(sheet) and not motor_allows(sheet, values, :running) {
+        not motor_allows(sheet, first, :running)
       }
 
-    // The motor may start at any time, so it's asked about afresh for each write.
-    motor = read_motor()
-    if should_stop() { fail Stop.interrupted }
-    hold_for_motor(moves, motor)
-    proof first_move_is_allowed(moves, sheet, values)
-    spec planned = moves
-    move = moves.remove(0)
-    target = move.target
-    refusal = send(target, sheet.limits, values, motor)
-    before = values
-    values = read_values(sheet) catch stop { fail Stop.unconfirmed(target.name, stop) }
+      invariant not is_steady(sheet)
+        or every Drive.set(name, _) returned _ {
+          every move in moves { move.target.name != name }
+        }
 
-    // On a steady drive, the last two readings differ by just this move.
-    proof {
-      spec turn = Drive.set.calls.size
-      prove Drive.set.calls[turn - 1].args.name == target.name
-      prove Drive.list.calls[turn - 1].result is some(:ok(listed)) and identical(listed, before)
-      prove Drive.list.calls[turn].result is some(:ok(listed)) and identical(listed, values)
-      prove sheet.targets.has(target)
-      prove if is_steady(sheet) { is_on_course(planned, sheet, before) }
-      prove if is_steady(sheet) { move.lands_on == target.rounded }
-      prove if is_steady(sheet) { has_landed(move, sheet, before, values) }
-      if is_steady(sheet) { stays_on_course(planned, sheet, before, values) }
+      // The motor may start at any time, so it's asked about afresh for each write.
+      motor = read_motor()
+      if should_stop() { fail Stop.interrupted }
+      hold_for_motor(moves, motor)
+      proof first_move_is_allowed(moves, sheet, values)
+      spec planned = moves
+      move = moves.remove(0)
+      target = move.target
+      refusal = send(target, sheet.limits, values, motor)
+      before = read_back(target, sheet, edit values)
+
+      // On a steady drive, the last two readings differ by just this move.
+      proof {
+        spec turn = Drive.set.calls.size
+        prove Drive.set.calls[turn - 1].args.name == target.name
+        prove Drive.list.calls[turn - 1].result is some(:ok(listed)) and identical(listed, before)
+        prove Drive.list.calls[turn].result is some(:ok(listed)) and identical(listed, values)
+        prove sheet.targets.has(target)
+        prove if is_steady(sheet) { is_on_course(planned, sheet, before) }
+        prove if is_steady(sheet) { move.lands_on == target.rounded }
+        prove if is_steady(sheet) { has_landed(move, sheet, before, values) }
+        if is_steady(sheet) { stays_on_course(planned, sheet, before, values) }
+      }
+
+      history.record(target.name, sheet.targets, before, values)
+      report.change(target, before, values)
+      if refusal is some(reason) { fail Stop.refused(target.name, reason) }
+
+      if went_as_planned(move, sheet, before, values) {
+        proof rest_is_safe(planned, sheet, before, values)
+      } else {
+        replan(edit moves, sheet, values, history)
+      }
     }
 
-    report.change(target, before, values)
-    if refusal is some(reason) { fail Stop.refused(target.name, reason) }
-
-    history.record(target.name, sheet.targets, before, values)
-    if went_as_planned(move, sheet, before, values) {
-      proof rest_is_safe(planned, sheet, before, values)
-    } else {
-      replan(edit moves, sheet, values, history)
-    }
+    confirm(sheet, values)
+  } catch stop {
+    // Nothing has been written, or else the last reading is from before the last write.
+    if history.is_blank() or stop is :unconfirmed(_, _) { fail stop }
+    fail stop.with_broken(broken_limits(sheet, values))
   }
+}
 
-  confirm(sheet, values)
+// Takes a new reading after a write, and returns the one that it replaces.
+fn read_back(target: Target, sheet: Sheet, edit values: Values) -> Values {
+  after = read_values(sheet) catch stop { fail Stop.unconfirmed(target.name, stop) }
+  replace(edit values, after)
 }
 
 fn went_as_planned(move: Move, sheet: Sheet, before: Values, after: Values) -> Bool {
@@ -313,12 +325,18 @@ fn confirm(sheet: Sheet, values: Values) {
   claim if is_approved(sheet, values) { succeeds or fails :output_lost }
 
   unmet = sheet.targets.filter(target => not safety.is_met(target, values))
-  broken = sheet.limits.filter(limit => not limit.holds(values))
+  broken = broken_limits(sheet, values)
   if not unmet.is_empty() or not broken.is_empty() {
-    fail Stop.mismatch(unmet.map(target => copy target.name), broken.map(limit => copy limit.text))
+    fail Stop.mismatch(unmet.map(target => copy target.name), broken)
   }
 
   report.success()
+}
+
+fn broken_limits(sheet: Sheet, values: Values) -> List<Text> {
+  proved require has_every_setting(sheet, values)
+
+  sheet.limits.filter(limit => not limit.holds(values)).map(limit => copy limit.text)
 }
 
 fn read_values(sheet: Sheet) -> Values {

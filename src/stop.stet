@@ -13,6 +13,17 @@ pub type Stop =
   | mismatch(settings: List<Text>, broken_limits: List<Text>)
   | interrupted
   | output_lost
+  | left_broken(cause: Stop, broken_limits: List<Text>)
+
+// Adds the limits that the drive is left breaking, each once. A mismatch has its own place for
+// them.
+pub fn Stop.with_broken(take self, limits: [Text]) -> Stop {
+  claim every limit in limits { result.says_broken(limit) }
+
+  distinct = Set.of(limits).keys()
+  if self is :mismatch(settings, _) { return :mismatch(settings, distinct) }
+  if limits.is_empty() { self } else { :left_broken(self, distinct) }
+}
 
 pub fn Stop.describe(self) -> Text {
   match self {
@@ -28,15 +39,28 @@ pub fn Stop.describe(self) -> Text {
     :unconfirmed(setting, cause) => "{setting} may have been written, but {cause.describe()}"
     :mismatch(settings, broken_limits) => {
       unmet = settings.map(name => "the drive didn't keep the approved {name}")
-      (unmet + broken_limits.map(limit => "the drive breaks {limit}")).join(", and ")
+      join_with_broken(unmet, broken_limits)
     }
     :interrupted => "interrupted before the next change"
     :output_lost => "the output can't be written"
+    :left_broken(cause, broken_limits) => join_with_broken([cause.describe()], broken_limits)
   }
 }
 
+fn join_with_broken(take reasons: List<Text>, limits: [Text]) -> Text {
+  (reasons + limits.map(limit => "the drive breaks {limit}")).join(", and ")
+}
+
+// Why the job ended, whatever it left broken.
+pub spec fn Stop.reason(self) -> Stop {
+  if self is :left_broken(cause, _) { cause } else { self }
+}
+
 pub spec fn Stop.says_broken(self, limit: Str) -> Bool {
-  self is :mismatch(_, broken_limits) and broken_limits.has(limit)
+  match self {
+    :mismatch(_, broken_limits) | :left_broken(_, broken_limits) => broken_limits.has(limit)
+    else => false
+  }
 }
 
 // Whether the trouble is in reaching the drive or the user, and not in the drive's state.
@@ -47,6 +71,6 @@ pub fn Stop.is_io(self) -> Bool {
     :fault(_) | :output_lost => true
     :missing(_) | :no_order(_) | :motor_running(_) | :mismatch(_, _) => false
     :keeps_resetting(_) | :refused(_, _) | :interrupted => false
-    :unconfirmed(_, cause) => cause.is_io()
+    :unconfirmed(_, cause) | :left_broken(cause, _) => cause.is_io()
   }
 }

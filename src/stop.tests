@@ -16,6 +16,7 @@ test "the drive's state is told apart from trouble in reaching it, which sets th
 
   trouble: Stop = each(:fault(:silent), :output_lost, :unconfirmed("a", :fault(:closed)))
   expect not state.is_io() and trouble.is_io()
+  expect not state.with_broken(["a < b"]).is_io() and trouble.with_broken(["a < b"]).is_io()
 }
 
 test "a search that gave up isn't reported as having no order" {

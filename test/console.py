@@ -6,6 +6,7 @@ import contextlib
 import os
 import signal
 import subprocess
+import termios
 import threading
 import time
 
@@ -248,3 +249,55 @@ wait_until(lambda: drive.listings == 2)
 run.send_signal(signal.SIGTERM)
 expect_ending(run, -signal.SIGTERM, "the output can't be written" + overspeed)
 assert drive.writes == ["motor_type=3"], drive.writes
+
+# After Ctrl-S has held up the output for longer than the timeout, the drive is read again.
+with open("approved", "w") as file:
+    file.write("set accel_time = 45\nset min_speed = 1550\n")
+    file.write("watch max_speed\nlimit min_speed <= max_speed\n")
+
+
+class PausedDrive(Drive):
+    """Stops its run's terminal for 3 s after one listing, and meanwhile is changed at the keypad."""
+
+    def __init__(self, pauses_after, **keypad):
+        super().__init__()
+        self.values = dict(accel_time=30, min_speed=900, max_speed=1780, fan_speed=1)
+        self.pauses_after, self.keypad = pauses_after, keypad
+        self.screen, self.output = os.openpty()
+        self.run = start(self, "--timeout", "1s", stdout=self.output)
+
+    def answer(self, words):
+        lines = super().answer(words)
+        if words == ["list"] and self.listings == self.pauses_after:
+            termios.tcflow(self.output, termios.TCOOFF)
+            threading.Timer(3, self.go_on).start()
+        return lines
+
+    def go_on(self):
+        self.values.update(self.keypad)
+        termios.tcflow(self.output, termios.TCOON)
+
+    def printed(self):
+        shown = b""
+        while not shown.endswith(b"The drive matches the file.\r\n"):
+            shown += os.read(self.screen, 4096)
+        return shown
+
+
+at_plan = PausedDrive(1, max_speed=1000, accel_time=20)
+harmless = PausedDrive(1, fan_speed=2)
+unpaused = PausedDrive(None)
+lowered = PausedDrive(2, max_speed=1000)
+broken = PausedDrive(2, max_speed=800)
+
+changed = "max_speed changed while the output was held up"
+expect_ending(lowered.run, 1, changed)
+expect_ending(broken.run, 1, changed + ", and the drive breaks min_speed <= max_speed")
+assert lowered.writes == broken.writes == ["accel_time=45"], (lowered.writes, broken.writes)
+expect_ending(at_plan.run, 1, "accel_time, " + changed)
+assert at_plan.writes == [], at_plan.writes
+for drive, listings in [(harmless, 4), (unpaused, 3)]:
+    finish(drive.run, 0)
+    assert drive.writes == ["accel_time=45", "min_speed=1550"], drive.writes
+    assert drive.listings == listings, drive.listings
+assert harmless.printed() == unpaused.printed()

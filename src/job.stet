@@ -52,14 +52,14 @@ pub fn preview(sheet: Sheet) {
   values = read_values(sheet)
   moves = first_plan(sheet, values)
   if moves.is_empty() { return confirm(sheet, values) }
-  report.plan("Plan", moves, values)
+  _ = report.plan("Plan", moves, values)
   check_motor(moves)
 }
 
 // Makes the changes that are needed, and plans again whenever the drive does something unexpected.
 // `should_stop` is asked just before each change is typed, so none begins after a request to stop,
 // and one that has begun is always finished and read back.
-pub fn apply(sheet: Sheet, should_stop: fn() -> Bool) {
+pub fn apply(sheet: Sheet, timeout: Duration, should_stop: fn() -> Bool) {
   // Only an approved value is sent, and only if, going by the last values read, it's needed and it
   // keeps every limit that names it. If it needs a stopped motor, the drive has only just said so.
   claim before Drive.set(name, value) {
@@ -72,8 +72,12 @@ pub fn apply(sheet: Sheet, should_stop: fn() -> Bool) {
     }
   }
 
-  // That claim sees what's printed on standard output, and nothing is printed anywhere else.
+  // Since those values were read, the output hasn't been held up for longer than the timeout.
+  claim before Drive.set(_, _) { not is_reading_stale(timeout) }
+
+  // Those claims see what `say` prints, and nothing is printed any other way.
   claim never uses Log
+  claim never uses Stdout except [report.say]
 
   // The first write is only made to a drive whose limits are within reach.
   claim before Drive.set(_, _) {
@@ -142,7 +146,7 @@ pub fn apply(sheet: Sheet, should_stop: fn() -> Bool) {
 
   var moves = first_plan(sheet, values)
   check_motor(moves)
-  if not moves.is_empty() { report.plan("Plan", moves, values) }
+  if not moves.is_empty() { _ = report.plan("Plan", moves, values) }
 
   {
     while not moves.is_empty() {
@@ -196,7 +200,7 @@ pub fn apply(sheet: Sheet, should_stop: fn() -> Bool) {
       }
 
       history.record(target.name, sheet.targets, before, values)
-      report.change(target, before, values)
+      _ = report.change(target, before, values)
       if refusal is some(reason) { fail Stop.refused(target.name, reason) }
 
       if went_as_planned(move, sheet, before, values) {
@@ -233,7 +237,7 @@ fn replan(edit moves: List<Move>, sheet: Sheet, values: Values, history: History
 
   old_moves = replace(edit moves, plan(sheet, values, history))
   check_motor(moves)
-  if moves != old_moves and not moves.is_empty() { report.plan("New plan", moves, values) }
+  if moves != old_moves and not moves.is_empty() { _ = report.plan("New plan", moves, values) }
 }
 
 // Sends a target's value, and returns the drive's reason if it refuses.

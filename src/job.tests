@@ -1,5 +1,6 @@
 import random
 import system { FakeStdout }
+import tasks
 import ./sheet_file { BadLine }
 import ./simulator { Simulator }
 import ./values { Number, Value }
@@ -61,7 +62,9 @@ test "a preview says what would stop the changes" {
   expect preview_of("set a = 1\nwatch b\nlimit a > b") fails :mismatch([], ["a > b"])
 }
 
-fn apply_file(file: Str) { apply(sheet_file.parse(file), () => false) }
+const timeout = 1s
+
+fn apply_file(file: Str) { apply(sheet_file.parse(file), timeout, () => false) }
 
 fn written() -> Text { Drive.set.calls.map(call => copy call.args.name).join(" ") }
 
@@ -232,7 +235,7 @@ test "such a limit is also reported after a request to stop" {
   (rated_speed, ending) = each((Value(990), ", and {overspeed}"), (Value(1490), ""))
   Drive.drive = old_motor(rated_speed)
   sheet = sheet_file.parse(new_motor_file)
-  expect message_of(() => apply(sheet, () => not Drive.drive.writes.is_empty()))
+  expect message_of(() => apply(sheet, timeout, () => not Drive.drive.writes.is_empty()))
     == "interrupted before the next change{ending}"
   expect written() == "motor_type"
 }
@@ -398,7 +401,7 @@ test "resets that form no loop are always overcome, in any order" {
 test "a request to stop is met between changes" {
   Drive.drive = simulator.parse("set a = 1\nset b = 1")
   sheet = sheet_file.parse("set a = 2\nset b = 2")
-  expect apply(sheet, () => not Drive.drive.writes.is_empty()) fails :interrupted
+  expect apply(sheet, timeout, () => not Drive.drive.writes.is_empty()) fails :interrupted
   expect written() == "a"
   expect printed().ends_with("a: was 1, now reads 2\n")
 }
@@ -407,7 +410,7 @@ test "whichever command a request to stop comes during, no write begins after it
   Drive.drive = simulator.parse("set a = 1\nset b = 1\nset c = 1\nwriting b resets a to 0")
   sheet = sheet_file.parse("set a = 2, needs stop\nset b = 2\nset c = 2")
   request = each(0..16)
-  apply(sheet, () => Drive.commands.size > request) catch :interrupted {}
+  apply(sheet, timeout, () => Drive.commands.size > request) catch :interrupted {}
   expect not Drive.commands[min(request + 1, Drive.commands.size)..].has("set")
   expect Drive.list.calls.size == Drive.set.calls.size + 1
 }
@@ -549,7 +552,7 @@ test "whatever a drive rounds or resets, and whenever it starts, it's sent nothi
   for _ in 0..1000 {
     var judge = random_judge(edit rng)
     sheet = sheet_file.parse(judge.file())
-    with Drive = edit judge { apply(sheet, () => false) } catch _ { continue }
+    with Drive = edit judge { apply(sheet, timeout, () => false) } catch _ { continue }
     expect judge.is_read_back and judge.knobs.all(knob => knob.is_right())
     expect judge.links.all(link => link.holds(judge.knobs))
     successes += 1
@@ -570,7 +573,7 @@ test "whatever stops a run that has written, its message ends with each broken l
     loses_output_at = rng.below(10)
     Stdout.lost = false
     message = with Drive = edit judge {
-      message_of(() => apply(sheet, () => {
+      message_of(() => apply(sheet, timeout, () => {
         turns += 1
         Stdout.lost = turns == loses_output_at
         turns == stops_at
@@ -593,6 +596,88 @@ test "whatever stops a run that has written, its message ends with each broken l
   for reason in ["interrupted", "answer", "keep", "refused", "motor", "output", "no safe order"] {
     expect endings.any(message => message.contains(reason))
   }
+}
+
+// A slow drive, and a reader who holds up some lines of output and may use the keypad meanwhile.
+type Pauses {
+  judge: Judge,
+  rng: random.Rng,
+  held: Duration = 0s,            // since the last listing
+  is_listed_again: Bool = false,  // since the last write
+  changed: List<Text> = [],       // what that listing showed to have changed
+  resumed: Int = 0,               // how many writes followed such a listing
+}
+
+Pauses is Drive {
+  fn list(edit self) -> Drive.list {
+    if @judge.is_read_back {
+      expect @held > timeout
+      @is_listed_again = true
+      differing = List
+        .filled_by(@judge.knobs.size, at => at)
+        .filter(at => @judge.knobs[at].value != @judge.last_listed[at].value)
+      @changed = differing.sorted_by(at => @judge.knobs[at].is_watched).map(at => "k{at}")
+    }
+
+    @held = 0s
+    _ = tasks.sleep(timeout)
+    @judge.list()
+  }
+
+  fn status(edit self) -> Drive.status {
+    _ = tasks.sleep(timeout)
+    @judge.status()
+  }
+
+  fn set(edit self, name: Str, value: Value) -> Drive.set {
+    expect @held <= timeout and @changed.is_empty()
+    if replace(edit @is_listed_again, false) { @resumed += 1 }
+    @judge.set(name, value)
+  }
+}
+
+Pauses is Stdout {
+  fn write(self, _data: [u8]) { panic("all output is unbuffered") }
+
+  fn flush(self) -> Stdout.flush { :done }
+
+  fn write_unbuffered(edit self, _data: [u8], _more_ms: Int) -> Stdout.write_unbuffered {
+    pause = [0s, 0s, 0s, timeout / 2, timeout, timeout + 1ms][@rng.below(6)]
+    _ = tasks.sleep(pause)
+    @held += pause
+    if @held > timeout and @rng.below(3) == 0 {
+      @judge.knobs[@rng.below(@judge.knobs.size)].value = @rng.below(20)
+    }
+
+    :done
+  }
+}
+
+test "a drive is read again just when the pauses since its last reading add up to too long" {
+  var rng = random.new(7), stopped = 0, resumed = 0
+  for seed in 0..2000 {
+    var pauses = Pauses { judge: random_judge(edit rng), rng: random.new(seed) }
+    for edit knob in pauses.judge.knobs { knob.is_watched = rng.below(4) == 0 }
+    file = pauses.judge.file()
+    message = with Drive, Stdout = edit pauses { message_of(() => apply_file(file)) }
+    if not pauses.changed.is_empty() {
+      reason = "{pauses.changed.join(", ")} changed while the output was held up"
+      broken = pauses.judge.links
+        .filter(link => not pauses.judge.log.is_empty() and not link.holds(pauses.judge.knobs))
+        .map(link => ", and the drive breaks {link.text()}")
+      expect message == reason + Set.of(broken).keys().join("")
+      stopped += 1
+    } else if pauses.is_listed_again {
+      // It's only read again for a write, which nothing else can then have stopped.
+      expect message.starts_with("the motor has to be stopped")
+    } else {
+      expect not message.contains("held up")
+    }
+
+    resumed += pauses.resumed
+  }
+
+  expect stopped > 100 and resumed > 100
 }
 
 // A drive that rounds as declared, has no side effects, and whose motor stays as it is.

@@ -78,6 +78,13 @@ spec fn names_what_is_left_broken(stop: Stop, sheet: Sheet) -> Bool {
   }
 }
 
+spec fn time_held_up() -> Duration { report.say.calls.sum(call => call.result else 0s) }
+
+// Since the last reading, the output has been held up for longer than the timeout in all.
+spec fn is_reading_stale(timeout: Duration) -> Bool {
+  not after Drive.list returned _ { Drive.list called or time_held_up() <= timeout }
+}
+
 // The drive last said "stopped", and nothing has been read, written or printed since.
 spec fn is_motor_freshly_stopped() -> Bool {
   last Drive.status returned :ok(:stopped)

@@ -90,7 +90,7 @@ fn check_file(sheet: Sheet) {
 }
 
 fn print(text: Str) {
-  report.say(text) catch stop { fail Failure { trouble: :io, message: stop.describe() } }
+  _ = report.say(text) catch stop { fail Failure { trouble: :io, message: stop.describe() } }
 }
 
 type Work = preview | apply
@@ -128,7 +128,7 @@ fn apply_until_signal(sheet: Sheet, timeout: Duration) {
     with Interrupt = FirstSignal {} {
       var outcome: Stop? = none
       tasks.cancel_when(
-        () => job.apply(sheet, () => first_signal(signals) is not none),
+        () => job.apply(sheet, timeout, () => first_signal(signals) is not none),
         () => outwait_last_change(signals, timeout),
       ) catch stop {
         outcome = stop

@@ -1,4 +1,4 @@
-// What a job prints as it goes.
+// What a job prints as it goes. A Duration that's returned is how long the output held that up.
 import io
 import ./planner { Move }
 import ./safety
@@ -6,22 +6,24 @@ import ./sheet { Target }
 import ./stop { Stop }
 import ./values { Values }
 
-pub fn plan(title: Str, moves: [Move], before: Values) {
+pub fn plan(title: Str, moves: [Move], before: Values) -> Duration {
   claim succeeds or fails :output_lost
 
-  say("{title}:")
+  var waited = say("{title}:")
   for at, move in moves {
     target = move.target
     var line =
       "  {at + 1}. {target.name}: {shown(before, target.name)} -> {values.show(target.approved)}"
     if move.lands_on != target.approved { line.add(", rounds to {values.show(move.lands_on)}") }
     if target.needs_stop { line.add(", needs stop") }
-    say(line)
+    waited += say(line)
   }
+
+  waited
 }
 
 // Says what was read back after a target was sent, including side effects on any other setting.
-pub fn change(target: Target, before: Values, after: Values) {
+pub fn change(target: Target, before: Values, after: Values) -> Duration {
   claim succeeds or fails :output_lost
 
   name = target.name
@@ -34,20 +36,26 @@ pub fn change(target: Target, before: Values, after: Values) {
     ""
   }
 
-  say("{name}: was {shown(before, name)}, now reads {shown(after, name)}{remark}")
+  var waited = say("{name}: was {shown(before, name)}, now reads {shown(after, name)}{remark}")
   for other in after.keys() + before.keys().filter(listed => not after.has(listed)) {
     if other != name and before.get(other) != after.get(other) {
-      say("  {other} changed too: was {shown(before, other)}, now reads {shown(after, other)}")
+      waited += say(
+        "  {other} changed too: was {shown(before, other)}, now reads {shown(after, other)}"
+      )
     }
   }
+
+  waited
 }
 
-pub fn success() { say("The drive matches the file.") }
+pub fn success() { _ = say("The drive matches the file.") }
 
 fn shown(listed: Values, name: Str) -> Text { listed.get(name).map(values.show) else "nothing" }
 
 // This isn't buffered. A buffer would be written at the next wait, and could stall there, between
 // the check of the motor and the write that relies on it.
-pub fn say(line: Str) {
+pub fn say(line: Str) -> Duration {
+  start = Clock.monotonic()
   io.write_stdout("{line}\n") catch _ { fail Stop.output_lost }
+  Clock.monotonic() - start
 }

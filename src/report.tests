@@ -16,7 +16,7 @@ fn listing(b: Value?, c: Value?) -> Values {
 test "each other setting is reported once if its reading changed, and otherwise not at all" {
   before = listing(any_reading(), any_reading())
   after = listing(any_reading(), any_reading())
-  change(Target.new("a", 5), before, after)
+  _ = change(Target.new("a", 5), before, after)
   printed = Stdout.out.utf8_lossy()
   for name in ["b", "c"] {
     expect printed.count("  {name} changed too")

@@ -1,9 +1,7 @@
 # Notes
 
 ## Open questions about the spec
-1. **Should each reading be taken twice?** Today it's taken once, so line noise that turns 1700 into 1780 can give "The drive matches the file", or let through a write that breaks a limit. Requiring two listings to agree would catch that. It would double the reading time, and need a rule for watched values that drift.
-2. **How old may "the last values read" be?** Today they don't expire. If a pager or Ctrl-S holds up the output, the next write relies on the reading from before the pause, though the motor is asked about afresh. The alternative is to read again, or to stop, after a pause longer than the timeout.
-3. **May a change leave a limit broken that was broken already?** Today it may not, so with `a + b >= 10` and both at 0, raising both to 6 has no safe order. The alternative is to allow a change that brings the limit closer to holding.
+None.
 
 ## Rules that must always hold
 1. No change is sent that would break a declared limit, given the last values read. That goes for the value as it's typed, and as it's declared to be rounded.
@@ -16,6 +14,7 @@
 8. If `plan` exits 0, then `apply` succeeds on that drive, so long as it takes each value, rounds it as declared, and nothing else changes.
 9. If `plan` exits 1, then `apply` on that drive, in the same state, writes nothing.
 10. If `apply` has written to a drive and ends without success, having read each write back, its message names every limit that its last reading breaks.
+11. No write relies on a reading since which the output has been held up for longer than the timeout.
 
 ## Other rules that a user would notice
 - A file is refused if it has no `set` line, or if its own values break one of its limits, as written or once rounded.
@@ -24,7 +23,9 @@
 - After a change, every limit that names the setting has to hold, even one that was broken before. If no single change can mend it, there's no safe order.
 - If a side effect breaks a limit that no needed change names, the other changes go on. If it's still broken after them, the run ends with exit code 1.
 - Only the value that's sent is judged against the limits, so a write may be repeated after its side effect has broken one.
-- Rule 10's limits follow the reason for stopping, in the file's order, each as `, and the drive breaks LIMIT`. One that the file has twice is given once. They don't change the exit code.
+- Rule 10's limits follow the reason for stopping, in the file's order, each as `, and the drive breaks LIMIT`. One that the file has twice is given once. They don't change the exit code. A reading that fails, or lacks a setting, doesn't count as the last one.
+- Rule 11 adds up the waits on output since the last reading, and not time spent on the drive or on planning. The drive is then read again, but only if there's a write left. The run ends if a `set` or `watch` setting differs, and names the `set` ones and then the watched ones, each in the file's order. Other settings that changed in the pause aren't reported.
+- Otherwise each reading is taken once, and doesn't expire.
 - No change goes ahead while another has to wait. If the motor runs and any needed change needs it stopped, or if no safe order covers every change, nothing more is written.
 - No setting passes through a value that isn't in the file, so two that could only move together in small steps have no safe order.
 - Rounding down is toward zero, and up is away from it. A value exactly halfway between steps is refused under plain `rounds to`, since drives differ on which way it goes.

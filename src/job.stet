@@ -58,7 +58,8 @@ pub fn preview(sheet: Sheet) {
 
 // Makes the changes that are needed, and plans again whenever the drive does something unexpected.
 // `should_stop` is asked just before each change is typed, so none begins after a request to stop,
-// and one that has begun is always finished and read back.
+// and one that has begun is always finished and read back. A reading expires once the output has
+// been held up for longer than `timeout`.
 pub fn apply(sheet: Sheet, timeout: Duration, should_stop: fn() -> Bool) {
   // Only an approved value is sent, and only if, going by the last values read, it's needed and it
   // keeps every limit that names it. If it needs a stopped motor, the drive has only just said so.
@@ -113,19 +114,17 @@ pub fn apply(sheet: Sheet, timeout: Duration, should_stop: fn() -> Bool) {
   // Such a drive is sent each setting at most once, so the writing comes to an end.
   claim before Drive.set(name, _) { not is_steady(sheet) or not Drive.set(name) called }
 
-  // Every change is read back before the next is sent.
-  claim before Drive.set(_, _) { Drive.list.calls.size == Drive.set.calls.size + 1 }
+  // Every change is read back before the next is sent. The only other reading is the first, or one
+  // that replaces a stale one.
+  claim before Drive.set(_, _) { has_every_reading() }
+  claim before read_again(_, _) { is_reading_stale(timeout) }
 
   // Success means that the last values, read after every change, match the file and keep its
   // limits.
-  claim if succeeds {
-    Drive.list.calls.size == Drive.set.calls.size + 1 and is_last_reading_approved(sheet)
-  }
+  claim if succeeds { has_every_reading() and is_last_reading_approved(sheet) }
 
   // The same goes for saying so.
-  claim before report.success() {
-    Drive.list.calls.size == Drive.set.calls.size + 1 and is_last_reading_approved(sheet)
-  }
+  claim before report.success() { has_every_reading() and is_last_reading_approved(sheet) }
 
   // If it fails once it has written, and has read each write back, its reason for stopping names
   // every limit that the last whole reading breaks.
@@ -146,7 +145,9 @@ pub fn apply(sheet: Sheet, timeout: Duration, should_stop: fn() -> Bool) {
 
   var moves = first_plan(sheet, values)
   check_motor(moves)
-  if not moves.is_empty() { _ = report.plan("Plan", moves, values) }
+
+  // How long the output has been held up since `values` were read.
+  var held_up = if moves.is_empty() { 0s } else { report.plan("Plan", moves, values) }
 
   {
     while not moves.is_empty() {
@@ -161,7 +162,7 @@ pub fn apply(sheet: Sheet, timeout: Duration, should_stop: fn() -> Bool) {
           and is_full_plan(moves, sheet, values))
 
       // The rest is about a steady drive, which stays on course from its first reading to its last.
-      invariant Drive.list.calls.size == Drive.set.calls.size + 1
+      invariant has_every_reading()
       invariant Drive.list.calls[0].result is some(:ok(listed)) and identical(listed, first)
       invariant Drive.list.calls[Drive.list.calls.size - 1].result is some(:ok(listed))
         and identical(listed, values)
@@ -174,6 +175,11 @@ pub fn apply(sheet: Sheet, timeout: Duration, should_stop: fn() -> Bool) {
         or every Drive.set(name, _) returned _ {
           every move in moves { move.target.name != name }
         }
+
+      if held_up > timeout {
+        changed = read_again(sheet, edit values)
+        if not changed.is_empty() { fail Stop.changed_in_pause(changed) }
+      }
 
       // The motor may start at any time, so it's asked about afresh for each write.
       motor = read_motor()
@@ -200,13 +206,13 @@ pub fn apply(sheet: Sheet, timeout: Duration, should_stop: fn() -> Bool) {
       }
 
       history.record(target.name, sheet.targets, before, values)
-      _ = report.change(target, before, values)
+      held_up = report.change(target, before, values)
       if refusal is some(reason) { fail Stop.refused(target.name, reason) }
 
       if went_as_planned(move, sheet, before, values) {
         proof rest_is_safe(planned, sheet, before, values)
       } else {
-        replan(edit moves, sheet, values, history)
+        held_up += replan(edit moves, sheet, values, history)
       }
     }
 
@@ -224,6 +230,14 @@ fn read_back(target: Target, sheet: Sheet, edit values: Values) -> Values {
   replace(edit values, after)
 }
 
+// Takes a new reading after a pause, and returns the declared settings that differ from the last.
+fn read_again(sheet: Sheet, edit values: Values) -> List<Text> {
+  claim if succeeds { result.is_empty() == is_unchanged(sheet, old values, values) }
+
+  before = replace(edit values, read_values(sheet))
+  sheet.names().filter(name => before.get(name) != values.get(name))
+}
+
 fn went_as_planned(move: Move, sheet: Sheet, before: Values, after: Values) -> Bool {
   claim result == has_landed(move, sheet, before, after)
 
@@ -231,13 +245,14 @@ fn went_as_planned(move: Move, sheet: Sheet, before: Values, after: Values) -> B
     and sheet.names().all(name => name == move.target.name or before.get(name) == after.get(name))
 }
 
-fn replan(edit moves: List<Move>, sheet: Sheet, values: Values, history: History) {
+// Returns how long the output held up the new plan.
+fn replan(edit moves: List<Move>, sheet: Sheet, values: Values, history: History) -> Duration {
   proved require has_every_setting(sheet, values)
   claim if succeeds { is_safe_plan(moves, sheet, values) }
 
   old_moves = replace(edit moves, plan(sheet, values, history))
   check_motor(moves)
-  if moves != old_moves and not moves.is_empty() { _ = report.plan("New plan", moves, values) }
+  if moves == old_moves or moves.is_empty() { 0s } else { report.plan("New plan", moves, values) }
 }
 
 // Sends a target's value, and returns the drive's reason if it refuses.

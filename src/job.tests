@@ -1,4 +1,5 @@
 import random
+import sim
 import system { FakeStdout }
 import tasks
 import ./sheet_file { BadLine }
@@ -302,6 +303,47 @@ test "nor is one that can't be read back" {
   Drive.list.answer_next(:ok(Drive.drive.values))
   Drive.list.answer_next(:failed(:closed))
   expect apply_file("set a = 2\nset b = 2") fails :unconfirmed("a", :fault(:closed))
+  expect written() == "a"
+}
+
+// A reader who holds up every line of output for twice the timeout.
+type SlowReader {}
+
+SlowReader is Stdout {
+  fn write(self, _data: [u8]) { panic("all output is unbuffered") }
+
+  fn flush(self) -> Stdout.flush { :done }
+
+  fn write_unbuffered(self, _data: [u8], _more_ms: Int) -> Stdout.write_unbuffered {
+    _ = tasks.sleep(timeout * 2)
+    :done
+  }
+}
+
+test "a pause costs a reading only if there's a write left" with Stdout = SlowReader {} {
+  Drive.drive = simulator.parse("set a = 1\nset b = 1")
+  preview_of("set a = 2\nset b = 2")
+  expect replace(edit Drive.commands, []) == ["list"]
+  apply_file("set a = 2\nset b = 2")
+  expect Drive.commands.join(" ") == "list list status set list list status set list"
+}
+
+test "a reading that fails after a pause ends the run" with Stdout = SlowReader {} {
+  Drive.drive = old_motor()
+  Drive.list.answer_next(:ok(Drive.drive.values))
+  Drive.list.answer_next(:failed(:silent))
+  expect apply_file(new_motor_file) fails :fault(:silent)
+  expect written() == ""
+}
+
+test "broken limits are then judged by the last whole reading" with Stdout = SlowReader {} {
+  Drive.drive = simulator.parse("set a = 1")
+  start: Values = Map.of_pairs([("a", 1), ("b", 1), ("c", 5)])
+  reset: Values = Map.of_pairs([("a", 2), ("b", 1), ("c", 0)])
+  partial: Values = Map.of_pairs([("a", 2), ("c", 5)])
+  for listed in [start, start, reset, partial] { Drive.list.answer_next(:ok(listed)) }
+  expect message_of(() => apply_file("set a = 2\nset b = 2\nwatch c\nlimit c > 0"))
+    == "the drive shows no number for b, and the drive breaks c > 0"
   expect written() == "a"
 }
 
@@ -654,6 +696,7 @@ Pauses is Stdout {
 }
 
 test "a drive is read again just when the pauses since its last reading add up to too long" {
+  sim.set_max_delay(0ms)  // Some pauses add up to exactly the timeout.
   var rng = random.new(7), stopped = 0, resumed = 0
   for seed in 0..2000 {
     var pauses = Pauses { judge: random_judge(edit rng), rng: random.new(seed) }

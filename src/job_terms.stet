@@ -61,12 +61,23 @@ spec fn has_landed(move: Move, sheet: Sheet, before: Values, after: Values) -> B
   }
 }
 
+spec fn is_unchanged(sheet: Sheet, before: Values, after: Values) -> Bool {
+  every name: Text {
+    if is_declared(name, sheet.targets, sheet.watched) { after.get(name) == before.get(name) }
+  }
+}
+
 spec fn is_last_reading_approved(sheet: Sheet) -> Bool {
   last Drive.list returned :ok(values) and is_approved(sheet, values)
 }
 
 spec fn is_each_write_read_back() -> Bool {
   after Drive.set returned _ { read_values returned _ }
+}
+
+spec fn has_every_reading() -> Bool {
+  is_each_write_read_back()
+    and Drive.list.calls.size == 1 + Drive.set.calls.size + read_again.calls.size
 }
 
 // It says so of each reading that no other follows, which leaves out one that failed.

@@ -11,6 +11,7 @@ pub type Stop =
   | refused(setting: Text, reason: Text)
   | unconfirmed(setting: Text, cause: Stop)
   | mismatch(settings: List<Text>, broken_limits: List<Text>)
+  | changed_in_pause(settings: List<Text>)
   | interrupted
   | output_lost
   | left_broken(cause: Stop, broken_limits: List<Text>)
@@ -41,6 +42,7 @@ pub fn Stop.describe(self) -> Text {
       unmet = settings.map(name => "the drive didn't keep the approved {name}")
       join_with_broken(unmet, broken_limits)
     }
+    :changed_in_pause(settings) => "{settings.join(", ")} changed while the output was held up"
     :interrupted => "interrupted before the next change"
     :output_lost => "the output can't be written"
     :left_broken(cause, broken_limits) => join_with_broken([cause.describe()], broken_limits)
@@ -70,7 +72,7 @@ pub fn Stop.is_io(self) -> Bool {
   match self {
     :fault(_) | :output_lost => true
     :missing(_) | :no_order(_) | :motor_running(_) | :mismatch(_, _) => false
-    :keeps_resetting(_) | :refused(_, _) | :interrupted => false
+    :keeps_resetting(_) | :refused(_, _) | :changed_in_pause(_) | :interrupted => false
     :unconfirmed(_, cause) | :left_broken(cause, _) => cause.is_io()
   }
 }

@@ -11,6 +11,7 @@ test "the drive's state is told apart from trouble in reaching it, which sets th
     :keeps_resetting("a"),
     :refused("a", "no"),
     :mismatch(["a"], []),
+    :changed_in_pause(["a"]),
     :unconfirmed("a", :missing(["b"])),
   )
 

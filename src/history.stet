@@ -10,7 +10,7 @@ pub type History {
   disturbers: Set<Text> = Set(),  // settings whose writes have changed another target
 }
 
-pub fn History.is_blank(self) -> Bool { @writes.is_empty() and @landed.is_empty() }
+pub spec fn History.is_blank(self) -> Bool { @writes.is_empty() and @landed.is_empty() }
 
 pub fn History.new() -> History { History {} }
 

@@ -6,7 +6,7 @@ import ./drive { Drive }
 import ./history { History }
 import ./limits { Change, Limit, is_kept }
 import ./planner { Move, expected, is_after, is_safe_order, moves_each_once }
-import ./report
+import ./report { Wait, micros_held_up }
 import ./safety { Motor, keeps_limits, matches }
 import ./sheet { Sheet, Target, is_declared }
 import ./stop { Stop }
@@ -52,6 +52,7 @@ pub fn preview(sheet: Sheet) {
   values = read_values(sheet)
   moves = first_plan(sheet, values)
   if moves.is_empty() { return confirm(sheet, values) }
+  prove not matches(moves[0].target, values) and sheet.targets.has(moves[0].target)
   _ = report.plan("Plan", moves, values)
   check_motor(moves)
 }
@@ -60,7 +61,7 @@ pub fn preview(sheet: Sheet) {
 // `should_stop` is asked just before each change is typed, so none begins after a request to stop,
 // and one that has begun is always finished and read back. A reading expires once the output has
 // been held up for longer than `timeout`.
-pub fn apply(sheet: Sheet, timeout: Duration, should_stop: fn() -> Bool) {
+pub fn apply(sheet: Sheet, timeout: Wait, should_stop: fn() -> Bool) {
   // Only an approved value is sent, and only if, going by the last values read, it's needed and it
   // keeps every limit that names it. If it needs a stopped motor, the drive has only just said so.
   claim before Drive.set(name, value) {
@@ -75,6 +76,11 @@ pub fn apply(sheet: Sheet, timeout: Duration, should_stop: fn() -> Bool) {
 
   // Since those values were read, the output hasn't been held up for longer than the timeout.
   claim before Drive.set(_, _) { not is_reading_stale(timeout) }
+
+  // Nor has a reading after such a pause shown that a declared setting changed.
+  claim before Drive.set(_, _) {
+    every read_again returned changed { changed.is_empty() }
+  }
 
   // Those claims see what `say` prints, and nothing is printed any other way.
   claim never uses Log
@@ -114,6 +120,14 @@ pub fn apply(sheet: Sheet, timeout: Duration, should_stop: fn() -> Bool) {
   // Such a drive is sent each setting at most once, so the writing comes to an end.
   claim before Drive.set(name, _) { not is_steady(sheet) or not Drive.set(name) called }
 
+  // Whether it's steady is judged by comparing each reading with the one before it, and with the
+  // write between them if there was one.
+  claim before read_back(target, _, values) {
+    is_last_reading(values) and last Drive.set(name, _) returned _ and name == target.name
+  }
+
+  claim before read_again(_, values) { is_last_reading(values) and has_every_reading() }
+
   // Every change is read back before the next is sent. The only other reading is the first, or one
   // that replaces a stale one.
   claim before Drive.set(_, _) { has_every_reading() }
@@ -127,13 +141,22 @@ pub fn apply(sheet: Sheet, timeout: Duration, should_stop: fn() -> Bool) {
   claim before report.success() { has_every_reading() and is_last_reading_approved(sheet) }
 
   // If it fails once it has written, and has read each write back, its reason for stopping names
-  // every limit that the last whole reading breaks.
+  // every limit that the last reading breaks.
   claim if fails stop {
-    not Drive.set called or not is_each_write_read_back() or names_what_is_left_broken(stop, sheet)
+    if Drive.set called and has_every_reading() and last Drive.list returned :ok(values) {
+      not has_every_setting(sheet, values) or names_broken_limits(stop, sheet, values)
+    }
+  }
+
+  // If the reading after a pause is what failed, it goes by the one before.
+  claim if fails stop {
+    not Drive.set called
+      or every read_again(_, values) failed _ { names_broken_limits(stop, sheet, values) }
   }
 
   var values = read_values(sheet), history = History.new()
   spec first = values
+  prove is_held_up_for(0s)
   prove Drive.list.calls.first()?.result is some(:ok(listed)) and identical(listed, first)
   prove every start: Values {
     every motor: Motor {
@@ -144,28 +167,35 @@ pub fn apply(sheet: Sheet, timeout: Duration, should_stop: fn() -> Bool) {
   }
 
   var moves = first_plan(sheet, values)
+  if moves.is_empty() { return confirm(sheet, values) }
   check_motor(moves)
+  prove report.say never called
+  prove is_held_up_for(0s)
 
   // How long the output has been held up since `values` were read.
-  var held_up = if moves.is_empty() { 0s } else { report.plan("Plan", moves, values) }
+  var held_up = report.plan("Plan", moves, values)
+  prove is_held_up_for(held_up)
 
+  // Whether there has been a write, and `values` show what the latest one did.
+  var is_read_back = false
   {
     while not moves.is_empty() {
-      invariant last Drive.list returned :ok(listed) and identical(listed, values)
+      invariant is_last_reading(values) and has_every_setting(sheet, values)
+      invariant has_every_reading()
+      invariant is_read_back == Drive.set called
+      invariant is_held_up_for(held_up)
+      invariant read_again never failed
 
       // What's left of the plan is always safe from the last reading.
       invariant is_safe_plan(moves, sheet, values)
+      invariant Drive.set called or is_within_reach(sheet, values)
       invariant Drive.set called
-        or moves.is_empty()
         or (last report.plan(_, printed, _) returned _
           and printed == moves
           and is_full_plan(moves, sheet, values))
 
       // The rest is about a steady drive, which stays on course from its first reading to its last.
-      invariant has_every_reading()
       invariant Drive.list.calls[0].result is some(:ok(listed)) and identical(listed, first)
-      invariant Drive.list.calls[Drive.list.calls.size - 1].result is some(:ok(listed))
-        and identical(listed, values)
       invariant if is_steady(sheet) { is_on_course(moves, sheet, values) }
       invariant if is_steady(sheet) and not motor_allows(sheet, values, :running) {
         not motor_allows(sheet, first, :running)
@@ -177,9 +207,15 @@ pub fn apply(sheet: Sheet, timeout: Duration, should_stop: fn() -> Bool) {
         }
 
       if held_up > timeout {
+        spec stale = values
         changed = read_again(sheet, edit values)
         if not changed.is_empty() { fail Stop.changed_in_pause(changed) }
+        proof plan_still_stands(moves, sheet, stale, values)
+        prove is_held_up_for(0s)
       }
+
+      prove not is_reading_stale(timeout)
+      prove if is_steady(sheet) { is_on_course(moves, sheet, values) }
 
       // The motor may start at any time, so it's asked about afresh for each write.
       motor = read_motor()
@@ -189,15 +225,18 @@ pub fn apply(sheet: Sheet, timeout: Duration, should_stop: fn() -> Bool) {
       spec planned = moves
       move = moves.remove(0)
       target = move.target
+      is_read_back = false
       refusal = send(target, sheet.limits, values, motor)
       before = read_back(target, sheet, edit values)
+      is_read_back = true
+      prove every later in moves { later.target.name != target.name }
+      prove not is_steady(sheet)
+        or every Drive.set(name, _) returned _ {
+          every later in moves { later.target.name != name }
+        }
 
       // On a steady drive, the last two readings differ by just this move.
       proof {
-        spec turn = Drive.set.calls.size
-        prove Drive.set.calls[turn - 1].args.name == target.name
-        prove Drive.list.calls[turn - 1].result is some(:ok(listed)) and identical(listed, before)
-        prove Drive.list.calls[turn].result is some(:ok(listed)) and identical(listed, values)
         prove sheet.targets.has(target)
         prove if is_steady(sheet) { is_on_course(planned, sheet, before) }
         prove if is_steady(sheet) { move.lands_on == target.rounded }
@@ -205,33 +244,52 @@ pub fn apply(sheet: Sheet, timeout: Duration, should_stop: fn() -> Bool) {
         if is_steady(sheet) { stays_on_course(planned, sheet, before, values) }
       }
 
-      history.record(target.name, sheet.targets, before, values)
+      prove is_held_up_for(0s)
       held_up = report.change(target, before, values)
+      prove is_held_up_for(held_up)
       if refusal is some(reason) { fail Stop.refused(target.name, reason) }
 
+      history.record(target.name, sheet.targets, before, values)
       if went_as_planned(move, sheet, before, values) {
         proof rest_is_safe(planned, sheet, before, values)
       } else {
+        prove not is_steady(sheet)
+        prove is_held_up_for(held_up)
         held_up += replan(edit moves, sheet, values, history)
+        prove is_held_up_for(held_up)
       }
     }
 
     confirm(sheet, values)
   } catch stop {
-    // Nothing has been written, or else the last reading is from before the last write.
-    if history.is_blank() or stop is :unconfirmed(_, _) { fail stop }
-    fail stop.with_broken(broken_limits(sheet, values))
+    prove is_read_back
+      or not Drive.set called
+      or not has_every_reading()
+      or not is_last_reading_whole(sheet)
+    prove not is_read_back or not is_last_reading_whole(sheet) or is_last_reading(values)
+    prove every read_again(_, kept) failed _ {
+      identical(kept, values) and is_read_back == Drive.set called
+    }
+
+    if not is_read_back { fail stop }
+    ending = stop.with_broken(broken_limits(sheet, values))
+    prove names_broken_limits(ending, sheet, values)
+    fail ending
   }
 }
 
 // Takes a new reading after a write, and returns the one that it replaces.
 fn read_back(target: Target, sheet: Sheet, edit values: Values) -> Values {
+  claim replaces_reading(sheet, old values, values, succeeds)
+  claim if succeeds { identical(result, old values) }
+
   after = read_values(sheet) catch stop { fail Stop.unconfirmed(target.name, stop) }
   replace(edit values, after)
 }
 
 // Takes a new reading after a pause, and returns the declared settings that differ from the last.
 fn read_again(sheet: Sheet, edit values: Values) -> List<Text> {
+  claim replaces_reading(sheet, old values, values, succeeds)
   claim if succeeds { result.is_empty() == is_unchanged(sheet, old values, values) }
 
   before = replace(edit values, read_values(sheet))
@@ -246,9 +304,12 @@ fn went_as_planned(move: Move, sheet: Sheet, before: Values, after: Values) -> B
 }
 
 // Returns how long the output held up the new plan.
-fn replan(edit moves: List<Move>, sheet: Sheet, values: Values, history: History) -> Duration {
+fn replan(edit moves: List<Move>, sheet: Sheet, values: Values, history: History) -> Wait {
   proved require has_every_setting(sheet, values)
-  claim if succeeds { is_safe_plan(moves, sheet, values) }
+  claim Drive.list never called
+  claim if succeeds {
+    is_safe_plan(moves, sheet, values) and result.micros() == micros_held_up()
+  }
 
   old_moves = replace(edit moves, plan(sheet, values, history))
   check_motor(moves)
@@ -264,6 +325,10 @@ fn send(target: Target, limits: [Limit], values: Values, motor: Motor) -> Text? 
   proved require motor is :stopped or not target.needs_stop
   claim every safety.objection returned objection { objection is none }
   claim before Drive.set(_, _) { safety.objection called }
+
+  // It makes one write, to the target.
+  claim Drive.set.calls.size == 1
+  claim every Drive.set(name, _) returned _ { name == target.name }
 
   // Only the drive can keep the value from being accepted.
   claim if every Drive.set returned answer { answer is :accepted } { succeeds and result is none }
@@ -354,8 +419,12 @@ fn confirm(sheet: Sheet, values: Values) {
 
 fn broken_limits(sheet: Sheet, values: Values) -> List<Text> {
   proved require has_every_setting(sheet, values)
+  claim every limit in sheet.limits { is_kept(limit, values, none) or result.has(limit.text) }
+  claim result.is_empty() == every limit in sheet.limits { is_kept(limit, values, none) }
 
-  sheet.limits.filter(limit => not limit.holds(values)).map(limit => copy limit.text)
+  broken = sheet.limits.filter(limit => not limit.holds(values))
+  prove every limit in sheet.limits { is_kept(limit, values, none) or broken.has(limit) }
+  broken.map(limit => copy limit.text)
 }
 
 fn read_values(sheet: Sheet) -> Values {

@@ -67,33 +67,46 @@ spec fn is_unchanged(sheet: Sheet, before: Values, after: Values) -> Bool {
   }
 }
 
+spec fn is_last_reading(values: Values) -> Bool {
+  last Drive.list returned :ok(listed) and identical(listed, values)
+}
+
+spec fn is_last_reading_whole(sheet: Sheet) -> Bool {
+  last Drive.list returned :ok(listed) and has_every_setting(sheet, listed)
+}
+
+// The drive is listed once, and that takes the place of the earlier values only if it's whole.
+spec fn replaces_reading(sheet: Sheet, earlier: Values, now: Values, is_replaced: Bool) -> Bool {
+  Drive.list.calls.size == 1
+    and is_replaced == lists_every_setting(sheet)
+    and if is_replaced {
+      is_last_reading(now) and has_every_setting(sheet, now) and is_held_up_for(0s)
+    } else {
+      identical(now, earlier) and not is_last_reading_whole(sheet)
+    }
+}
+
 spec fn is_last_reading_approved(sheet: Sheet) -> Bool {
   last Drive.list returned :ok(values) and is_approved(sheet, values)
 }
 
-spec fn is_each_write_read_back() -> Bool {
-  after Drive.set returned _ { read_values returned _ }
-}
-
+// There's the first reading, one after each write, and no other except after a pause.
 spec fn has_every_reading() -> Bool {
-  is_each_write_read_back()
-    and Drive.list.calls.size == 1 + Drive.set.calls.size + read_again.calls.size
+  Drive.list.calls.size == 1 + Drive.set.calls.size + read_again.calls.size
 }
 
-// It says so of each reading that no other follows, which leaves out one that failed.
-spec fn names_what_is_left_broken(stop: Stop, sheet: Sheet) -> Bool {
-  after read_values returned values {
-    read_values returned _ or every limit in sheet.limits {
-      is_kept(limit, values, none) or stop.says_broken(limit.text)
-    }
-  }
+spec fn names_broken_limits(stop: Stop, sheet: Sheet, values: Values) -> Bool {
+  every limit in sheet.limits { is_kept(limit, values, none) or stop.says_broken(limit.text) }
 }
 
-spec fn time_held_up() -> Duration { report.say.calls.sum(call => call.result else 0s) }
+// Since the last reading, the output has been held up for just this long in all.
+spec fn is_held_up_for(wait: Duration) -> Bool {
+  after Drive.list returned _ { Drive.list called or micros_held_up() == wait.micros() }
+}
 
 // Since the last reading, the output has been held up for longer than the timeout in all.
 spec fn is_reading_stale(timeout: Duration) -> Bool {
-  not after Drive.list returned _ { Drive.list called or time_held_up() <= timeout }
+  not after Drive.list returned _ { Drive.list called or micros_held_up() <= timeout.micros() }
 }
 
 // The drive last said "stopped", and nothing has been read, written or printed since.
@@ -125,15 +138,8 @@ spec fn is_found_as(start: Values, motor: Motor) -> Bool {
 spec fn is_steady(sheet: Sheet) -> Bool {
   lists_every_setting(sheet)
     and (every Drive.set returned answer { answer is :accepted })
-    and every turn in 1..Drive.list.calls.size {
-      if Drive.list.calls[turn - 1].result is some(:ok(before))
-          and Drive.list.calls[turn].result is some(:ok(after))
-          and Drive.set.calls.get(turn - 1) is some(write) {
-        every target in sheet.targets {
-          if target.name == write.args.name {
-            has_landed(Move { target, lands_on: target.rounded }, sheet, before, after)
-          }
-        }
-      }
+    and (every read_again returned changed { changed.is_empty() })
+    and every read_back(target, _, after) returned before {
+      has_landed(Move { target, lands_on: target.rounded }, sheet, before, after)
     }
 }

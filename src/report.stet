@@ -1,4 +1,4 @@
-// What a job prints as it goes. A Duration that's returned is how long the output held that up.
+// What a job prints as it goes.
 import io
 import ./planner { Move }
 import ./safety
@@ -6,11 +6,22 @@ import ./sheet { Target }
 import ./stop { Stop }
 import ./values { Values }
 
-pub fn plan(title: Str, moves: [Move], before: Values) -> Duration {
+// How long the output held something up.
+pub type Wait = Duration where it >= 0s
+
+// The total of all the waits, in microseconds, up to the most that a Duration holds.
+pub spec fn micros_held_up() -> Int {
+  min(say.calls.sum(call => (call.result else 0s).micros()), 1 << 60)
+}
+
+pub fn plan(title: Str, moves: [Move], before: Values) -> Wait {
   claim succeeds or fails :output_lost
+  claim if succeeds { result.micros() == micros_held_up() }
 
   var waited = say("{title}:")
   for at, move in moves {
+    invariant waited.micros() == micros_held_up()
+
     target = move.target
     var line =
       "  {at + 1}. {target.name}: {shown(before, target.name)} -> {values.show(target.approved)}"
@@ -23,8 +34,9 @@ pub fn plan(title: Str, moves: [Move], before: Values) -> Duration {
 }
 
 // Says what was read back after a target was sent, including side effects on any other setting.
-pub fn change(target: Target, before: Values, after: Values) -> Duration {
+pub fn change(target: Target, before: Values, after: Values) -> Wait {
   claim succeeds or fails :output_lost
+  claim if succeeds { result.micros() == micros_held_up() }
 
   name = target.name
   approved = values.show(target.approved)
@@ -38,6 +50,8 @@ pub fn change(target: Target, before: Values, after: Values) -> Duration {
 
   var waited = say("{name}: was {shown(before, name)}, now reads {shown(after, name)}{remark}")
   for other in after.keys() + before.keys().filter(listed => not after.has(listed)) {
+    invariant waited.micros() == micros_held_up()
+
     if other != name and before.get(other) != after.get(other) {
       waited += say(
         "  {other} changed too: was {shown(before, other)}, now reads {shown(after, other)}"
@@ -54,7 +68,7 @@ fn shown(listed: Values, name: Str) -> Text { listed.get(name).map(values.show) 
 
 // This isn't buffered. A buffer would be written at the next wait, and could stall there, between
 // the check of the motor and the write that relies on it.
-pub fn say(line: Str) -> Duration {
+pub fn say(line: Str) -> Wait {
   start = Clock.monotonic()
   io.write_stdout("{line}\n") catch _ { fail Stop.output_lost }
   Clock.monotonic() - start

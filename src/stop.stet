@@ -20,6 +20,7 @@ pub type Stop =
 // them.
 pub fn Stop.with_broken(take self, limits: [Text]) -> Stop {
   claim every limit in limits { result.says_broken(limit) }
+  claim if self is :interrupted | :output_lost { result.reason() == self }
 
   distinct = Set.of(limits).keys()
   if self is :mismatch(settings, _) { return :mismatch(settings, distinct) }

@@ -74,3 +74,39 @@ proof fn stays_on_course(moves: [Move], sheet: Sheet, before: Values, after: Val
     if not limit.names(moved.name) { is_kept(limit, after, none) == is_kept(limit, before, none) }
   }
 }
+
+// A plan only depends on the declared settings.
+proof fn plan_still_stands(moves: [Move], sheet: Sheet, before: Values, after: Values) {
+  require is_safe_plan(moves, sheet, before), is_unchanged(sheet, before, after)
+  claim is_safe_plan(moves, sheet, after)
+  claim if is_full_plan(moves, sheet, before) { is_full_plan(moves, sheet, after) }
+  claim if is_within_reach(sheet, before) { is_within_reach(sheet, after) }
+  claim if is_on_course(moves, sheet, before) { is_on_course(moves, sheet, after) }
+  claim motor_allows(sheet, after, :running) == motor_allows(sheet, before, :running)
+
+  prove every turn, move in moves {
+    every now: Values {
+      if is_after(now, moves[..turn], sheet.limits, after) {
+        keeps_limits(move.target, sheet.limits, now)
+      }
+    }
+  } by {
+    prove every limit in sheet.limits {
+      every term in limit.terms {
+        expected(moves[..turn], before, term.name) == expected(moves[..turn], after, term.name)
+      }
+    } by {
+      expected_alike(moves[..turn], before, after, term.name)
+    }
+
+    prove is_after(now, moves[..turn], sheet.limits, before)
+  }
+
+  prove every limit in sheet.limits { is_kept(limit, after, none) == is_kept(limit, before, none) }
+  prove every target in sheet.targets { matches(target, after) == matches(target, before) }
+}
+
+proof fn expected_alike(made: [Move], before: Values, after: Values, name: Str) {
+  require after.get(name) == before.get(name)
+  claim expected(made, after, name) == expected(made, before, name)
+}

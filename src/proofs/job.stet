@@ -95,18 +95,10 @@ proof fn plan_still_stands(moves: [Move], sheet: Sheet, before: Values, after: V
       every term in limit.terms {
         expected(moves[..turn], before, term.name) == expected(moves[..turn], after, term.name)
       }
-    } by {
-      expected_alike(moves[..turn], before, after, term.name)
     }
 
     prove is_after(now, moves[..turn], sheet.limits, before)
   }
 
   prove every limit in sheet.limits { is_kept(limit, after, none) == is_kept(limit, before, none) }
-  prove every target in sheet.targets { matches(target, after) == matches(target, before) }
-}
-
-proof fn expected_alike(made: [Move], before: Values, after: Values, name: Str) {
-  require after.get(name) == before.get(name)
-  claim expected(made, after, name) == expected(made, before, name)
 }

@@ -25,6 +25,7 @@ None.
 - Only the value that's sent is judged against the limits, so a write may be repeated after its side effect has broken one.
 - Rule 10's limits follow the reason for stopping, in the file's order, each as `, and the drive breaks LIMIT`. One that the file has twice is given once. They don't change the exit code. A reading that fails, or lacks a setting, doesn't count as the last one.
 - Rule 11 adds up the waits on output since the last reading, and not time spent on the drive or on planning. The drive is then read again, but only if there's a write left. The run ends if a `set` or `watch` setting differs, and names the `set` ones and then the watched ones, each in the file's order. Other settings that changed in the pause aren't reported.
+- A signal during such a pause doesn't skip that reading, so the message gives any change that it finds in place of "interrupted".
 - Otherwise each reading is taken once, and doesn't expire.
 - No change goes ahead while another has to wait. If the motor runs and any needed change needs it stopped, or if no safe order covers every change, nothing more is written.
 - No setting passes through a value that isn't in the file, so two that could only move together in small steps have no safe order.

@@ -24,10 +24,14 @@ Build it with `stet build`, which writes tmp/main. Then:
 
 `check FILE` checks a settings file without a drive. The drive gets 10 seconds for each command, which `--timeout 30s` changes. Ctrl-C stops a run between changes, and running it again does the rest.
 
+If Ctrl-S or a pager holds up the output for longer than the timeout, `apply` reads the drive again before its next write, and stops if a setting in the file has changed. If it stops for any reason after a write that it has read back, it also names each limit that its last reading breaks:
+
+    driveset: the drive refused accel_time: locked, and the drive breaks max_speed <= 1.2 * rated_speed
+
 | Exit code | Meaning |
 |-|-|
 | 0 | The drive matches. For `plan`, it matches or can be brought to match |
-| 1 | The drive's state is in the way: it breaks a limit that no needed change names, the motor runs, there's no safe order, or a value was refused or not kept |
+| 1 | The drive's state is in the way: it breaks a limit that no needed change names, the motor runs, there's no safe order, a value was refused or not kept, or a setting changed while the output was held up |
 | 2 | The command line or the file is wrong |
 | 3 | The console is missing, in use, silent or garbled, or the output can't be written |
 
@@ -60,6 +64,7 @@ These hold for any settings and any answers from the drive. The numbers are thos
 - A setting that needs a stopped motor is sent only if the drive last said that the motor was stopped, and nothing has been read, written or printed since (2).
 - A setting that matches is never sent, so a drive that matches receives no writes (3). `plan` never writes.
 - Only approved values are sent, each under its own name, and no setting has two (4). The drive is read again after each one, before the next is sent (5).
+- No write is made if the waits on output since the last reading add up to more than the timeout (11), or once a reading after such a pause has shown a `set` or `watch` setting to have changed. `apply` takes no other extra reading. Timing each wait is only tested.
 - A command is typed once, a write is never tried again on the same reading, and Enter follows only its exact echo. Reading the drive enters only `list` or `status`, a reading comes from the answer that was just given, and no other code can type on the open console.
 
 **The plan**
@@ -70,6 +75,7 @@ These hold for any settings and any answers from the drive. The numbers are thos
 
 **The outcome**
 - Neither command says that the drive matches, and `apply` doesn't succeed, unless the last reading, taken after the last write, matches the file and keeps every limit (6).
+- If `apply` fails after it has written, and has read each write back, its reason for stopping has every limit that the last reading breaks (10). If a reading after a pause is what failed, it goes by the one before.
 - If `plan` passes a drive, and that drive goes on answering, takes each value, rounds it as declared and changes nothing else, then `apply` sends each setting at most once, and can't fail unless it's interrupted or its output is lost (8).
 - If `plan` refuses a drive because of its state, `apply` on that drive writes nothing (9). For both of these, the same state means the same first listing, and a motor that stays as it was.
 
@@ -84,6 +90,8 @@ These hold for any settings and any answers from the drive. The numbers are thos
 - That numbers are typed and read back exactly, and that the drive's answers are understood.
 - That the lines of a printed plan are the writes that `apply` then makes on a drive with no surprises.
 - The exit codes, which reason is given for refusing a drive, and which limits it lists.
+- That the message after a write gives only limits that are broken, each once and in the file's order, and that one after a pause names the settings that changed.
+- That time spent on the drive doesn't count as a pause, and that a pause with no write left costs no reading.
 - That once the motor is seen to run, no other change goes ahead of one that needs it stopped.
 - That no write begins after a signal, and that a signal ends a run whose output isn't being read.
 - That every side effect on a number is reported.
@@ -92,4 +100,4 @@ These hold for any settings and any answers from the drive. The numbers are thos
 - Size: a chain of 1,000 linked settings takes about a second on the simulated drive.
 
 ## What it can't promise
-The motor could start, or someone could use the drive's keypad, between a reading and the write that follows it. Only the drive's own interlock closes that gap. And side effects aren't planned for, even once they've been seen, so one can leave a limit broken until a later write mends it, or the run stops. Noise that changes or drops a digit of a reading isn't noticed, since the console has no checksum and each reading is taken once.
+The motor could start, or someone could use the drive's keypad, between a reading and the write that follows it. Only the drive's own interlock closes that gap. And side effects aren't planned for, even once they've been seen, so one can leave a limit broken until a later write mends it, or the run stops. Noise that changes or drops a digit of a reading isn't noticed, since the console has no checksum and no reading is taken twice to check it.

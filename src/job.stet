@@ -132,6 +132,9 @@ pub fn apply(sheet: Sheet, timeout: Wait, should_stop: fn() -> Bool) {
   // that replaces a stale one.
   claim before Drive.set(_, _) { has_every_reading() }
   claim before read_again(_, _) { is_reading_stale(timeout) }
+  claim if fails {
+    Drive.list.calls.size <= 1 + Drive.set.calls.size + read_again.calls.size
+  }
 
   // Success means that the last values, read after every change, match the file and keep its
   // limits.

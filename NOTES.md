@@ -5,24 +5,32 @@ None.
 
 ## Rules that must always hold
 1. No change is sent that would break a declared limit, given the last values read. That goes for the value as it's typed, and as it's declared to be rounded.
-2. A setting that needs a stopped motor is never sent while the motor runs.
+2. A setting that needs a stopped motor is never sent while the motor runs, and nor is one that's declared to reset it.
 3. A drive that already matches, allowing for declared rounding, receives no writes.
 4. Only approved values are sent, each to its own setting.
 5. Every change is read back before the next is sent.
 6. Success is reported only if the last values read match the file and keep its limits.
 7. Nothing is written until a safe order has been found for all the changes that are needed.
-8. If `plan` exits 0, then `apply` succeeds on that drive, so long as it takes each value, rounds it as declared, and nothing else changes.
+8. If `plan` exits 0, then `apply` makes exactly that plan's writes on that drive and succeeds, so long as it takes each value, rounds and resets as declared, and nothing else changes.
 9. If `plan` exits 1, then `apply` on that drive, in the same state, writes nothing.
 10. If `apply` has written to a drive and ends without success, having read each write back, its message names every limit that its last reading breaks.
 11. No write relies on a reading since which the output has been held up for longer than the timeout.
+12. No write is sent whose declared resets would leave a limit on them broken, given the last values read. That too goes for the value as it's typed and as it's rounded.
 
 ## Other rules that a user would notice
 - A file is refused if it has no `set` line, or if its own values break one of its limits, as written or once rounded.
+- A `writing` line is refused if its first setting has no `set` line, if its second has no `set` or `watch` line, if its pair was declared before, or if it's the first to complete a loop, in that order.
 - Lines end with LF or CR LF. A file with any other line break inside a line, such as a lone CR, is refused.
-- If the first reading breaks limits that no needed change names, `plan` and `apply` give all of those, in the file's order, and exit 1 with no plan and no writes. That comes before "no safe order" and before a running motor, and no side effect is counted on to mend them.
+- If the first reading breaks limits that no needed change names, `plan` and `apply` give all of those, in the file's order, and exit 1 with no plan and no writes. That comes before "no safe order" and before a running motor, and no side effect is counted on to mend them, even a declared one.
 - After a change, every limit that names the setting has to hold, even one that was broken before. If no single change can mend it, there's no safe order.
 - If a side effect breaks a limit that no needed change names, the other changes go on. If it's still broken after them, the run ends with exit code 1.
-- Only the value that's sent is judged against the limits, so a write may be repeated after its side effect has broken one.
+- Only the value that's sent and its declared resets are judged against the limits, so a write may be repeated after another side effect has broken one.
+- A reset counts even if it wouldn't change the value: for rules 2 and 12, and as resetting a setting that was already written. It sets off no other reset, and passes on no need for a stop.
+- A plan only writes a setting that doesn't match at its turn, and ends with all of them matching. It may count on a reset to mend a setting or to make room for a write.
+- If some safe plan never resets a setting that it has already written, the plan is one of those. Otherwise no single write can be left out of it.
+- The plan depends only on the file and the listing, and not on whether the motor runs.
+- A message names a setting once, however often it's planned.
+- If the drive doesn't reset as declared, `apply` plans again by the same rules, and that's no failure. It prints `New plan:` only if writes are left and they differ from the old plan's.
 - Rule 10's limits follow the reason for stopping, in the file's order, each as `, and the drive breaks LIMIT`. One that the file has twice is given once. They don't change the exit code. A reading that fails, or lacks a setting, doesn't count as the last one.
 - Rule 11 adds up the waits on output since the last reading, and not time spent on the drive or on planning. The drive is then read again, but only if there's a write left. The run ends if a `set` or `watch` setting differs, and names the `set` ones and then the watched ones, each in the file's order. Other settings that changed in the pause aren't reported.
 - A signal during such a pause doesn't skip that reading, so the message gives any change that it finds in place of "interrupted".
@@ -32,9 +40,9 @@ None.
 - Rounding down is toward zero, and up is away from it. A value exactly halfway between steps is refused under plain `rounds to`, since drives differ on which way it goes.
 - If the drive stores something other than the approved value or its declared rounding, that setting is sent again only if it's reset later. The other changes go on, and the run ends with exit code 1.
 - A write that the drive refuses is read back, and ends the run. So does a write whose answer is lost, without the reading, and the message names that setting.
-- A run gives up on a setting that's wrong again after N + 2 writes, where N settings have been seen to change other approved ones.
+- A run gives up on a setting that's wrong again after N + 2 writes, where N settings have been seen to change other approved ones. A write that a declared reset has undone doesn't count.
 - A side effect on a setting that isn't in the file is reported, and isn't undone. Settings that aren't numbers are ignored, except that a number which comes or goes is reported.
-- Limits that link three or more changing settings can need a search. It gives up after 100,000 tries and says so.
+- Declared resets, and limits that link three or more changing settings, can need a search. It gives up after 100,000 tries and says so.
 - Enter is pressed only once the drive has echoed the whole command correctly. A half-typed line at the console is dropped.
 - The console is locked with flock for the whole run, and a second run is refused at once. Its speed is left as it was, and it's left in raw mode.
 - SIGTERM, SIGHUP and Ctrl-Z end `apply` between changes, as Ctrl-C does, except that SIGHUP is ignored under nohup. If nobody is reading its output, it ends three timeouts after the signal.

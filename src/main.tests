@@ -33,6 +33,9 @@ test "check accepts a mill's file" with scenarios {
 
     limit 0 <= min_speed < max_speed <= 1.2 * rated_speed
     limit 1.5 * P1.current >= current_limit + 10 > -trim - 1
+
+    writing P1.current resets current_limit to 150
+    writing P1.current resets rated_speed to 990.5  # rpm
     """
 
   expect run_with_file("check mill", file)
@@ -42,6 +45,20 @@ test "check accepts a mill's file" with scenarios {
 test "check names the line of a mistake" with scenarios {
   expect run_with_file("check mill", "set a = 1\nset a = 2\n")
     == refused("mill:2: a is declared twice")
+}
+
+test "each command refuses a reset that can't be planned for" with scenarios {
+  (line, message) = each(
+    ("writing w resets a to 0", "w has no `set` line"),
+    ("writing a resets x to 0", "x has no `set` or `watch` line"),
+    ("writing a resets b to 7", "a already resets b"),
+    ("writing b resets a to 0", "the resets form a loop"),
+    ("writing a resets a to 0", "the resets form a loop"),
+  )
+
+  file = "set a = 1\nset b = 2\nwatch w\nwriting a resets b to 0\n{line}\n"
+  expect run_with_file(each("check mill", "plan mill console", "apply mill console"), file)
+    == refused("mill:5: {message}")
 }
 
 test "a file with nothing to set is refused" with scenarios {

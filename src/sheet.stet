@@ -1,5 +1,6 @@
-// What a settings file declares: the approved values, and the limits that link settings.
+// What a settings file declares: the approved values, and the limits and resets that link settings.
 import ./limits { Limit }
+import ./resets { Declared, Reset }
 import ./values { Rounding, Value }
 
 pub type Sheet {
@@ -13,6 +14,18 @@ pub type Sheet {
   claim every limit in @limits {
     every term in limit.terms { is_declared(term.name, @targets, @watched) }
   }
+  claim has_stops_as_declared(@targets)
+
+// A write waits for a stop just if its own setting needs one, or a setting that it resets does.
+spec fn has_stops_as_declared(targets: [Target]) -> Bool {
+  opaque
+  every target in targets {
+    target.waits_for_stop
+      == (target.needs_stop or any reset in target.resets {
+        any other in targets { other.name == reset.setting and other.needs_stop }
+      })
+  }
+}
 
 pub spec fn has_distinct_names(targets: [Target]) -> Bool {
   every later in 0..targets.size {
@@ -25,16 +38,21 @@ pub spec fn is_declared(name: Str, targets: [Target], watched: [Text]) -> Bool {
 }
 
 pub fn Sheet.new(
-  take targets: List<Target>,
+  targets: [Target],
   take watched: List<Text>,
   take limits: List<Limit>,
+  declared: [Declared],
 ) -> Sheet {
   proved require has_distinct_names(targets)
   proved require every limit in limits {
     every term in limit.terms { is_declared(term.name, targets, watched) }
   }
 
-  Sheet { targets, watched, limits }
+  var resets_of = Map<Text, List<Reset>>()
+  for each in declared { resets_of.get_or_insert(each.cause, []).push(each.reset) }
+  stopped = Set.of(targets.filter(target => target.needs_stop).map(target => copy target.name))
+  linked = targets.map(target => target.with_resets(resets_of.get(target.name) else [], stopped))
+  Sheet { targets: linked, watched, limits }
 }
 
 pub fn Sheet.names(self) -> List<Text> {
@@ -50,7 +68,10 @@ pub type Target {
   pub readonly rounded: Value,
   pub readonly rounding: Rounding?,
   pub readonly needs_stop: Bool,
+  pub readonly resets: List<Reset>,   // what writing it does to other settings, in the file's order
+  pub readonly waits_for_stop: Bool,  // whether it needs a stop, or a setting that it resets does
 }
+  claim @waits_for_stop or not @needs_stop
   claim is_rounded_as_declared(@approved, @rounding, @rounded)
 
 // `rounded` is the one value that the declared rounding allows, or with none, the approved value.
@@ -81,5 +102,11 @@ pub fn Target.new(
     rounded = declared.round(approved) else fail BadRounding.out_of_range
   }
 
-  Target { name, approved, rounded, rounding, needs_stop }
+  Target { name, approved, rounded, rounding, needs_stop, resets: [], waits_for_stop: needs_stop }
+}
+
+// `stopped` has the settings that need a stop.
+fn Target.with_resets(self, take resets: List<Reset>, stopped: Set<Text>) -> Target {
+  waits_for_stop = @needs_stop or resets.any(reset => stopped.has(reset.setting))
+  Target { ..self, resets, waits_for_stop }
 }

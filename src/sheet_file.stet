@@ -1,6 +1,7 @@
 // Reads a settings file. README.md describes the format.
 import scan { Scanner }
 import ./limits { Factor, Limit, Term }
+import ./resets { Declared }
 import ./sheet { Sheet, Target, has_distinct_names, is_declared }
 import ./values { Direction, Rounding, Step, Value, Values }
 
@@ -23,7 +24,16 @@ type Draft {
 
 pub fn parse(text: Str) -> Sheet {
   var draft = Draft {}, limit_lines = List<Int>()
+  var declared = List<Declared>(), reset_lines = List<Int>()
   for index, line in split_lines(text) {
+    if resets.is_line(line) {
+      reset = resets.parse_line(line)
+        else fail BadLine { number: index + 1, message: "expected {resets.line_form}" }
+      declared.push(reset)
+      reset_lines.push(index + 1)
+      continue
+    }
+
     var s = scan.new(line, scan.Comments { line: "#" })
     if s.skip_to_token() is none { continue }
     read_declaration(edit s, edit draft) catch e {
@@ -33,7 +43,7 @@ pub fn parse(text: Str) -> Sheet {
     limit_lines.grow_to(draft.limits.size, index + 1)
   }
 
-  // A limit may come before the settings that it names, so these are checked last.
+  // A limit or a reset may come before the settings that it names, so these are checked last.
   approved = Map.of(draft.targets, target => (copy target.name, target.approved))
   rounded = Map.of(draft.targets, target => (copy target.name, target.rounded))
   for at, limit in draft.limits {
@@ -42,7 +52,8 @@ pub fn parse(text: Str) -> Sheet {
     }
   }
 
-  Sheet.new(draft.targets, draft.watched, draft.limits)
+  check_resets(declared, reset_lines, draft.names, approved)
+  Sheet.new(draft.targets, draft.watched, draft.limits, declared)
 }
 
 // Refuses any other line break. An editor may show one as a new line, which a comment would
@@ -71,6 +82,26 @@ fn check_limit(limit: Limit, names: Set<Text>, approved: Values, rounded: Values
   if not limit.holds(approved) { fail Mistake { message: "the values break {limit.text}" } }
   if not limit.holds(rounded) {
     fail Mistake { message: "once they're rounded, the values break {limit.text}" }
+  }
+}
+
+fn check_resets(declared: [Declared], lines: [Int], names: Set<Text>, approved: Values) {
+  loop_at = resets.find_loop(declared)
+  var pairs = Set<(Text, Text)>()
+  for at, Declared { cause, reset } in declared {
+    message: Text = if not approved.has(cause) {
+      "{cause} has no `set` line"
+    } else if not names.has(reset.setting) {
+      "{reset.setting} has no `set` or `watch` line"
+    } else if not pairs.put((cause, reset.setting)) {
+      "{cause} already resets {reset.setting}"
+    } else if loop_at == at {
+      "the resets form a loop"
+    } else {
+      continue
+    }
+
+    fail BadLine { number: lines[at], message }
   }
 }
 

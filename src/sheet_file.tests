@@ -101,6 +101,67 @@ test "a file can't break its own limits" {
     == "3: once they're rounded, the values break a <= b"
 }
 
+test "a reset may be declared anywhere, and each setting's are kept in the file's order" {
+  sheet = parse("""
+    writing a resets w to -2.5  # the factory's value
+    set a = 1
+    writing b resets w to 3
+    set b = 2
+    watch w
+      writing  a resets b to 0
+    """)
+
+  expect sheet.targets.map(target => target.resets.map(reset => (copy reset.setting, reset.value)))
+    == [[("w", -2.5), ("b", 0)], [("w", 3)]]
+}
+
+test "a write waits for a stop if it resets a setting that needs one, and that isn't passed on" {
+  sheet = parse("""
+    set a = 1
+    set b = 1
+    set c = 1, needs stop
+    set d = 1
+    writing a resets b to 0
+    writing b resets c to 1
+    writing c resets d to 0
+    """)
+
+  expect sheet.targets.map(target => target.waits_for_stop) == [false, true, true, false]
+}
+
+test "a reset that isn't in its form is refused" {
+  ending = each("", " a resets b", " a resets b to", " a resets b to x", " a resets b to 1, 2")
+  expect complaint("set a = 1\nwatch b\nwriting{ending}")
+    == "3: expected `writing NAME resets NAME to VALUE`"
+}
+
+test "a loop is blamed on the first line that completes one" {
+  var rng = random.new(8), loops = 0
+  for _ in 0..500 {
+    var file = "", pairs = Set<(Int, Int)>(), expected = "none"
+    var leads = Set.of(List.filled_by(6, n => (n, n)))
+    for _ in 0..rng.below(9) { pairs.add((rng.below(6), rng.below(6))) }
+    for at, (cause, setting) in pairs.keys() {
+      file.add("writing s{cause} resets s{setting} to 0\n")
+      if expected == "none" and leads.has((setting, cause)) {
+        expected = "{at + 1}: the resets form a loop"
+        loops += 1
+      }
+
+      for from in 0..6 {
+        for to in 0..6 {
+          if leads.has((from, cause)) and leads.has((setting, to)) { leads.add((from, to)) }
+        }
+      }
+    }
+
+    for n in 0..6 { file.add("set s{n} = 1\n") }
+    expect complaint(file) == expected
+  }
+
+  expect 100 < loops < 400
+}
+
 // A number as a file has it, written without the program's help.
 fn in_tenths(tenths: Int) -> Text {
   "{if tenths < 0 { "-" } else { "" }}{tenths.abs() / 10}.{tenths.abs() % 10}"

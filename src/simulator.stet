@@ -1,18 +1,16 @@
 // A simulated drive, from the bytes typed at its console to the bytes that it shows.
 import ./limits { Change }
+import ./resets { Declared }
 import ./safety { Motor }
 import ./sheet { Sheet }
 import ./sheet_file { BadLine }
-import ./values { Value, Values }
+import ./values { Values }
 
 const prompt: Str = "drive> "
 
-// A side effect: each accepted write of `cause` puts `value` in `setting`.
-data Reset { cause: Text, setting: Text, value: Value }
-
 pub type Simulator {
   sheet: Sheet,
-  resets: List<Reset>,
+  side_effects: List<Declared>,
   pub readonly values: Values,
   pub motor: Motor = :stopped,
   pub writes: List<Text> = [],  // Each `set` command that has come, with its answer.
@@ -20,11 +18,12 @@ pub type Simulator {
 }
   claim every limit in @sheet.limits { limit.is_covered_by(@values) }
 
-// A drive file is a settings file whose values are the ones that the drive starts with. It may also
-// have lines such as `writing motor_type resets motor_current to 100`.
+// A drive file is a settings file whose values are the ones that the drive starts with. Its resets
+// are read here, since unlike a settings file's they may repeat a pair or form a loop.
 pub fn parse(text: Str) -> Simulator {
   lines = sheet_file.split_lines(text)
-  sheet = sheet_file.parse(lines.map(line => if is_reset(line) { "" } else { line }).join("\n"))
+  others = lines.map(line => if resets.is_line(line) { "" } else { line })
+  sheet = sheet_file.parse(others.join("\n"))
   if not sheet.watched.is_empty() {
     index = lines.find_where(is_watch) else panic("a watched setting has a line")
     fail BadLine {
@@ -34,32 +33,24 @@ pub fn parse(text: Str) -> Simulator {
   }
 
   values = Map.of(sheet.targets, target => (copy target.name, target.rounded))
-  var resets = List<Reset>()
+  var side_effects = List<Declared>()
   for index, line in lines {
     number = index + 1
-    if not is_reset(line) { continue }
-    reset = parse_reset(line)
-      else fail BadLine { number, message: "expected `writing NAME resets NAME to VALUE`" }
-    if not values.has(reset.cause) or not values.has(reset.setting) {
+    if not resets.is_line(line) { continue }
+    declared = resets.parse_line(line)
+      else fail BadLine { number, message: "expected {resets.line_form}" }
+    if not values.has(declared.cause) or not values.has(declared.reset.setting) {
       fail BadLine { number, message: "both settings need a `set` line" }
     }
 
-    resets.push(reset)
+    side_effects.push(declared)
   }
 
-  Simulator { sheet, resets, values }
+  Simulator { sheet, side_effects, values }
 }
 
 fn is_watch(line: Str) -> Bool {
   (not sheet_file.parse(line).watched.is_empty()) catch _ { false }
-}
-
-fn is_reset(line: Str) -> Bool { line.words().first() == "writing" }
-
-fn parse_reset(line: Str) -> Reset? {
-  ["writing", cause, "resets", setting, "to", value] =
-    line.cut('#').0.words().list() else return none
-  Reset { cause, setting, value: try values.parse(value) }
 }
 
 // Takes what was typed, and returns what the console shows in response.
@@ -116,8 +107,8 @@ fn Simulator.store(edit self, name: Str, typed: Str) -> Text? {
   }
 
   @values[name] = value
-  for reset in @resets {
-    if reset.cause == name { @values[reset.setting] = reset.value }
+  for declared in @side_effects {
+    if declared.cause == name { @values[declared.reset.setting] = declared.reset.value }
   }
 
   none

@@ -1,0 +1,30 @@
+// A reset is a side effect: each accepted write of one setting puts a value in another.
+import graph
+import ./values { Value }
+
+// What a write does to another setting.
+pub data Reset { setting: Text, value: Value }
+
+// A reset as a file declares it, with the setting whose writes cause it.
+pub data Declared { cause: Text, reset: Reset }
+
+pub const line_form: Str = "`writing NAME resets NAME to VALUE`"
+
+pub fn is_line(line: Str) -> Bool { line.words().first() == "writing" }
+
+pub fn parse_line(line: Str) -> Declared? {
+  ["writing", cause, "resets", setting, "to", value] =
+    line.cut('#').0.words().list() else return none
+  Declared { cause, reset: Reset { setting, value: try values.parse(value) } }
+}
+
+// The position of the first reset that completes a loop with those before it.
+pub fn find_loop(declared: [Declared]) -> Int? {
+  if not has_loop(declared) { return none }
+  List.filled_by(declared.size, at => at).partition_point(at => not has_loop(declared[..=at]))
+}
+
+fn has_loop(declared: [Declared]) -> Bool {
+  edges = declared.map(each => (copy each.cause, copy each.reset.setting))
+  graph.dependency_order(declared.map(each => copy each.cause), edges) is :cycle(_)
+}

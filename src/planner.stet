@@ -52,7 +52,7 @@ pub spec fn moves_each_once(moves: [Move]) -> Bool {
 pub data NoOrder { settings: List<Text>, limits: List<Text>, is_certain: Bool }
 
 // The search can take exponential time, and nobody should wait on that at a half-set drive.
-const usual_max_tries = 100_000
+pub const usual_max_tries = 100_000
 
 // What a move does to one limit's margin: once it has landed, and at worst on its way there.
 data Effect { limit: Size, landed: i128, worst: i128 }

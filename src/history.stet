@@ -52,7 +52,12 @@ pub fn History.moves(self, targets: [Target], values: Values) -> List<Move> {
     not safety.is_met(target, values) and values.get(target.name) != @landed.get(target.name)
   })
 
-  needed
+  @moves_for(needed)
+}
+
+// A move for each of these targets, whether or not it's needed, in the same order as `moves`.
+pub fn History.moves_for(self, targets: [Target]) -> List<Move> {
+  targets
     .sorted_by(target => @writes_of(target.name))
     .map(target => Move { target, lands_on: @landed.get(target.name) else target.rounded })
 }

@@ -7,6 +7,7 @@ import ./history { History }
 import ./limits { Change, Limit, is_kept }
 import ./planner { Move, expected, is_after, is_safe_order, moves_each_once }
 import ./report { Wait, micros_held_up }
+import ./reset_planner
 import ./safety { Motor, keeps_limits, matches }
 import ./sheet { Sheet, Target, is_declared }
 import ./stop { Stop }
@@ -70,7 +71,7 @@ pub fn apply(sheet: Sheet, timeout: Wait, should_stop: fn() -> Bool) {
         and value == target.approved
         and not matches(target, values)
         and keeps_limits(target, sheet.limits, values)
-        and (not target.needs_stop or is_motor_freshly_stopped())
+        and (not target.waits_for_stop or is_motor_freshly_stopped())
     }
   }
 
@@ -302,8 +303,7 @@ fn read_again(sheet: Sheet, edit values: Values) -> List<Text> {
 fn went_as_planned(move: Move, sheet: Sheet, before: Values, after: Values) -> Bool {
   claim result == has_landed(move, sheet, before, after)
 
-  after.get(move.target.name) == move.lands_on
-    and sheet.names().all(name => name == move.target.name or before.get(name) == after.get(name))
+  sheet.names().all(name => after.get(name) == (move.value_of(name) else before.get(name)))
 }
 
 // Returns how long the output held up the new plan.
@@ -325,7 +325,7 @@ fn send(target: Target, limits: [Limit], values: Values, motor: Motor) -> Text? 
 
   // So the safety check never objects, and the panic below is never reached.
   proved require not matches(target, values) and keeps_limits(target, limits, values)
-  proved require motor is :stopped or not target.needs_stop
+  proved require motor is :stopped or not target.waits_for_stop
   claim every safety.objection returned objection { objection is none }
   claim before Drive.set(_, _) { safety.objection called }
 
@@ -382,26 +382,33 @@ fn plan(sheet: Sheet, values: Values, history: History) -> List<Move> {
     fail Stop.keeps_resetting(futile.target.name)
   }
 
-  planner.order(moves, sheet.limits, values) catch e { fail Stop.no_order(e) }
+  // If none of the needed changes resets anything, no others can come to be needed.
+  if moves.all(move => move.target.resets.is_empty()) {
+    return planner.order(moves, sheet.limits, values) catch e { fail Stop.no_order(e) }
+  }
+
+  reset_planner.plan(history.moves_for(sheet.targets), sheet.limits, values) catch e {
+    fail Stop.no_order(e)
+  }
 }
 
 // Fails if the motor would hold up any of the moves, so that they aren't left half made.
 fn check_motor(moves: [Move]) {
   claim every motor: Motor {
     if every Drive.status returned answer { answer == :ok(motor) } {
-      succeeds == (motor is :stopped or every move in moves { not move.target.needs_stop })
+      succeeds == (motor is :stopped or every move in moves { not move.target.waits_for_stop })
     }
   }
 
-  if moves.any(move => move.target.needs_stop) { hold_for_motor(moves, read_motor()) }
+  if moves.any(move => move.target.waits_for_stop) { hold_for_motor(moves, read_motor()) }
 }
 
 // The same, for a motor that has just been asked about.
 fn hold_for_motor(moves: [Move], motor: Motor) {
-  claim succeeds == (motor is :stopped or every move in moves { not move.target.needs_stop })
+  claim succeeds == (motor is :stopped or every move in moves { not move.target.waits_for_stop })
 
-  held = moves.filter(move => move.target.needs_stop).map(move => copy move.target.name)
-  if motor is :running and not held.is_empty() { fail Stop.motor_running(held) }
+  held = moves.filter(move => move.target.waits_for_stop).map(move => copy move.target.name)
+  if motor is :running and not held.is_empty() { fail Stop.motor_running(Set.of(held).keys()) }
 }
 
 // Says that the drive matches, or fails with how it doesn't.

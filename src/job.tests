@@ -440,6 +440,203 @@ test "resets that form no loop are always overcome, in any order" {
   }
 }
 
+// A drive that holds these values, in the file's order, and that resets as the file says.
+fn drive_for(file: Str, start: [Int]) -> Simulator {
+  var lines = file.lines().filter(line => line.starts_with("writing")).map(line => copy line)
+  for at, name in sheet_file.parse(file).names() { lines.push("set {name} = {start[at]}") }
+  simulator.parse(lines.join("\n"))
+}
+
+// Expects `apply` to print the same plan as `preview` and to make just these writes. Returns it.
+fn expect_writes(file: Str, names: Str) -> Text {
+  preview_of(file)
+  previewed = printed()
+  apply_file(file)
+  expect printed()[previewed.size..].starts_with(previewed) and not printed().contains("New plan")
+  expect written() == names
+  previewed
+}
+
+const mode_file: Str = """
+  set accel_time = 45
+  set control_mode = 2, needs stop
+  watch speed_gain
+  writing control_mode resets accel_time to 10
+  writing control_mode resets speed_gain to 1
+  """
+
+const mode_drive: Str = "set accel_time = 45\nset control_mode = 1\nset speed_gain = 12.5\n"
+
+test "a plan shows each reset, and restores a setting that matched at first" {
+  Drive.drive = simulator.parse(mode_drive + mode_file.lines()[3..].join("\n"))
+  previewed = expect_writes(mode_file, "control_mode accel_time")
+  expect previewed == """
+    Plan:
+      1. control_mode: 1 -> 2, needs stop
+         resets accel_time: 45 -> 10
+         resets speed_gain: 12.5 -> 1
+      2. accel_time: 10 -> 45
+
+    """
+
+  expect printed() == previewed.repeat(2) + """
+    control_mode: was 1, now reads 2
+      accel_time changed too: was 45, now reads 10
+      speed_gain changed too: was 12.5, now reads 1
+    accel_time: was 10, now reads 45
+    The drive matches the file.
+
+    """
+}
+
+test "a setting isn't written only to be wiped, and a reset that changes nothing isn't shown" {
+  Drive.drive = drive_for(mode_file, [30, 1, 1])
+  expect expect_writes(mode_file, "control_mode accel_time") == """
+    Plan:
+      1. control_mode: 1 -> 2, needs stop
+         resets accel_time: 30 -> 10
+      2. accel_time: 10 -> 45
+
+    """
+}
+
+test "a drive that matches gets no writes, whatever resets are declared" {
+  Drive.drive = simulator.parse(mode_drive.replace("mode = 1", "mode = 2"))
+  expect expect_writes(mode_file, "") == "The drive matches the file.\n"
+}
+
+test "a reset that doesn't happen as declared is no failure, and needs no new plan" {
+  (reset, names) = each(
+    ("", "control_mode"),
+    ("writing control_mode resets accel_time to 20", "control_mode accel_time"),
+  )
+
+  Drive.drive = simulator.parse(mode_drive + reset)
+  _ = expect_writes(mode_file, names)
+}
+
+test "a setting that a reset was to mend gets a new plan if it doesn't" {
+  Drive.drive = simulator.parse("set a = 0\nset b = 5")
+  apply_file("set a = 1\nset b = 2\nwriting a resets b to 2")
+  expect printed().contains("a: was 0, now reads 1\nNew plan:\n  1. b: 5 -> 2\n")
+  expect written() == "a b"
+}
+
+const motor_type_file: Str = """
+  set motor_type = 3
+  set max_speed = 1188
+  watch rated_speed
+  limit max_speed <= 1.2 * rated_speed
+  writing motor_type resets rated_speed to 990
+  """
+
+test "a write makes room for a reset" {
+  Drive.drive = drive_for(motor_type_file, [1, 1780, 1490])
+  _ = expect_writes(motor_type_file, "max_speed motor_type")
+}
+
+test "a reset makes room for a write" {
+  Drive.drive = drive_for(motor_type_file, [1, 900, 800])
+  _ = expect_writes(motor_type_file, "motor_type max_speed")
+}
+
+test "there's no safe order if a reset would break a limit" {
+  Drive.drive = drive_for(motor_type_file, [1, 1780, 1490])
+  expect_refused(
+    motor_type_file.replace("1188", "1780"),
+    "there's no safe order for motor_type, given max_speed <= 1.2 * rated_speed",
+  )
+}
+
+test "a declared reset isn't counted on to mend a limit that no needed change names" {
+  Drive.drive = drive_for(motor_type_file, [1, 1188, 800])
+  expect_refused(motor_type_file, overspeed)
+}
+
+const current_file: Str = """
+  set motor_current = 250
+  set current_limit = 350
+  limit current_limit <= 1.5 * motor_current
+  writing motor_current resets current_limit to 150
+  """
+
+test "a setting is written early and again after its reset, if nothing else is safe" {
+  Drive.drive = drive_for(current_file, [400, 600])
+  expect expect_writes(current_file, "current_limit motor_current current_limit") == """
+    Plan:
+      1. current_limit: 600 -> 350
+      2. motor_current: 400 -> 250
+         resets current_limit: 350 -> 150
+      3. current_limit: 150 -> 350
+
+    """
+}
+
+test "it's only written after its reset if that's safe" {
+  Drive.drive = drive_for(current_file, [400, 375])
+  _ = expect_writes(current_file, "motor_current current_limit")
+}
+
+const chain_file: Str = """
+  set c = 3
+  set b = 2
+  set a = 1
+  writing a resets b to 0
+  writing b resets c to 0
+  """
+
+test "restoring one setting can reset another" {
+  Drive.drive = drive_for(chain_file, [3, 2, 0])
+  _ = expect_writes(chain_file, "a b c")
+}
+
+test "a reset can mend a setting, and sets off no other" {
+  file = chain_file.replace("b to 0", "b to 2")
+  Drive.drive = drive_for(file, [3, 5, 0])
+  expect expect_writes(file, "a") == "Plan:\n  1. a: 0 -> 1\n     resets b: 5 -> 2\n"
+}
+
+const macro_file: Str = """
+  set macro = 2
+  set motor_current = 250, needs stop
+  writing macro resets motor_current to 100
+  """
+
+// Expects both commands to stop for the sake of these settings. Returns the plan that's printed.
+fn expect_held_for_motor(file: Str, names: Str) -> Text {
+  message = "the motor has to be stopped to change {names}"
+  expect message_of(() => preview_of(file)) == message
+  expect message_of(() => apply_file(file)) == message
+  expect written() == ""
+  printed()
+}
+
+test "a write that resets a setting which needs a stop needs one itself" {
+  Drive.drive = drive_for(macro_file, [1, 250])
+  Drive.drive.motor = :running
+  expect expect_held_for_motor(macro_file, "macro, motor_current") == """
+    Plan:
+      1. macro: 1 -> 2, needs stop
+         resets motor_current: 250 -> 100
+      2. motor_current: 100 -> 250, needs stop
+
+    """
+}
+
+test "it does even if the reset would change nothing" {
+  file = macro_file.replace("to 100", "to 250")
+  Drive.drive = drive_for(file, [1, 250])
+  Drive.drive.motor = :running
+  expect expect_held_for_motor(file, "macro") == "Plan:\n  1. macro: 1 -> 2, needs stop\n"
+}
+
+test "a message names a setting once, however often it's planned" {
+  Drive.drive = drive_for(current_file, [400, 600])
+  file = current_file.replace("= 350", "= 350, needs stop")
+  Drive.drive.motor = :running
+  _ = expect_held_for_motor(file, "current_limit, motor_current")
+}
+
 test "a request to stop is met between changes" {
   Drive.drive = simulator.parse("set a = 1\nset b = 1")
   sheet = sheet_file.parse("set a = 2\nset b = 2")

@@ -1,4 +1,5 @@
 // A limit is a comparison between sums of settings, such as `min_speed + 100 <= max_speed`.
+import ./resets { Reset }
 import ./values { Number, Value, Values }
 
 pub type Factor = Number where -1_000_000 <= it <= 1_000_000
@@ -11,16 +12,23 @@ pub data Limit { text: Text, terms: List<Term>, constant: Value, is_strict: Bool
 // A product of two Numbers is counted in millionths of millionths.
 const units_in_one = 1_000_000
 
-// One setting's value, in place of the one that was read.
-pub data Change { name: Str, value: Value }
+// One setting's value, and any resets that come with it, in place of what was read.
+pub data Change { name: Str, value: Value, resets: [Reset] = [] }
+
+pub fn Change.value_of(self, name: Str) -> Value? {
+  if @name == name { @value } else { resets.value_for(@resets, name) }
+}
 
 spec fn worth(term: Term, values: Values, change: Change?) -> Int {
-  if change is some(made) and made.name == term.name { return term.factor.units * made.value.units }
+  if change is some(made) and made.value_of(term.name) is some(value) {
+    return term.factor.units * value.units
+  }
+
   if values.get(term.name) is some(value) { term.factor.units * value.units } else { 0 }
 }
 
 spec fn is_known(term: Term, values: Values, change: Change?) -> Bool {
-  values.has(term.name) or (change is some(made) and made.name == term.name)
+  values.has(term.name) or (change is some(made) and made.value_of(term.name) is not none)
 }
 
 pub spec fn total(limit: Limit, values: Values, change: Change?) -> Int {
@@ -43,6 +51,12 @@ pub fn Limit.names(self, name: Str) -> Bool {
   @terms.any(term => term.name == name)
 }
 
+pub fn Limit.names_any(self, made: [Reset]) -> Bool {
+  claim result == any term in @terms { resets.value_for(made, term.name) is not none }
+
+  not made.is_empty() and @terms.any(term => resets.value_for(made, term.name) is not none)
+}
+
 pub fn Limit.is_covered_by(self, values: Values) -> Bool {
   @terms.all(term => values.has(term.name))
 }
@@ -62,8 +76,8 @@ pub fn Limit.margin(self, values: Values, change: Change? = none) -> i128 {
 
   var margin = i128(@constant.units) * units_in_one - if @is_strict { 1 } else { 0 }
   for term in @terms {
-    value = if change is some(made) and made.name == term.name {
-      made.value
+    value = if change is some(made) and made.value_of(term.name) is some(changed) {
+      changed
     } else {
       values.get(term.name) else panic("a limit's settings are read before it's judged")
     }

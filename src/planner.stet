@@ -6,6 +6,7 @@
 part proofs/planner
 
 import ./limits { Change, Limit, Term, change_adds_growth, growth, is_kept, total }
+import ./resets
 import ./safety { keeps_limits }
 import ./sheet { Target }
 import ./values { Value, Values }
@@ -13,14 +14,21 @@ import ./values { Value, Values }
 // A change to make, and the value that the drive is expected to store for it.
 pub data Move { target: Target, lands_on: Value }
 
+// The value that the move leaves in a setting, if it writes or resets that one.
+pub fn Move.value_of(self, name: Str) -> Value? {
+  if @target.name == name { @lands_on } else { resets.value_for(@target.resets, name) }
+}
+
+// Does to the values what the drive is expected to do.
+pub fn Move.land(self, edit values: Values) {
+  for reset in @target.resets { values[reset.setting] = reset.value }
+  values[@target.name] = @lands_on
+}
+
 // What a setting should read once these moves have landed.
 pub spec fn expected(made: [Move], start: Values, name: Str) -> Value? {
   last = made.last() else return start.get(name)
-  if last.target.name == name {
-    last.lands_on
-  } else {
-    expected(made[..made.size - 1], start, name)
-  }
+  last.value_of(name) else expected(made[..made.size - 1], start, name)
 }
 
 // Whether a drive could read `now` once these moves have landed. Only what limits name matters.

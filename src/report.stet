@@ -18,16 +18,26 @@ pub fn plan(title: Str, moves: [Move], before: Values) -> Wait {
   claim succeeds or fails :output_lost
   claim if succeeds { result.micros() == micros_held_up() }
 
-  var waited = say("{title}:")
+  var waited = say("{title}:"), now = copy before
   for at, move in moves {
     invariant waited.micros() == micros_held_up()
 
     target = move.target
     var line =
-      "  {at + 1}. {target.name}: {shown(before, target.name)} -> {values.show(target.approved)}"
+      "  {at + 1}. {target.name}: {shown(now, target.name)} -> {values.show(target.approved)}"
     if move.lands_on != target.approved { line.add(", rounds to {values.show(move.lands_on)}") }
-    if target.needs_stop { line.add(", needs stop") }
+    if target.waits_for_stop { line.add(", needs stop") }
     waited += say(line)
+    for reset in target.resets {
+      invariant waited.micros() == micros_held_up()
+
+      if now.get(reset.setting) != reset.value {
+        old_value = shown(now, reset.setting)
+        waited += say("     resets {reset.setting}: {old_value} -> {values.show(reset.value)}")
+      }
+    }
+
+    move.land(edit now)
   }
 
   waited

@@ -5,6 +5,16 @@ import ./values { Value }
 // What a write does to another setting.
 pub data Reset { setting: Text, value: Value }
 
+// The value that these resets put in a setting, if they put one there.
+pub fn value_for(resets: [Reset], name: Str) -> Value? {
+  claim (result is none) == every reset in resets { reset.setting != name }
+  claim if result is some(value) {
+    any reset in resets { reset.setting == name and reset.value == value }
+  }
+
+  resets.first_where(reset => reset.setting == name)?.value
+}
+
 // A reset as a file declares it, with the setting whose writes cause it.
 pub data Declared { cause: Text, reset: Reset }
 

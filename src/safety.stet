@@ -1,5 +1,6 @@
 // Decides whether a change may be sent. Whatever proposes a change, this has the last word.
 import ./limits { Change, Limit, is_kept }
+import ./resets { Reset }
 import ./sheet { Target }
 import ./values { Value, Values }
 
@@ -11,13 +12,21 @@ pub spec fn matches(target: Target, values: Values) -> Bool {
 }
 
 // Each limit that names the setting would hold, for the value as it's typed and as it's rounded.
+// So would each that names a setting which it resets, once all of its resets are made.
 pub spec fn keeps_limits(target: Target, limits: [Limit], values: Values) -> Bool {
   every limit in limits {
-    if any term in limit.terms { term.name == target.name } {
-      is_kept(limit, values, Change { name: target.name, value: target.approved })
-        and is_kept(limit, values, Change { name: target.name, value: target.rounded })
-    }
+    (if any term in limit.terms { term.name == target.name } {
+      is_kept_both_ways(limit, values, target, [])
+    })
+      and if any term in limit.terms { resets.value_for(target.resets, term.name) is not none } {
+        is_kept_both_ways(limit, values, target, target.resets)
+      }
   }
+}
+
+pub spec fn is_kept_both_ways(limit: Limit, values: Values, target: Target, made: [Reset]) -> Bool {
+  is_kept(limit, values, Change { name: target.name, value: target.approved, resets: made })
+    and is_kept(limit, values, Change { name: target.name, value: target.rounded, resets: made })
 }
 
 pub fn is_met(target: Target, values: Values) -> Bool {
@@ -32,7 +41,7 @@ pub fn objection(target: Target, limits: [Limit], values: Values, motor: Motor) 
   proved require every limit in limits { limit.is_covered_by(values) }
   claim (result is none)
     == (not matches(target, values)
-      and (motor is :stopped or not target.needs_stop)
+      and (motor is :stopped or not target.waits_for_stop)
       and keeps_limits(target, limits, values))
 
   // The harm: no limit that holds now, whatever it names, is broken by a change that's let through.
@@ -44,14 +53,39 @@ pub fn objection(target: Target, limits: [Limit], values: Values, motor: Motor) 
     }
   }
 
+  // Nor is one broken by the resets that come with it.
+  claim if result is none {
+    every limit in limits {
+      if is_kept(limit, values, none) {
+        is_kept(limit, values, Change {
+          name: target.name,
+          value: target.rounded,
+          resets: target.resets,
+        })
+      }
+    }
+  }
+
   if is_met(target, values) { return :already_matches }
-  if target.needs_stop and motor is :running { return :motor_running }
+  if target.waits_for_stop and motor is :running { return :motor_running }
   for limit in limits {
-    if not limit.names(target.name) { continue }
-    is_safe = limit.holds(values, Change { name: target.name, value: target.approved })
-      and limit.holds(values, Change { name: target.name, value: target.rounded })
-    if not is_safe { return :breaks(limit.text) }
+    if limit.names(target.name) and not holds_both_ways(limit, values, target, []) {
+      return :breaks(limit.text)
+    }
+
+    if limit.names_any(target.resets)
+        and not holds_both_ways(limit, values, target, target.resets) {
+      return :breaks(limit.text)
+    }
   }
 
   none
+}
+
+fn holds_both_ways(limit: Limit, values: Values, target: Target, made: [Reset]) -> Bool {
+  proved require limit.is_covered_by(values)
+  claim result == is_kept_both_ways(limit, values, target, made)
+
+  limit.holds(values, Change { name: target.name, value: target.approved, resets: made })
+    and limit.holds(values, Change { name: target.name, value: target.rounded, resets: made })
 }

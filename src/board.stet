@@ -21,12 +21,18 @@ pub data Write {
 
 pub fn Write.resets(self) -> [Put] { @puts[1..] }
 
-pub data Setting { value: Value, weights: List<Weight> = [], times_written: Int = 0 }
+pub data Setting {
+  value: Value,
+  weights: List<Weight> = [],
+  puts: List<Put> = [],  // each way in which it can change
+  times_written: Int = 0,
+}
 
 pub type Board {
   pub readonly writes: List<Write>,
   pub readonly settings: List<Setting>,
-  pub readonly margins: List<i128>,  // for each limit
+  pub readonly weights: List<List<Weight>>,  // for each limit
+  pub readonly margins: List<i128>,          // for each limit
   pub readonly made: List<Size> = [],
   overwritten: List<Value> = [],  // for each put of the writes in `made`
 }
@@ -37,19 +43,23 @@ pub fn Board.new(moves: [Move], limits: [Limit], values: Values) -> Board {
 
   names = Set.of(moves.map(move => copy move.target.name) + values.keys())
   var settings = names.map(name => Setting { value: values[name] })
+  var weights = List<List<Weight>>()
   for at, limit in limits {
     var factors = Map<Size, i128>()
     for term in limit.terms {
       factors.get_or_insert(position(names, term.name), 0) += term.factor.units
     }
 
-    for setting, factor in factors {
-      settings[setting].weights.push(Weight { setting, limit: at, factor })
-    }
+    weights.push(factors.map((setting, factor) => Weight { setting, limit: at, factor }))
+    for weight in weights[at] { settings[weight.setting].weights.push(weight) }
   }
 
   writes = moves.map(move => describe_write(move, names, settings))
-  Board { writes, settings, margins: limits.map(limit => limit.margin(values)) }
+  for write in writes {
+    for put in write.puts { settings[put.setting].puts.push(put) }
+  }
+
+  Board { writes, settings, weights, margins: limits.map(limit => limit.margin(values)) }
 }
 
 fn position(names: Set<Text>, name: Str) -> Size {

@@ -1,16 +1,21 @@
 // Finds a plan when a needed write resets other settings. Which settings are written, and how
 // often, then depends on the order, so this searches the drive's states and not a fixed set of
-// changes.
+// changes. As in planner.stet, harmless writes are made without looking back, and settings that
+// can't get in each other's way are searched apart.
 import ./board { Board }
 import ./limits { Limit }
+import ./outlook { Group, Outlook }
 import ./planner { Move, NoOrder, usual_max_tries }
 import ./values { Value, Values }
+
+// All that a group's future depends on.
+data Position { group: Group, values: List<Value>, margins: List<i128> }
 
 type Search {
   board: Board,
   tries_left: Size,
-  may_rewrite: Bool = false,  // whether a write may reset a setting that has been written
-  dead_ends: Set<List<(Value, Bool)>> = Set(),
+  may_rewrite: Bool = true,  // whether a write may reset a setting that has been written
+  dead_ends: Set<Position> = Set(),
 }
 
 // `moves` has one for each setting that has an approved value, whether or not it matches.
@@ -26,9 +31,10 @@ pub fn plan(
   }
 
   var search = Search { board: Board(moves, limits, values), tries_left: max_tries }
-  all = List.filled_by(moves.size, write => Size(write))
-  if not search.plan_group(all) {
-    (held_up, in_the_way) = search.blame(all)
+  outlook = search.make_harmless(List.filled_by(moves.size, write => Size(write)))
+  for group in outlook.groups(search.board) {
+    if search.plan_group(group) { continue }
+    (held_up, in_the_way) = search.blame(group)
     fail NoOrder {
       settings: held_up.map(write => copy moves[write].target.name),
       limits: in_the_way.map(limit => copy limits[limit].text),
@@ -39,44 +45,88 @@ pub fn plan(
   search.board.made.map(write => copy moves[write])
 }
 
+// Makes writes for as long as any is harmless, and returns the outlook after them.
+fn Search.make_harmless(edit self, settings: [Size]) -> Outlook {
+  loop {
+    outlook = Outlook(@board, settings, @may_rewrite)
+    harmless = outlook.harmless_writes(@board)
+    if not @make_allowed(harmless) { return outlook }
+    while @make_allowed(harmless) {}
+  }
+}
+
+// Makes each of these writes that's safe at its turn, and returns whether any was.
+fn Search.make_allowed(edit self, writes: [Size]) -> Bool {
+  start = @board.made.size
+  for write in writes {
+    if @board.is_allowed(write) { @board.make(write) }
+  }
+
+  @board.made.size > start
+}
+
 // Only writes a setting ahead of its reset if there's no other way.
-fn Search.plan_group(edit self, group: [Size]) -> Bool {
+fn Search.plan_group(edit self, group: Group) -> Bool {
   start = @board.made.size
   for may_rewrite in [false, true] {
     @may_rewrite = may_rewrite
     @dead_ends.clear()
-    if @try_each_first(group) {
+    if @finish(group.settings) {
       while @drop_spare_writes(group, start) {}
       return true
     }
+
+    @board.take_back(start)
   }
 
   false
 }
 
+// Brings these settings to match. If it fails, some writes may stay made.
+fn Search.finish(edit self, settings: [Size]) -> Bool {
+  groups = @groups_left(settings) else return false
+  for group in groups {
+    if not @try_each_first(group) { return false }
+  }
+
+  true
+}
+
+// The groups that harmless writes leave, or none if there's plainly no plan. An outlook is as large
+// as its group, so none is kept while the search goes deeper.
+fn Search.groups_left(edit self, settings: [Size]) -> List<Group>? {
+  outlook = @make_harmless(settings)
+  if outlook.is_hopeless(@board) { none } else { outlook.groups(@board) }
+}
+
 // Brings all of a group's settings to match and returns true, or makes no write.
-fn Search.try_each_first(edit self, group: [Size]) -> Bool {
-  if group.all(write => @board.is_done(write)) { return true }
-  state = @board.settings.map(setting => (setting.value, setting.times_written > 0))
-  if @dead_ends.has(state) { return false }
+fn Search.try_each_first(edit self, group: Group) -> Bool {
+  if @dead_ends.has(@position(group)) { return false }
   start = @board.made.size
-  for first in group {
+  for first in group.writes {
     if not @board.is_allowed(first) { continue }
-    if not @may_rewrite and @board.resets_a_written(first) { continue }
     if @tries_left == 0 { return false }
     @tries_left -= 1
     @board.make(first)
-    if @try_each_first(group) { return true }
+    if @finish(group.settings) { return true }
     @board.take_back(start)
   }
 
-  @dead_ends.add(state)
+  @dead_ends.put(@position(group))
   false
+}
+
+fn Search.position(self, group: Group) -> Position {
+  Position {
+    group,
+    values: group.settings.map(setting => @board.settings[setting].value),
+    margins: group.limits.map(limit => @board.margins[limit]),
+  }
 }
 
 // Leaves out each write since `start` that the plan is safe without, and returns whether there was
 // one. That may leave an earlier write spare too.
-fn Search.drop_spare_writes(edit self, group: [Size], start: Size) -> Bool {
+fn Search.drop_spare_writes(edit self, group: Group, start: Size) -> Bool {
   planned = copy @board.made[start..]
   var last_reset = Map<Size, Size>()
   for at, write in planned {
@@ -93,35 +143,30 @@ fn Search.drop_spare_writes(edit self, group: [Size], start: Size) -> Bool {
   @board.made.size < start + planned.size
 }
 
-fn Search.would_finish(edit self, group: [Size], writes: [Size]) -> Bool {
+fn Search.would_finish(edit self, group: Group, writes: [Size]) -> Bool {
   start = @board.made.size
   for write in writes {
     if not @board.is_allowed(write) { break }
     @board.make(write)
   }
 
-  is_safe = @board.made.size == start + writes.size and group.all(write => @board.is_done(write))
+  is_safe = @board.made.size == start + writes.size
+    and group.settings.all(setting => @board.is_done(setting))
   @board.take_back(start)
   is_safe
 }
 
-// Makes writes for as long as any is safe, and returns those that are then held up, and the limits
-// in their way.
-fn Search.blame(edit self, group: [Size]) -> (List<Size>, List<Size>) {
-  while @tries_left > 0 and group.any(write => @board.is_allowed(write)) {
-    @tries_left -= 1
-    for write in group {
-      if @board.is_allowed(write) { @board.make(write) }
-    }
+// The writes of a group that are held up, and the limits in their way. With resets, many of the
+// group's writes may be no trouble, so those that are safe are made first.
+fn Search.blame(edit self, group: Group) -> (List<Size>, List<Size>) {
+  if group.writes.all(write => @board.writes[write].resets().is_empty()) {
+    return (group.writes, group.limits)
   }
 
-  held_up = group.filter(write => not @board.is_done(write))
-  var in_the_way = Set<Size>()
-  for write in held_up {
-    for check in @board.writes[write].checks {
-      if not @board.passes(check) { in_the_way.add(check.limit) }
-    }
-  }
-
-  (held_up, in_the_way.keys().sorted())
+  while @tries_left > 0 and @make_allowed(group.writes) { @tries_left -= 1 }
+  if @tries_left == 0 { return (group.writes, group.limits) }
+  held_up = group.writes.filter(write => not @board.is_done(write))
+  checks = held_up.flat_map(write => @board.writes[write].checks)
+  in_the_way = checks.filter(check => not @board.passes(check)).map(check => check.limit)
+  (held_up, Set.of(in_the_way).keys().sorted())
 }

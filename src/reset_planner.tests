@@ -56,6 +56,43 @@ test "a setting that couldn't be restored is named" {
   }
 }
 
+test "settings that no reset touches are refused as if none were declared" {
+  file = """
+    set a = 3
+    set b = 3
+    set mode = 1
+    watch w
+    watch gain
+    limit a + b <= w + 4
+    writing mode resets gain to 1
+    """
+
+  expect plan_for(file) fails NoOrder {
+    settings: ["a", "b"],
+    limits: ["a + b <= w + 4"],
+    is_certain: true,
+  }
+}
+
+fn for_each_number(count: Size, lines: fn(Int) -> Text) -> Text {
+  List.filled_by(count, n => lines(n + 1)).join("")
+}
+
+test "separate choices don't multiply" {
+  file = for_each_number(200, n => current_file.replace("motor", "m{n}").replace("most", "c{n}"))
+  start = List.filled_by(400, at => [400, 600][at % 2])
+  expect plan_for(file, start, max_tries: 1000).words().count() == 600
+}
+
+test "a write that can never be made is found at the end of a long chain of resets" {
+  chain = for_each_number(100, n => "set s{n} = 1\nwriting s{n} resets s{n + 1} to 0\n")
+  expect plan_for("{chain}set s101 = 1\nwatch w\nlimit s101 <= w", max_tries: 200) fails NoOrder {
+    settings: ["s101"],
+    limits: ["s101 <= w"],
+    is_certain: true,
+  }
+}
+
 // A small problem in whole numbers, for a model that's written from the ticket and shares no code
 // with the planner. The settings after the last dial are watched. A rule is
 // `constant + Σ factor × value >= 0`.

@@ -1,7 +1,9 @@
 // What may still happen to some of a board's settings, in any order of writes. It errs on the side
 // of what's possible, so a search can rely on it to rule things out.
+part leads
+
 import graph
-import ./board { Board, Put, Weight }
+import ./board { Board, Check, Put, Weight }
 import ./values { Value }
 
 // The least and the most that a setting may come to hold.
@@ -109,7 +111,11 @@ pub fn Outlook.harmless_writes(self, board: Board) -> List<Size> {
 }
 
 fn Outlook.may_be_reset(self, board: Board, setting: Size) -> Bool {
-  board.settings[setting].puts.any(put => put.write != setting and @possible.has(put.write))
+  @changes_to(board, setting).any(put => put.write != setting)
+}
+
+fn Outlook.changes_to(self, board: Board, setting: Size) -> List<Put> {
+  board.settings[setting].puts.filter(put => @possible.has(put.write))
 }
 
 // The limits at risk for which another of the setting's possible values would be better.

@@ -4,9 +4,13 @@
 // can't get in each other's way are searched apart.
 import ./board { Board }
 import ./limits { Limit }
-import ./outlook { Group, Outlook }
+import ./outlook { Group, Leads, Outlook }
 import ./planner { Move, NoOrder, usual_max_tries }
 import ./values { Value, Values }
+
+// A try takes time and memory in proportion to its group. So that a large one doesn't take longer
+// to give up on, a try that leads nowhere counts once more for each of this many settings.
+const settings_per_try = 10
 
 // All that a group's future depends on.
 data Position { group: Group, values: List<Value>, margins: List<i128> }
@@ -103,17 +107,22 @@ fn Search.groups_left(edit self, settings: [Size]) -> List<Group>? {
 fn Search.try_each_first(edit self, group: Group) -> Bool {
   if @dead_ends.has(@position(group)) { return false }
   start = @board.made.size
-  for first in group.writes {
-    if not @board.is_allowed(first) { continue }
+  var leads = Leads()
+  while @next_lead(group, edit leads) is some(first) {
     if @tries_left == 0 { return false }
     @tries_left -= 1
     @board.make(first)
     if @finish(group.settings) { return true }
     @board.take_back(start)
+    @tries_left -= min(group.settings.size / settings_per_try, @tries_left)
   }
 
   @dead_ends.put(@position(group))
   false
+}
+
+fn Search.next_lead(self, group: Group, edit leads: Leads) -> Size? {
+  Outlook(@board, group.settings, @may_rewrite).next_lead(@board, edit leads)
 }
 
 fn Search.position(self, group: Group) -> Position {

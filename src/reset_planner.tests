@@ -93,6 +93,44 @@ test "a write that can never be made is found at the end of a long chain of rese
   }
 }
 
+// Settings that the motor resets, each of which is at most the next.
+fn wiped_chain(size: Size) -> Text {
+  for_each_number(size, n => "set p{n} = 5\nwriting motor resets p{n} to 1\n")
+    + for_each_number(size - 1, n => "limit p{n} <= p{n + 1}\n")
+}
+
+test "settings that could be written early, to no purpose, aren't tried" {
+  writes = plan_for(current_file + wiped_chain(1000), [400, 600], max_tries: 10).words().list()
+  expect writes[..2] == ["most", "motor"]
+  expect writes.size == 1003 and Set.of(writes).size == 1002
+}
+
+test "nor are they when there's no safe order" {
+  pairs = for_each_number(100, n => """
+    set low{n} = 5
+    set high{n} = 5
+    limit low{n} <= high{n}
+    writing mode resets low{n} to 1
+    writing mode resets high{n} to 1
+
+    """)
+
+  file = """
+    set mode = 1
+    set a = 50
+    set b = 50
+    limit a - 10 <= b <= a + 10
+    writing mode resets a to 0
+    writing mode resets b to 0
+    """
+
+  expect plan_for("{file}\n{pairs}", max_tries: 200) fails NoOrder {
+    settings: ["a", "b"],
+    limits: ["a - 10 <= b", "b <= a + 10"],
+    is_certain: true,
+  }
+}
+
 // A small problem in whole numbers, for a model that's written from the ticket and shares no code
 // with the planner. The settings after the last dial are watched. A rule is
 // `constant + Σ factor × value >= 0`.

@@ -5,22 +5,38 @@ import ./sheet { Target, has_distinct_names }
 import ./values { Values }
 
 pub type History {
-  writes: Map<Text, Int> = Map(),
-  landed: Values = Map(),         // what each setting read after its latest write
-  disturbers: Set<Text> = Set(),  // settings whose writes have changed another target
+  writes: Map<Text, Int> = Map(),  // how many each has had that no declared reset has undone
+  landed: Values = Map(),          // what each setting read after its latest write
+  disturbers: Set<Text> = Set(),   // settings whose writes have changed another target
+  standing: Set<Text> = Set(),     // settings whose latest write still counts
 }
 
 pub spec fn History.is_blank(self) -> Bool { @writes.is_empty() and @landed.is_empty() }
 
 pub fn History.new() -> History { History {} }
 
-pub fn History.record(edit self, name: Str, targets: [Target], before: Values, after: Values) {
-  proved require after.has(name)
+pub fn History.record(
+  edit self,
+  written: Target,
+  targets: [Target],
+  before: Values,
+  after: Values,
+) {
+  proved require after.has(written.name)
 
+  name = written.name
   @writes.increment(name)
+  @standing.add(name)
   @landed[name] = after.get(name) else panic("a write is read back")
   if targets.any(other => other.name != name and before.get(other.name) != after.get(other.name)) {
     @disturbers.add(name)
+  }
+
+  // Declared resets form no loop, so the writes that they call for come to an end by themselves.
+  for reset in written.resets {
+    kept = @landed.get(reset.setting)
+    is_undone = before.get(reset.setting) == kept and after.get(reset.setting) != kept
+    if is_undone and @standing.swap_remove(reset.setting) { @writes[reset.setting] -= 1 }
   }
 }
 

@@ -253,7 +253,7 @@ pub fn apply(sheet: Sheet, timeout: Wait, should_stop: fn() -> Bool) {
       prove is_held_up_for(held_up)
       if refusal is some(reason) { fail Stop.refused(target.name, reason) }
 
-      history.record(target.name, sheet.targets, before, values)
+      history.record(target, sheet.targets, before, values)
       if went_as_planned(move, sheet, before, values) {
         proof rest_is_safe(planned, sheet, before, values)
       } else {

@@ -440,6 +440,49 @@ test "resets that form no loop are always overcome, in any order" {
   }
 }
 
+test "they're also overcome if the file declares some of them, or declares some wrongly" {
+  var rng = random.new(8)
+  for _ in 0..1500 {
+    size = 2 + rng.below(9)
+    var drive_file = "set gain = 0\n", lines: List<Text> = ["watch gain"]
+    for n in 0..size {
+      drive_file.add("set s{n} = {rng.below(3)}\n")
+      lines.push("set s{n} = 2")
+      if rng.below(2) == 0 { lines.push("writing s{n} resets gain to 0") }
+      for cause in 0..n {
+        reset = "writing s{cause} resets s{n} to {rng.below(3)}\n"
+        if rng.below(2) == 0 { drive_file.add(reset) }
+        if rng.below(size) == 0 { lines.push(reset) }
+      }
+    }
+
+    rng.shuffle(edit lines)
+    Drive.drive = simulator.parse(drive_file)
+    expect message_of(() => apply_file(lines.join("\n"))) == "it succeeded"
+    expect Drive.drive.values.all((name, value) => name == "gain" or value == 2)
+  }
+}
+
+test "settings that reset each other are given up on, if one of the two resets is declared" {
+  Drive.drive =
+    simulator.parse("set a = 0\nset b = 0\nwriting a resets b to 0\nwriting b resets a to 0")
+  expect apply_file("set a = 1\nset b = 1\nwriting a resets b to 0") fails :keeps_resetting("a")
+  expect written() == "a b a b a b a b"
+}
+
+test "the limit on a setting's writes leaves out those that a declared reset has undone" {
+  var history = History.new()
+  targets = sheet_file.parse("set a = 1\nset b = 1\nwriting a resets b to 0").targets
+  right: Values = Map.of_pairs([("a", 1), ("b", 1)])
+  reset: Values = Map.of_pairs([("a", 1), ("b", 0)])
+  for _ in 0..5 {
+    history.record(targets[1], targets, reset, right)
+    history.record(targets[0], targets, right, reset)
+  }
+
+  expect history.is_futile("a") and not history.is_futile("b")
+}
+
 // A drive that holds these values, in the file's order, and that resets as the file says.
 fn drive_for(file: Str, start: [Int]) -> Simulator {
   var lines = file.lines().filter(line => line.starts_with("writing")).map(line => copy line)

@@ -22,7 +22,8 @@ type Search {
   dead_ends: Set<Position> = Set(),
 }
 
-// `moves` has one for each setting that has an approved value, whether or not it matches.
+// `moves` has one for each setting that has an approved value, whether or not it matches. Writes
+// that can't affect each other keep the order that they came in.
 pub fn plan(
   moves: [Move],
   limits: [Limit],
@@ -35,7 +36,9 @@ pub fn plan(
   }
 
   var search = Search { board: Board(moves, limits, values), tries_left: max_tries }
-  outlook = search.make_harmless(List.filled_by(moves.size, write => Size(write)))
+  all = List.filled_by(moves.size, write => Size(write))
+  at_risk = Outlook(search.board, all, may_rewrite: true).at_risk
+  outlook = search.make_harmless(all)
   for group in outlook.groups(search.board) {
     if search.plan_group(group) { continue }
     (held_up, in_the_way) = search.blame(group)
@@ -46,7 +49,41 @@ pub fn plan(
     }
   }
 
-  search.board.made.map(write => copy moves[write])
+  in_given_order(search.board, at_risk).map(write => copy moves[write])
+}
+
+// Sorts the writes that were made, as far as it can without swapping two that share a setting or a
+// limit at risk. History relies on that order to overcome resets that aren't declared.
+fn in_given_order(board: Board, at_risk: Set<Size>) -> List<Size> {
+  var last_on_setting = Map<Size, Size>(), last_on_limit = Map<Size, Size>()
+  var followers = board.made.map(_ => List<Size>()), waits = List<Int>()
+  for turn, write in board.made {
+    settings = board.writes[write].puts.map(put => put.setting)
+    limits = board.writes[write].checks.map(check => check.limit).filter(at => at_risk.has(at))
+    leaders = settings.filter_map(setting => last_on_setting.get(setting))
+      + limits.filter_map(limit => last_on_limit.get(limit))
+    for leader in leaders { followers[leader].push(turn) }
+    waits.push(leaders.size)
+    for setting in settings { last_on_setting[setting] = turn }
+    for limit in limits { last_on_limit[limit] = turn }
+  }
+
+  var ready = Heap<(Size, Size)>(), sorted = List<Size>()
+  for turn, write in board.made {
+    if waits[turn] == 0 { ready.push((write, turn), (a, b) => a < b) }
+  }
+
+  while ready.pop((a, b) => a < b) is some((write, turn)) {
+    sorted.push(write)
+    for follower in followers[turn] {
+      waits[follower] -= 1
+      if waits[follower] == 0 {
+        ready.push((board.made[follower], follower), (a, b) => a < b)
+      }
+    }
+  }
+
+  sorted
 }
 
 // Makes writes for as long as any is harmless, and returns the outlook after them.

@@ -17,6 +17,11 @@ test "a setting is written after its reset, unless the reset mends it" {
   expect plan_for("{file} 2", [each(2, 5)]) == "a"
 }
 
+test "settings that nothing links keep the file's order" {
+  file = "set b = 1\nset c = 1\nset d = 1\nset a = 1\nlimit a + b + c + d < 9"
+  expect plan_for("{file}\nwriting b resets a to 0") == "b c d a"
+}
+
 const current_file: Str = """
   set motor = 250
   set most = 350

@@ -716,6 +716,7 @@ type Judge {
   knobs: List<Knob> = [],
   links: List<Link> = [],
   side_effects: List<SideEffect> = [],
+  declared: List<SideEffect> = [],  // those that the file has, which needn't happen
   writes_until_start: Int = 0,
   is_read_back: Bool = false,
   log: List<Text> = [],  // each write, as `k1: 3 -> 7`
@@ -743,6 +744,17 @@ fn Link.text(self) -> Text { "k{@low} + {@gap} <= k{@high}" }
 fn Judge.answers_next_command(edit self) -> Bool {
   @commands += 1
   @commands != @silent_at
+}
+
+// Whether the declared resets of a knob that has just been turned would be safe.
+fn Judge.may_reset(self, cause: Int) -> Bool {
+  resets = @declared.filter(effect => effect.cause == cause)
+  var knobs = copy @knobs
+  for reset in resets { knobs[reset.knob].value = reset.value }
+  resets.all(reset => {
+    (@writes_until_start > 0 or not knobs[reset.knob].needs_stop or knobs[reset.knob].is_watched)
+      and @links.all(link => not [link.low, link.high].has(reset.knob) or link.holds(knobs))
+  })
 }
 
 Judge is Drive {
@@ -773,6 +785,7 @@ Judge is Drive {
     for possible in [knob.approved, knob.declared()] {
       @knobs[at].value = possible
       expect @links.all(link => (link.low != at and link.high != at) or link.holds(@knobs))
+      expect @may_reset(at)
     }
 
     @knobs[at].value = knob.stored()
@@ -826,6 +839,10 @@ fn Judge.file(self) -> Text {
   }
 
   for link in @links { file.add("limit {link.text()}\n") }
+  for effect in @declared {
+    file.add("writing k{effect.cause} resets k{effect.knob} to {effect.value}\n")
+  }
+
   file
 }
 
@@ -1042,4 +1059,67 @@ test "the lines that plan prints are the writes that apply then makes, in that o
   }
 
   expect reordered > 10
+}
+
+// Resets that form no loop. Some put in the approved value, and many are near it.
+fn random_resets(edit rng: random.Rng, knobs: [Knob]) -> List<SideEffect> {
+  var resets = List<SideEffect>(), ranks = List.filled_by(knobs.size, at => at)
+  rng.shuffle(edit ranks)
+  for cause in 0..knobs.size {
+    for at, knob in knobs {
+      if not knobs[cause].is_watched and ranks[cause] < ranks[at] and rng.below(3) == 0 {
+        value = [knob.approved, knob.approved + rng.below(7) - 3, rng.below(20)][rng.below(3)]
+        resets.push(SideEffect { cause, knob: at, value })
+      }
+    }
+  }
+
+  resets
+}
+
+test "whether or not a drive resets as declared, it's sent nothing unsafe" {
+  var rng = random.new(9), successes = 0
+  for _ in 0..2000 {
+    var judge = random_judge(edit rng)
+    judge.declared = random_resets(edit rng, judge.knobs)
+    judge.side_effects.append(judge.declared.filter(_ => rng.below(4) > 0))
+    sheet = sheet_file.parse(judge.file())
+    with Drive = edit judge { apply(sheet, timeout, () => false) } catch _ { continue }
+    expect judge.is_read_back and judge.knobs.all(knob => knob.is_right())
+    expect judge.links.all(link => link.holds(judge.knobs))
+    successes += 1
+  }
+
+  expect 400 < successes < 1600
+}
+
+test "on a drive that resets as declared, apply makes just the writes that plan prints, or none" {
+  var rng = random.new(10), restored = 0, rewritten = 0, refused = 0
+  for _ in 0..6000 {
+    var judge = steady_judge(edit rng)
+    judge.declared = random_resets(edit rng, judge.knobs)
+    judge.side_effects = judge.declared
+    file = judge.file()
+    wrong = judge.knobs.count(knob => not knob.is_right())
+    seen = Stdout.out.size
+    planned = with Drive = edit judge { message_of(() => preview_of(file)) }
+    lines = Stdout.out[seen..].utf8_lossy().lines().map(line => copy line.cut(',').0)
+    applied = with Drive = edit judge { message_of(() => apply_file(file)) }
+    expect applied == planned and not Stdout.out[seen..].contains("New plan")
+    if planned != "it succeeded" {
+      expect judge.log.is_empty()
+      refused += 1
+      continue
+    }
+
+    expect judge.knobs.all(knob => knob.is_right())
+    expect lines[1..].filter(line => not line.starts_with("     resets "))
+      == List.filled_by(judge.log.size, at => "  {at + 1}. {judge.log[at]}")
+    if judge.log.size > wrong { restored += 1 }
+    if Set.of(judge.log.map(write => copy write.cut(':').0)).size < judge.log.size {
+      rewritten += 1
+    }
+  }
+
+  expect restored > 100 and rewritten > 10 and refused > 500
 }

@@ -73,6 +73,13 @@ pub fn History.moves(self, targets: [Target], values: Values) -> List<Move> {
 
 // A move for each of these targets, whether or not it's needed, in the same order as `moves`.
 pub fn History.moves_for(self, targets: [Target]) -> List<Move> {
+  claim every move in result { targets.has(move.target) }
+  claim if has_distinct_names(targets) { moves_each_once(result) }
+  claim if @is_blank() {
+    (every target in targets { result.has(Move { target, lands_on: target.rounded }) })
+      and every move in result { move.lands_on == move.target.rounded }
+  }
+
   targets
     .sorted_by(target => @writes_of(target.name))
     .map(target => Move { target, lands_on: @landed.get(target.name) else target.rounded })

@@ -5,9 +5,13 @@ import io
 import ./drive { Drive }
 import ./history { History }
 import ./limits { Change, Limit, is_kept }
-import ./planner { Move, expected, is_after, is_safe_order, moves_each_once }
+import ./planner {
+  Move, expected, has_no_resets, is_after, is_each_needed, is_safe_order, matches_after,
+  moves_each_once,
+}
 import ./report { Wait, micros_held_up }
 import ./reset_planner
+import ./resets
 import ./safety { Motor, keeps_limits, matches }
 import ./sheet { Sheet, Target, is_declared }
 import ./stop { Stop }
@@ -22,7 +26,7 @@ pub fn preview(sheet: Sheet) {
       and is_within_reach(sheet, values)
   }
 
-  // The plan that it prints has every needed change and no other, in a safe order.
+  // The plan that it prints only has needed changes, in a safe order, and ends with a match.
   claim before report.plan(_, moves, values) {
     last Drive.list returned :ok(listed)
       and identical(listed, values)
@@ -53,7 +57,7 @@ pub fn preview(sheet: Sheet) {
   values = read_values(sheet)
   moves = first_plan(sheet, values)
   if moves.is_empty() { return confirm(sheet, values) }
-  prove not matches(moves[0].target, values) and sheet.targets.has(moves[0].target)
+  proof first_move_is_allowed(moves, sheet, values)
   _ = report.plan("Plan", moves, values)
   check_motor(moves)
 }
@@ -64,7 +68,8 @@ pub fn preview(sheet: Sheet) {
 // been held up for longer than `timeout`.
 pub fn apply(sheet: Sheet, timeout: Wait, should_stop: fn() -> Bool) {
   // Only an approved value is sent, and only if, going by the last values read, it's needed and it
-  // keeps every limit that names it. If it needs a stopped motor, the drive has only just said so.
+  // keeps every limit that names it or a setting that it resets. If it or such a setting needs a
+  // stopped motor, the drive has only just said so.
   claim before Drive.set(name, value) {
     last Drive.list returned :ok(values) and any target in sheet.targets {
       target.name == name
@@ -118,8 +123,10 @@ pub fn apply(sheet: Sheet, timeout: Wait, should_stop: fn() -> Bool) {
     }
   }
 
-  // Such a drive is sent each setting at most once, so the writing comes to an end.
-  claim before Drive.set(name, _) { not is_steady(sheet) or not Drive.set(name) called }
+  // Such a drive is sent each setting at most once, unless the file declares a reset of it.
+  claim before Drive.set(name, _) {
+    not is_steady(sheet) or not Drive.set(name) called or is_ever_reset(name, sheet)
+  }
 
   // Whether it's steady is judged by comparing each reading with the one before it, and with the
   // write between them if there was one.
@@ -164,13 +171,21 @@ pub fn apply(sheet: Sheet, timeout: Wait, should_stop: fn() -> Bool) {
   prove Drive.list.calls.first()?.result is some(:ok(listed)) and identical(listed, first)
   prove every start: Values {
     every motor: Motor {
-      if is_found_as(start, motor) and is_ready(sheet, start, motor) {
-        first_plan(sheet, first) succeeds and motor_allows(sheet, first, motor)
+      if is_found_as(start, motor) {
+        is_ready(sheet, start, motor) == is_ready(sheet, first, motor)
       }
     }
   }
 
   var moves = first_plan(sheet, values)
+  spec whole = moves
+  prove every start: Values {
+    every motor: Motor {
+      if is_found_as(start, motor) and is_ready(sheet, start, motor) { motor_allows(whole, motor) }
+    }
+  }
+
+  proof sets_course(moves, sheet, values)
   if moves.is_empty() { return confirm(sheet, values) }
   check_motor(moves)
   prove report.say never called
@@ -201,14 +216,12 @@ pub fn apply(sheet: Sheet, timeout: Wait, should_stop: fn() -> Bool) {
       // The rest is about a steady drive, which stays on course from its first reading to its last.
       invariant Drive.list.calls[0].result is some(:ok(listed)) and identical(listed, first)
       invariant if is_steady(sheet) { is_on_course(moves, sheet, values) }
-      invariant if is_steady(sheet) and not motor_allows(sheet, values, :running) {
-        not motor_allows(sheet, first, :running)
+      invariant if is_steady(sheet) and motor_allows(whole, :running) {
+        motor_allows(moves, :running)
       }
 
       invariant not is_steady(sheet)
-        or every Drive.set(name, _) returned _ {
-          every move in moves { move.target.name != name }
-        }
+        or every Drive.set(name, _) returned _ { is_done_with(name, moves, sheet) }
 
       if held_up > timeout {
         spec stale = values
@@ -233,11 +246,6 @@ pub fn apply(sheet: Sheet, timeout: Wait, should_stop: fn() -> Bool) {
       refusal = send(target, sheet.limits, values, motor)
       before = read_back(target, sheet, edit values)
       is_read_back = true
-      prove every later in moves { later.target.name != target.name }
-      prove not is_steady(sheet)
-        or every Drive.set(name, _) returned _ {
-          every later in moves { later.target.name != name }
-        }
 
       // On a steady drive, the last two readings differ by just this move.
       proof {
@@ -247,6 +255,9 @@ pub fn apply(sheet: Sheet, timeout: Wait, should_stop: fn() -> Bool) {
         prove if is_steady(sheet) { has_landed(move, sheet, before, values) }
         if is_steady(sheet) { stays_on_course(planned, sheet, before, values) }
       }
+
+      prove not is_steady(sheet)
+        or every Drive.set(name, _) returned _ { is_done_with(name, moves, sheet) }
 
       prove is_held_up_for(0s)
       held_up = report.change(target, before, values)
@@ -262,6 +273,10 @@ pub fn apply(sheet: Sheet, timeout: Wait, should_stop: fn() -> Bool) {
         held_up += replan(edit moves, sheet, values, history)
         prove is_held_up_for(held_up)
       }
+    }
+
+    proof {
+      if is_steady(sheet) { sets_course(moves, sheet, values) }
     }
 
     confirm(sheet, values)
@@ -384,7 +399,9 @@ fn plan(sheet: Sheet, values: Values, history: History) -> List<Move> {
 
   // If none of the needed changes resets anything, no others can come to be needed.
   if moves.all(move => move.target.resets.is_empty()) {
-    return planner.order(moves, sheet.limits, values) catch e { fail Stop.no_order(e) }
+    ordered = planner.order(moves, sheet.limits, values) catch e { fail Stop.no_order(e) }
+    proof order_is_plan(ordered, sheet, values)
+    return ordered
   }
 
   reset_planner.plan(history.moves_for(sheet.targets), sheet.limits, values) catch e {
@@ -394,9 +411,14 @@ fn plan(sheet: Sheet, values: Values, history: History) -> List<Move> {
 
 // Fails if the motor would hold up any of the moves, so that they aren't left half made.
 fn check_motor(moves: [Move]) {
+  claim if fails stop {
+    stop is :fault(_)
+      or (stop is :motor_running(_) and every Drive.status returned answer { answer is :ok(_) })
+  }
+
   claim every motor: Motor {
     if every Drive.status returned answer { answer == :ok(motor) } {
-      succeeds == (motor is :stopped or every move in moves { not move.target.waits_for_stop })
+      succeeds == motor_allows(moves, motor)
     }
   }
 
@@ -405,7 +427,7 @@ fn check_motor(moves: [Move]) {
 
 // The same, for a motor that has just been asked about.
 fn hold_for_motor(moves: [Move], motor: Motor) {
-  claim succeeds == (motor is :stopped or every move in moves { not move.target.waits_for_stop })
+  claim succeeds == motor_allows(moves, motor)
 
   held = moves.filter(move => move.target.waits_for_stop).map(move => copy move.target.name)
   if motor is :running and not held.is_empty() { fail Stop.motor_running(Set.of(held).keys()) }

@@ -21,42 +21,91 @@ spec fn is_within_reach(sheet: Sheet, values: Values) -> Bool {
   }
 }
 
-// Each move is a different needed change, and keeps the limits when its turn comes.
+// When its turn comes, each move is a needed change and keeps the limits.
 spec fn is_safe_plan(moves: [Move], sheet: Sheet, values: Values) -> Bool {
-  (every move in moves {
-    sheet.targets.has(move.target) and not matches(move.target, values)
-  })
-    and moves_each_once(moves)
+  opaque
+  (every move in moves { sheet.targets.has(move.target) })
+    and is_each_needed(moves, values)
     and is_safe_order(moves, sheet.limits, values)
 }
 
-// It also has every needed change, and expects each to round as declared.
+// It also expects each to round as declared, and ends with every setting matching.
 spec fn is_full_plan(moves: [Move], sheet: Sheet, values: Values) -> Bool {
+  opaque
   is_safe_plan(moves, sheet, values)
     and (every move in moves { move.lands_on == move.target.rounded })
-    and every target in sheet.targets {
-      matches(target, values) or any move in moves { move.target == target }
-    }
+    and every target in sheet.targets { matches_after(target, moves, values) }
 }
 
-spec fn motor_allows(sheet: Sheet, values: Values, motor: Motor) -> Bool {
-  motor is :stopped
-    or every target in sheet.targets { matches(target, values) or not target.needs_stop }
+// Such a plan only writes a setting again if a write in between has reset it.
+pub proof fn rewrite_follows_reset(
+  moves: [Move],
+  sheet: Sheet,
+  values: Values,
+  first: Int,
+  again: Int,
+) {
+  require is_full_plan(moves, sheet, values), 0 <= first < again < moves.size
+  require moves[first].target.name == moves[again].target.name
+  claim any between in first + 1..again {
+    resets.value_for(moves[between].target.resets, moves[again].target.name) is not none
+  }
+
+  name = moves[again].target.name
+  prove moves[first].target == moves[again].target
+  prove not matches_after(moves[again].target, moves[..again], values)
+  planner.only_resets_undo(moves[..again], first, values)
+}
+
+// So without resets, it has each change that's needed at the start once, and no other.
+pub proof fn plain_plan_has_each_change_once(moves: [Move], sheet: Sheet, values: Values) {
+  require is_full_plan(moves, sheet, values), has_no_resets(moves)
+  claim moves_each_once(moves)
+  claim every target in sheet.targets {
+    matches(target, values) == every move in moves { move.target != target }
+  }
+
+  prove every later in 0..moves.size {
+    every earlier in 0..later { moves[earlier].target.name != moves[later].target.name }
+  } by {
+    if moves[earlier].target.name == moves[later].target.name {
+      rewrite_follows_reset(moves, sheet, values, earlier, later)
+    }
+  }
+
+  prove every turn, move in moves { not matches(move.target, values) } by {
+    planner.only_moves_change_settings(moves[..turn], values, move.target.name)
+  }
+
+  prove every target in sheet.targets {
+    matches(target, values) or any move in moves { move.target == target }
+  } by {
+    planner.only_moves_change_settings(moves, values, target.name)
+  }
+}
+
+spec fn is_ever_reset(name: Str, sheet: Sheet) -> Bool {
+  opaque
+  any target in sheet.targets { resets.value_for(target.resets, name) is not none }
+}
+
+spec fn motor_allows(moves: [Move], motor: Motor) -> Bool {
+  motor is :stopped or every move in moves { not move.target.waits_for_stop }
 }
 
 // Whether work can begin on a drive. Both commands go by this, and it only depends on the drive's
 // state.
 spec fn is_ready(sheet: Sheet, start: Values, motor: Motor) -> Bool {
   has_every_setting(sheet, start)
-    and first_plan(sheet, start) succeeds
-    and motor_allows(sheet, start, motor)
+    and first_plan(sheet, start) returns moves
+    and motor_allows(moves, motor)
 }
 
-// The move has landed as expected, and no other declared setting has changed.
+// The move and its resets have landed as expected, and no other declared setting has changed.
 spec fn has_landed(move: Move, sheet: Sheet, before: Values, after: Values) -> Bool {
-  after.get(move.target.name) == move.lands_on and every name: Text {
-    if is_declared(name, sheet.targets, sheet.watched) and name != move.target.name {
-      after.get(name) == before.get(name)
+  every name: Text {
+    if is_declared(name, sheet.targets, sheet.watched) {
+      after.get(name) == (move.value_of(name) else before.get(name))
     }
   }
 }
@@ -133,8 +182,8 @@ spec fn is_found_as(start: Values, motor: Motor) -> Bool {
     and every Drive.status returned answer { answer == :ok(motor) }
 }
 
-// The drive answers, takes each value, rounds it as declared, and changes no other declared
-// setting.
+// The drive answers, takes each value, rounds and resets as declared, and changes no other
+// declared setting.
 spec fn is_steady(sheet: Sheet) -> Bool {
   lists_every_setting(sheet)
     and (every Drive.set returned answer { answer is :accepted })

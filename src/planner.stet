@@ -21,7 +21,18 @@ pub fn Move.value_of(self, name: Str) -> Value? {
 
 // Does to the values what the drive is expected to do.
 pub fn Move.land(self, edit values: Values) {
-  for reset in @target.resets { values[reset.setting] = reset.value }
+  claim every name: Text {
+    values.get(name) == (@value_of(name) else (old values).get(name))
+  }
+
+  for at, reset in reverse @target.resets {
+    invariant every name: Text {
+      values.get(name) == (resets.value_for(@target.resets[at..], name) else (old values).get(name))
+    }
+
+    values[reset.setting] = reset.value
+  }
+
   values[@target.name] = @lands_on
 }
 
@@ -46,6 +57,21 @@ pub spec fn is_safe_order(moves: [Move], limits: [Limit], start: Values) -> Bool
       if is_after(now, moves[..turn], limits, start) { keeps_limits(move.target, limits, now) }
     }
   }
+}
+
+// Whether a target's setting would match once these moves have landed.
+pub spec fn matches_after(target: Target, made: [Move], start: Values) -> Bool {
+  expected(made, start, target.name) is some(value)
+    and (value == target.approved or value == target.rounded)
+}
+
+// Each move is of a setting that doesn't match at its turn.
+pub spec fn is_each_needed(moves: [Move], start: Values) -> Bool {
+  every turn, move in moves { not matches_after(move.target, moves[..turn], start) }
+}
+
+pub spec fn has_no_resets(moves: [Move]) -> Bool {
+  every move in moves { move.target.resets.is_empty() }
 }
 
 // No setting is moved twice.
@@ -94,14 +120,15 @@ type Search {
     @effects == old @effects and @first_margins == old @first_margins
   }
 
-// Puts the moves in a safe order. Where the limits leave a choice, they keep the order they came
-// in.
+// Puts moves that reset nothing in a safe order. Where the limits leave a choice, they keep the
+// order they came in.
 pub fn order(
   moves: [Move],
   limits: [Limit],
   values: Values,
   max_tries: Size = usual_max_tries,
 ) -> List<Move> {
+  proved require has_no_resets(moves)
   proved require moves_each_once(moves), every move in moves { values.has(move.target.name) }
   proved require every limit in limits { limit.is_covered_by(values) }
   claim if succeeds {

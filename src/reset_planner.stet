@@ -5,12 +5,13 @@
 import ./board { Board }
 import ./limits { Limit }
 import ./outlook { Group, Leads, Outlook }
-import ./planner { Move, NoOrder, usual_max_tries }
+import ./plan_check { reaches }
+import ./planner { Move, NoOrder, is_each_needed, is_safe_order, usual_max_tries }
 import ./values { Value, Values }
 
 // A try takes time and memory in proportion to its group. So that a large one doesn't take longer
 // to give up on, a try that leads nowhere counts once more for each of this many settings.
-const settings_per_try = 10
+const settings_per_try = 50
 
 // All that a group's future depends on.
 data Position { group: Group, values: List<Value>, margins: List<i128> }
@@ -35,6 +36,12 @@ pub fn plan(
     every move in result { moves.has(move) }
   }
 
+  claim if succeeds {
+    is_safe_order(result, limits, values)
+      and is_each_needed(result, values)
+      and reaches(moves, result, values)
+  }
+
   var search = Search { board: Board(moves, limits, values), tries_left: max_tries }
   all = List.filled_by(moves.size, write => Size(write))
   at_risk = Outlook(search.board, all, may_rewrite: true).at_risk
@@ -49,7 +56,12 @@ pub fn plan(
     }
   }
 
-  in_given_order(search.board, at_risk).map(write => copy moves[write])
+  steps = in_given_order(search.board, at_risk).map(write => copy moves[write])
+  if not plan_check.is_sound(steps, moves, limits, values) {
+    panic("the search only makes writes that are safe, and ends with none needed")
+  }
+
+  steps
 }
 
 // Sorts the writes that were made, as far as it can without swapping two that share a setting or a

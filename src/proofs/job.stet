@@ -1,8 +1,41 @@
 // Why a plan stays good for as long as the drive follows it.
 part of job
 
+// Without resets, a safe order of the changes that are needed at the start is a plan.
+proof fn order_is_plan(moves: [Move], sheet: Sheet, values: Values) {
+  require has_no_resets(moves), moves_each_once(moves), is_safe_order(moves, sheet.limits, values)
+  require every move in moves {
+    sheet.targets.has(move.target) and not matches(move.target, values)
+  }
+
+  claim is_safe_plan(moves, sheet, values)
+  claim if (every move in moves { move.lands_on == move.target.rounded })
+      and every target in sheet.targets {
+        matches(target, values) or any move in moves { move.target == target }
+      } {
+    is_full_plan(moves, sheet, values)
+  }
+
+  prove every turn, move in moves { not matches_after(move.target, moves[..turn], values) } by {
+    planner.only_moves_change_settings(moves[..turn], values, move.target.name)
+  }
+
+  prove every turn, move in moves {
+    expected(moves, values, move.target.name) == move.lands_on
+  } by {
+    planner.only_resets_undo(moves, turn, values)
+  }
+
+  prove every target in sheet.targets {
+    if matches(target, values) { matches_after(target, moves, values) }
+  } by {
+    planner.only_moves_change_settings(moves, values, target.name)
+  }
+}
+
 proof fn first_move_is_allowed(moves: [Move], sheet: Sheet, values: Values) {
   require is_safe_plan(moves, sheet, values), not moves.is_empty()
+  claim sheet.targets.has(moves[0].target) and not matches(moves[0].target, values)
   claim keeps_limits(moves[0].target, sheet.limits, values)
 }
 
@@ -13,7 +46,7 @@ proof fn expected_after_first(
   after: Values,
   name: Str,
 ) {
-  require after.get(name) == expected([first], before, name)
+  require after.get(name) == (first.value_of(name) else before.get(name))
   claim expected([first] + later, before, name) == expected(later, after, name)
 }
 
@@ -24,6 +57,12 @@ proof fn rest_is_safe(moves: [Move], sheet: Sheet, before: Values, after: Values
   claim is_safe_plan(moves[1..], sheet, after)
 
   rest = moves[1..]
+  prove every turn, move in rest { not matches_after(move.target, rest[..turn], after) } by {
+    expected_after_first(moves[0], rest[..turn], before, after, move.target.name)
+    prove [moves[0]] + rest[..turn] == moves[..turn + 1]
+    prove not matches_after(moves[turn + 1].target, moves[..turn + 1], before)
+  }
+
   prove every turn, move in rest {
     every now: Values {
       if is_after(now, rest[..turn], sheet.limits, after) {
@@ -51,28 +90,81 @@ spec fn is_on_course(moves: [Move], sheet: Sheet, values: Values) -> Bool {
     and is_full_plan(moves, sheet, values)
 }
 
+proof fn sets_course(moves: [Move], sheet: Sheet, values: Values) {
+  require has_every_setting(sheet, values),
+    is_within_reach(sheet, values),
+    is_full_plan(moves, sheet, values)
+  claim is_on_course(moves, sheet, values) and is_safe_plan(moves, sheet, values)
+  claim if moves.is_empty() { is_approved(sheet, values) }
+}
+
+// None of these moves writes the setting, unless it's one that gets reset.
+spec fn is_done_with(name: Str, moves: [Move], sheet: Sheet) -> Bool {
+  is_ever_reset(name, sheet) or every move in moves { move.target.name != name }
+}
+
+// A safe move leaves each limit that it touches holding, and the others as they were.
+proof fn stays_within_reach(move: Move, sheet: Sheet, before: Values, after: Values) {
+  require has_every_setting(sheet, before), is_within_reach(sheet, before)
+  require keeps_limits(move.target, sheet.limits, before), move.lands_on == move.target.rounded
+  require has_landed(move, sheet, before, after)
+  claim is_within_reach(sheet, after)
+
+  moved = move.target
+  prove every limit in sheet.limits {
+    is_kept(limit, after, none) == is_kept(limit, before, Change {
+      name: moved.name,
+      value: moved.rounded,
+      resets: moved.resets,
+    })
+  }
+
+  prove every limit in sheet.limits {
+    if not limit.names_any(moved.resets) {
+      is_kept(limit, after, none)
+        == is_kept(limit, before, Change { name: moved.name, value: moved.rounded })
+    }
+  }
+
+  prove every limit in sheet.limits {
+    if limit.names(moved.name) or limit.names_any(moved.resets) {
+      is_kept(limit, after, none)
+    } else {
+      is_kept(limit, after, none) == is_kept(limit, before, none)
+        and every term in limit.terms { after.get(term.name) == before.get(term.name) }
+    }
+  }
+}
+
 proof fn stays_on_course(moves: [Move], sheet: Sheet, before: Values, after: Values) {
   require is_on_course(moves, sheet, before),
     not moves.is_empty(),
     has_landed(moves[0], sheet, before, after)
   claim is_on_course(moves[1..], sheet, after)
-  claim if motor_allows(sheet, before, :running) { motor_allows(sheet, after, :running) }
+  claim if moves.size == 1 { is_approved(sheet, after) }
+  claim is_done_with(moves[0].target.name, moves[1..], sheet)
 
   first_move_is_allowed(moves, sheet, before)
   rest_is_safe(moves, sheet, before, after)
-  moved = moves[0].target
-  prove every target in sheet.targets {
-    matches(target, after) == (matches(target, before) or target == moved)
+  stays_within_reach(moves[0], sheet, before, after)
+  prove [moves[0]] + moves[1..] == moves
+  prove every target in sheet.targets { matches_after(target, moves[1..], after) } by {
+    expected_after_first(moves[0], moves[1..], before, after, target.name)
   }
 
-  prove every limit in sheet.limits {
-    is_kept(limit, after, none)
-      == is_kept(limit, before, Change { name: moved.name, value: moved.rounded })
+  sets_course(moves[1..], sheet, after)
+  prove every again in 1..moves.size {
+    if moves[again].target.name == moves[0].target.name {
+      is_ever_reset(moves[0].target.name, sheet)
+    }
+  } by {
+    rewrite_follows_reset(moves, sheet, before, 0, again)
   }
+}
 
-  prove every limit in sheet.limits {
-    if not limit.names(moved.name) { is_kept(limit, after, none) == is_kept(limit, before, none) }
-  }
+proof fn expected_alike(made: [Move], before: Values, after: Values, name: Str) {
+  require after.get(name) == before.get(name)
+  claim expected(made, after, name) == expected(made, before, name)
 }
 
 // A plan only depends on the declared settings.
@@ -82,7 +174,16 @@ proof fn plan_still_stands(moves: [Move], sheet: Sheet, before: Values, after: V
   claim if is_full_plan(moves, sheet, before) { is_full_plan(moves, sheet, after) }
   claim if is_within_reach(sheet, before) { is_within_reach(sheet, after) }
   claim if is_on_course(moves, sheet, before) { is_on_course(moves, sheet, after) }
-  claim motor_allows(sheet, after, :running) == motor_allows(sheet, before, :running)
+
+  prove every turn, move in moves { not matches_after(move.target, moves[..turn], after) } by {
+    expected_alike(moves[..turn], before, after, move.target.name)
+  }
+
+  prove every target in sheet.targets {
+    matches_after(target, moves, after) == matches_after(target, moves, before)
+  } by {
+    expected_alike(moves, before, after, target.name)
+  }
 
   prove every turn, move in moves {
     every now: Values {
@@ -95,6 +196,8 @@ proof fn plan_still_stands(moves: [Move], sheet: Sheet, before: Values, after: V
       every term in limit.terms {
         expected(moves[..turn], before, term.name) == expected(moves[..turn], after, term.name)
       }
+    } by {
+      expected_alike(moves[..turn], before, after, term.name)
     }
 
     prove is_after(now, moves[..turn], sheet.limits, before)

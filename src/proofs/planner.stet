@@ -86,16 +86,33 @@ spec fn expected_total(limit: Limit, made: [Move], start: Values) -> Int {
   })
 }
 
-proof fn only_moves_change_settings(made: [Move], start: Values, name: Str) {
-  claim if every move in made { move.target.name != name } {
+pub proof fn only_moves_change_settings(made: [Move], start: Values, name: Str) {
+  claim if every move in made { move.value_of(name) is none } {
     expected(made, start, name) == start.get(name)
   }
 
   claim if start.has(name) { expected(made, start, name) is not none }
 }
 
+// Once a setting has been written, it holds what one of its writes left, unless it's reset later.
+pub proof fn only_resets_undo(made: [Move], turn: Int, start: Values) {
+  require 0 <= turn < made.size
+  claim any later in turn..made.size {
+    if made[later].target.name == made[turn].target.name {
+      expected(made, start, made[turn].target.name) == made[later].lands_on
+    } else {
+      resets.value_for(made[later].target.resets, made[turn].target.name) is not none
+    }
+  }
+
+  if made[made.size - 1].value_of(made[turn].target.name) is none {
+    only_resets_undo(made[..made.size - 1], turn, start)
+  }
+}
+
 // Moves of different settings each add their own growth to a limit.
 proof fn growths_add_up(limit: Limit, made: [Move], start: Values) {
+  require has_no_resets(made)
   require moves_each_once(made), every move in made { start.has(move.target.name) }
   claim expected_total(limit, made, start)
     == total(limit, start, none) + made.sum(move => growth_to(limit, move, start, move.lands_on))
@@ -116,6 +133,7 @@ proof fn limit_is_kept(
   start: Values,
   now: Values,
 ) {
+  require has_no_resets(made)
   require moves_each_once(made + [next]),
     every move in made + [next] { start.has(move.target.name) }
   require limit.is_covered_by(start), limit.names(next.target.name)
@@ -159,6 +177,7 @@ proof fn turn_is_safe(
   now: Values,
 ) {
   require search.stands_for(moves, limits, start), steps == search.made.map(move => moves[move])
+  require has_no_resets(steps)
   require moves_each_once(steps),
     0 <= turn < steps.size,
     is_after(now, steps[..turn], limits, start)
@@ -186,7 +205,7 @@ proof fn search_is_safe(
   steps: [Move],
 ) {
   require search.stands_for(moves, limits, start), steps == search.made.map(move => moves[move])
-  require moves_each_once(steps)
+  require moves_each_once(steps), has_no_resets(steps)
   claim is_safe_order(steps, limits, start)
 
   prove every turn, move in steps {

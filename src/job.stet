@@ -33,6 +33,9 @@ pub fn preview(sheet: Sheet) {
       and is_full_plan(moves, sheet, values)
   }
 
+  // That's the plan which `apply` follows.
+  claim before report.plan(_, moves, _) { first_moves(sheet) == moves }
+
   // It succeeds only once it has printed that plan, or said that the drive matches.
   claim if succeeds { report.plan returned _ or report.success returned _ }
 
@@ -123,6 +126,14 @@ pub fn apply(sheet: Sheet, timeout: Wait, should_stop: fn() -> Bool) {
     }
   }
 
+  // Such a drive is sent the writes that `preview` would print, in their order, and no others.
+  claim never uses Drive.set except [send]
+  claim before send(target, _, _, _) {
+    not is_steady(sheet) or first_moves(sheet).get(Drive.set.calls.size)?.target == target
+  }
+
+  claim if succeeds and is_steady(sheet) { Drive.set.calls.size == first_moves(sheet).size }
+
   // Such a drive is sent each setting at most once, unless the file declares a reset of it.
   claim before Drive.set(name, _) {
     not is_steady(sheet) or not Drive.set(name) called or is_ever_reset(name, sheet)
@@ -179,6 +190,8 @@ pub fn apply(sheet: Sheet, timeout: Wait, should_stop: fn() -> Bool) {
 
   var moves = first_plan(sheet, values)
   spec whole = moves
+  prove moves_from(sheet, first) == whole
+  prove first_moves(sheet) == whole
   prove every start: Values {
     every motor: Motor {
       if is_found_as(start, motor) and is_ready(sheet, start, motor) { motor_allows(whole, motor) }
@@ -216,10 +229,7 @@ pub fn apply(sheet: Sheet, timeout: Wait, should_stop: fn() -> Bool) {
       // The rest is about a steady drive, which stays on course from its first reading to its last.
       invariant Drive.list.calls[0].result is some(:ok(listed)) and identical(listed, first)
       invariant if is_steady(sheet) { is_on_course(moves, sheet, values) }
-      invariant if is_steady(sheet) and motor_allows(whole, :running) {
-        motor_allows(moves, :running)
-      }
-
+      invariant if is_steady(sheet) { is_rest_of(whole, Drive.set.calls.size, moves) }
       invariant not is_steady(sheet)
         or every Drive.set(name, _) returned _ { is_done_with(name, moves, sheet) }
 
@@ -234,6 +244,10 @@ pub fn apply(sheet: Sheet, timeout: Wait, should_stop: fn() -> Bool) {
       prove not is_reading_stale(timeout)
       prove if is_steady(sheet) { is_on_course(moves, sheet, values) }
 
+      proof {
+        if is_steady(sheet) { next_of_rest(whole, Drive.set.calls.size, moves) }
+      }
+
       // The motor may start at any time, so it's asked about afresh for each write.
       motor = read_motor()
       if should_stop() { fail Stop.interrupted }
@@ -242,6 +256,13 @@ pub fn apply(sheet: Sheet, timeout: Wait, should_stop: fn() -> Bool) {
       spec planned = moves
       move = moves.remove(0)
       target = move.target
+      prove first_moves(sheet) == whole
+      prove every read_again returned changed { changed.is_empty() }
+      prove last Drive.list returned :ok(listed)
+        and not matches(target, listed)
+        and keeps_limits(target, sheet.limits, listed)
+      prove any approved in sheet.targets { approved == target }
+      prove not target.waits_for_stop or is_motor_freshly_stopped()
       is_read_back = false
       refusal = send(target, sheet.limits, values, motor)
       before = read_back(target, sheet, edit values)
@@ -276,7 +297,10 @@ pub fn apply(sheet: Sheet, timeout: Wait, should_stop: fn() -> Bool) {
     }
 
     proof {
-      if is_steady(sheet) { sets_course(moves, sheet, values) }
+      if is_steady(sheet) {
+        sets_course(moves, sheet, values)
+        next_of_rest(whole, Drive.set.calls.size, moves)
+      }
     }
 
     confirm(sheet, values)
@@ -346,6 +370,7 @@ fn send(target: Target, limits: [Limit], values: Values, motor: Motor) -> Text? 
 
   // It makes one write, to the target.
   claim Drive.set.calls.size == 1
+  claim before Drive.set(name, value) { name == target.name and value == target.approved }
   claim every Drive.set(name, _) returned _ { name == target.name }
 
   // Only the drive can keep the value from being accepted.

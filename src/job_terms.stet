@@ -101,6 +101,21 @@ spec fn is_ready(sheet: Sheet, start: Values, motor: Motor) -> Bool {
     and motor_allows(moves, motor)
 }
 
+// The plan for the drive as it was first read.
+spec fn first_moves(sheet: Sheet) -> [Move] {
+  if Drive.list.calls.first()?.result is some(:ok(start)) { moves_from(sheet, start) } else { [] }
+}
+
+// There are none if the reading is refused.
+spec fn moves_from(sheet: Sheet, start: Values) -> [Move] {
+  opaque
+  if has_every_setting(sheet, start) and first_plan(sheet, start) returns moves {
+    moves
+  } else {
+    []
+  }
+}
+
 // The move and its resets have landed as expected, and no other declared setting has changed.
 spec fn has_landed(move: Move, sheet: Sheet, before: Values, after: Values) -> Bool {
   every name: Text {

@@ -14,6 +14,7 @@ pub spec fn matches(target: Target, values: Values) -> Bool {
 // Each limit that names the setting would hold, for the value as it's typed and as it's rounded.
 // So would each that names a setting which it resets, once all of its resets are made.
 pub spec fn keeps_limits(target: Target, limits: [Limit], values: Values) -> Bool {
+  opaque
   every limit in limits {
     (if any term in limit.terms { term.name == target.name } {
       is_kept_both_ways(limit, values, target, [])

@@ -98,6 +98,21 @@ proof fn sets_course(moves: [Move], sheet: Sheet, values: Values) {
   claim if moves.is_empty() { is_approved(sheet, values) }
 }
 
+spec fn is_rest_of(whole: [Move], made: Int, moves: [Move]) -> Bool {
+  opaque
+  0 <= made <= whole.size and moves == whole[made..]
+}
+
+proof fn next_of_rest(whole: [Move], made: Int, moves: [Move]) {
+  require is_rest_of(whole, made, moves)
+  claim moves.is_empty() == (made == whole.size)
+  claim if not moves.is_empty() {
+    whole.get(made)?.target == moves[0].target and is_rest_of(whole, made + 1, moves[1..])
+  }
+
+  claim if motor_allows(whole, :running) { motor_allows(moves, :running) }
+}
+
 // None of these moves writes the setting, unless it's one that gets reset.
 spec fn is_done_with(name: Str, moves: [Move], sheet: Sheet) -> Bool {
   is_ever_reset(name, sheet) or every move in moves { move.target.name != name }

@@ -355,7 +355,8 @@ fn replan(edit moves: List<Move>, sheet: Sheet, values: Values, history: History
 
   old_moves = replace(edit moves, plan(sheet, values, history))
   check_motor(moves)
-  if moves == old_moves or moves.is_empty() { 0s } else { report.plan("New plan", moves, values) }
+  is_same = moves.map(move => copy move.target.name) == old_moves.map(move => copy move.target.name)
+  if is_same or moves.is_empty() { 0s } else { report.plan("New plan", moves, values) }
 }
 
 // Sends a target's value, and returns the drive's reason if it refuses.

@@ -620,6 +620,12 @@ test "it's only written after its reset if that's safe" {
   _ = expect_writes(current_file, "motor_current current_limit")
 }
 
+test "a second write that's now expected to land elsewhere is no new plan" {
+  Drive.drive = drive_for(current_file, [400, 600])
+  file = current_file.replace("= 350", "= 352, rounds to 10")
+  _ = expect_writes(file, "current_limit motor_current current_limit")
+}
+
 const chain_file: Str = """
   set c = 3
   set b = 2

@@ -13,12 +13,16 @@ import ./values { Value, Values }
 // to give up on, a try that leads nowhere counts once more for each of this many settings.
 const settings_per_try = 50
 
+// A few settings can need a plan of exponential length, and each try within another takes stack.
+const max_depth = 10_000
+
 // All that a group's future depends on.
 data Position { group: Group, values: List<Value>, margins: List<i128> }
 
 type Search {
   board: Board,
   tries_left: Size,
+  depth: Int = 0,
   may_rewrite: Bool = true,  // whether a write may reset a setting that has been written
   dead_ends: Set<Position> = Set(),
 }
@@ -158,10 +162,14 @@ fn Search.try_each_first(edit self, group: Group) -> Bool {
   start = @board.made.size
   var leads = Leads()
   while @next_lead(group, edit leads) is some(first) {
+    if @depth == max_depth { @tries_left = 0 }
     if @tries_left == 0 { return false }
     @tries_left -= 1
     @board.make(first)
-    if @finish(group.settings) { return true }
+    @depth += 1
+    is_finished = @finish(group.settings)
+    @depth -= 1
+    if is_finished { return true }
     @board.take_back(start)
     @tries_left -= min(group.settings.size / settings_per_try, @tries_left)
   }

@@ -136,6 +136,24 @@ test "nor are they when there's no safe order" {
   }
 }
 
+// Each setting can only be written once those before it are right, and it resets them all.
+fn counter(size: Size) -> Text {
+  for_each_number(size, n => {
+    "set s{n} = 1\nwatch w{n}\nwriting s{n} resets w{n} to 1\n" + for_each_number(n - 1, low => """
+      limit s{n} <= s{low} + w{n}
+      writing s{n} resets s{low} to 0
+      writing s{n} resets w{low} to 0
+
+      """)
+  })
+}
+
+test "a plan that doubles with each setting is found, or given up on before the stack runs out" {
+  set_time_limit(120s)
+  expect plan_for(counter(8)).words().count() == 255
+  expect plan_for(counter(17)) fails NoOrder { is_certain: false, .. }
+}
+
 // A small problem in whole numbers, for a model that's written from the ticket and shares no code
 // with the planner. The settings after the last dial are watched. A rule is
 // `constant + Σ factor × value >= 0`.

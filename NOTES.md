@@ -19,7 +19,7 @@ None.
 
 ## Other rules that a user would notice
 - A file is refused if it has no `set` line, or if its own values break one of its limits, as written or once rounded.
-- A `writing` line is refused if its first setting has no `set` line, if its second has no `set` or `watch` line, if its pair was declared before, or if it's the first to complete a loop, in that order.
+- A `writing` line is refused if its first setting has no `set` line, if its second has no `set` or `watch` line, if its pair was declared before, or if it's the first to complete a loop, in that order. Those are checked after the file's other mistakes.
 - Lines end with LF or CR LF. A file with any other line break inside a line, such as a lone CR, is refused.
 - If the first reading breaks limits that no needed change names, `plan` and `apply` give all of those, in the file's order, and exit 1 with no plan and no writes. That comes before "no safe order" and before a running motor, and no side effect is counted on to mend them, even a declared one.
 - After a change, every limit that names the setting has to hold, even one that was broken before. If no single change can mend it, there's no safe order.
@@ -42,7 +42,8 @@ None.
 - A write that the drive refuses is read back, and ends the run. So does a write whose answer is lost, without the reading, and the message names that setting.
 - A run gives up on a setting that's wrong again after N + 2 writes, where N settings have been seen to change other approved ones. A write that a declared reset has undone doesn't count.
 - A side effect on a setting that isn't in the file is reported, and isn't undone. Settings that aren't numbers are ignored, except that a number which comes or goes is reported.
-- Declared resets, and limits that link three or more changing settings, can need a search. It gives up after 100,000 tries and says so.
+- Declared resets, and limits that link three or more changing settings, can need a search. It gives up after 100,000 tries and says so. With resets, a try that leads nowhere counts once more for each 50 settings that are linked, and it also gives up at 10,000 tries deep. It gives up rather than write a setting early, if it can't tell whether that's needed.
+- "No safe order" is about the first group of linked settings that has none. If the group has resets, it names the writes that are still held up once the safe ones are made, and each limit that those would break.
 - Enter is pressed only once the drive has echoed the whole command correctly. A half-typed line at the console is dropped.
 - The console is locked with flock for the whole run, and a second run is refused at once. Its speed is left as it was, and it's left in raw mode.
 - SIGTERM, SIGHUP and Ctrl-Z end `apply` between changes, as Ctrl-C does, except that SIGHUP is ignored under nohup. If nobody is reading its output, it ends three timeouts after the signal.

@@ -1,6 +1,6 @@
 # driveset
 
-Brings a motor drive's console settings to the values approved in a file. It orders the changes so that linked limits hold at every step, reads each one back, and plans again if the drive rounds or resets something. It runs on Linux, and comes with a simulated drive on a pseudo-terminal.
+Brings a motor drive's console settings to the values approved in a file. It orders the changes so that linked limits hold at every step, allows for the resets that the file declares, reads each change back, and plans again if the drive does anything else. It runs on Linux, and comes with a simulated drive on a pseudo-terminal.
 
 ## Try it
 Build it with `stet build`, which writes tmp/main. Then:
@@ -41,11 +41,25 @@ If Ctrl-S or a pager holds up the output for longer than the timeout, `apply` re
     set motor_current = 412.5, needs stop   # never sent while the motor runs
     watch rated_speed                       # read for a limit, and never written
     limit 0 <= min_speed <= max_speed <= 1.2 * rated_speed
+    writing motor_current resets rated_speed to 1490
 
 A setting matches if it reads as the approved value or as its declared rounding, so here `max_speed` matches at 1784 or 1780. Values are exact decimals of up to six places, within a trillion of zero. A limit compares sums of numbers, names and `NUMBER * name`, using `<=`, `<`, `>=` or `>`.
 
+### Resets
+A `writing` line, anywhere in the file, says that each accepted write of the first setting puts exactly that value in the second. The first needs a `set` line, and the second a `set` or `watch` line. A pair may be declared only once, and resets may not form a loop.
+
+A write is then only safe if the limits on what it resets hold once its resets are made, and it needs a stop if any of those settings does. The plan restores what a reset spoils, and may count on one to mend a setting or to make room. It only writes a setting ahead of its reset if nothing else is safe, as here, where `current_limit <= 1.5 * motor_current`:
+
+    Plan:
+      1. current_limit: 600 -> 350
+      2. motor_current: 400 -> 250
+         resets current_limit: 350 -> 150
+      3. current_limit: 150 -> 350
+
+If the drive doesn't reset as declared, `apply` plans again from what it read.
+
 ## The simulated drive
-A drive file has the same `set` and `limit` lines, which give the drive's starting values and what it rounds and refuses. A line such as `writing control_mode resets accel_time to 10` adds a side effect. `simulate` prints its console's path, and then each write that it gets. SIGUSR1 starts the motor, as does `--running`, and SIGUSR2 stops it.
+A drive file has the same `set` and `limit` lines, which give the drive's starting values and what it rounds and refuses. A line such as `writing control_mode resets accel_time to 10` adds a side effect, and here those may form a loop. `simulate` prints its console's path, and then each write that it gets. SIGUSR1 starts the motor, as does `--running`, and SIGUSR2 stops it.
 
 The console echoes what's typed and prompts with `drive> `. Ctrl-U drops the line and prompts again.
 
@@ -60,15 +74,17 @@ These hold for any settings and any answers from the drive. The numbers are thos
 
 **Each write**
 - No change is sent unless every limit that names the setting would hold, given the last values read, both for the value as it's typed and as it's declared to be rounded (1).
+- Nor is it sent unless every limit that names a setting which it's declared to reset would hold once all its resets are made, again for both values (12).
 - The rounded value, here and below, is the one multiple of the step that the declared direction allows. With no declared rounding, it's the approved value.
-- A setting that needs a stopped motor is sent only if the drive last said that the motor was stopped, and nothing has been read, written or printed since (2).
+- A setting that needs a stopped motor, or that's declared to reset one that does, is sent only if the drive last said that the motor was stopped, and nothing has been read, written or printed since (2).
 - A setting that matches is never sent, so a drive that matches receives no writes (3). `plan` never writes.
 - Only approved values are sent, each under its own name, and no setting has two (4). The drive is read again after each one, before the next is sent (5).
 - No write is made if the waits on output since the last reading add up to more than the timeout (11), or once a reading after such a pause has shown a `set` or `watch` setting to have changed. `apply` takes no other extra reading. Timing each wait is only tested.
 - A command is typed once, a write is never tried again on the same reading, and Enter follows only its exact echo. Reading the drive enters only `list` or `status`, a reading comes from the answer that was just given, and no other code can type on the open console.
 
 **The plan**
-- The plan that `plan` prints has each needed change once and no other, in an order that's safe at every step if each value rounds as declared.
+- If the drive rounds and resets as declared, each write in the plan that `plan` prints is safe at its turn and is of a setting that doesn't match then, and every setting matches at the end. Where a needed write has resets, that holds because the search's answer is checked on every call, and the run would panic before it used one that failed.
+- Such a plan only writes a setting again after a write that resets it. Without resets, it has each needed change once and no other.
 - `apply` writes nothing until it has printed such a plan (7).
 - The safety check still runs before every write, but it never objects. No plan, first or later, leads to a change that it would reject.
 - If the first reading breaks a limit that no needed change names, `plan` doesn't succeed and `apply` writes nothing.
@@ -76,16 +92,18 @@ These hold for any settings and any answers from the drive. The numbers are thos
 **The outcome**
 - Neither command says that the drive matches, and `apply` doesn't succeed, unless the last reading, taken after the last write, matches the file and keeps every limit (6).
 - If `apply` fails after it has written, and has read each write back, its reason for stopping has every limit that the last reading breaks (10). If a reading after a pause is what failed, it goes by the one before.
-- If `plan` passes a drive, and that drive goes on answering, takes each value, rounds it as declared and changes nothing else, then `apply` sends each setting at most once, and can't fail unless it's interrupted or its output is lost (8).
+- If `plan` passes a drive, and that drive goes on answering, takes each value, rounds and resets as declared and changes nothing else, then `apply` sends exactly that plan's writes, in order, and can't fail unless it's interrupted or its output is lost (8). It sends a setting at most once unless the file declares a reset of it.
 - If `plan` refuses a drive because of its state, `apply` on that drive writes nothing (9). For both of these, the same state means the same first listing, and a motor that stays as it was.
 
 **Where the proofs stop**
 - They start from the file and the drive's answers as they were understood. They end at the list of changes that's handed over for printing, and at the reason for stopping. The text and the exit codes on either side are only tested.
 - An order that's found is proved safe. Finding one is only tested, so rules 8 and 9 say that the two commands agree, and not that a refusal for want of an order is right.
-- They don't show that the search ends or that nothing panics. A missing reading can't cause a panic. Overflow, the planner's indexes and the depth of its search are checked at run time.
+- They don't show that the search ends or that nothing panics. A missing reading can't cause a panic. Overflow, the planners' indexes and the depth of their searches are checked at run time.
 
 ## What's only tested
 - That a safe order is found if there is one, by comparison with trying every order.
+- That with resets, a plan is found if there is one, that it only resets a setting which it has written if every safe plan does, and that no write can be left out, by comparison with visiting every state.
+- That `writing` lines are given to the right settings, and that a wrong one is refused with its line.
 - That `set` and `limit` lines mean what they say, by comparison with plain arithmetic, that no line is lost in a comment, and that a file which breaks its own limits is refused.
 - That numbers are typed and read back exactly, and that the drive's answers are understood.
 - That the lines of a printed plan are the writes that `apply` then makes on a drive with no surprises.
@@ -95,9 +113,9 @@ These hold for any settings and any answers from the drive. The numbers are thos
 - That once the motor is seen to run, no other change goes ahead of one that needs it stopped.
 - That no write begins after a signal, and that a signal ends a run whose output isn't being read.
 - That every side effect on a number is reported.
-- That resets are overcome, that a new plan has all the changes that are left, and that settings which reset each other end the run.
+- That resets are overcome whether or not they're declared, that a new plan has all the changes that are left and is only printed if its writes differ, and that settings which reset each other end the run.
 - That line noise, half-typed commands, stale answers, signals and a second run cause no wrong write, on real pseudo-terminals.
-- Size: a chain of 1,000 linked settings takes about a second on the simulated drive.
+- Size: a chain of 1,000 linked settings takes about a second on the simulated drive, even if one write resets them all.
 
 ## What it can't promise
-The motor could start, or someone could use the drive's keypad, between a reading and the write that follows it. Only the drive's own interlock closes that gap. And side effects aren't planned for, even once they've been seen, so one can leave a limit broken until a later write mends it, or the run stops. Noise that changes or drops a digit of a reading isn't noticed, since the console has no checksum and no reading is taken twice to check it.
+The motor could start, or someone could use the drive's keypad, between a reading and the write that follows it. Only the drive's own interlock closes that gap. And side effects that the file doesn't declare aren't planned for, even once they've been seen, so one can leave a limit broken until a later write mends it, or the run stops. Noise that changes or drops a digit of a reading isn't noticed, since the console has no checksum and no reading is taken twice to check it.

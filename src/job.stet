@@ -407,7 +407,28 @@ fn first_plan(sheet: Sheet, values: Values) -> List<Move> {
   })
 
   if not lasting.is_empty() {
+    // The first of them shows that the drive is out of reach.
+    proof {
+      limit = lasting[0]
+      prove sheet.limits.has(limit) and not is_kept(limit, values, none)
+      prove every target in sheet.targets { matches(target, values) or needed.has(target.name) }
+      prove every term in limit.terms { not needed.has(term.name) }
+      prove not is_within_reach(sheet, values)
+    }
+
     fail Stop.mismatch([], lasting.map(limit => copy limit.text))
+  }
+
+  // Otherwise each broken limit names a setting that doesn't match.
+  prove every limit in sheet.limits {
+    is_kept(limit, values, none) or any target in sheet.targets {
+      not matches(target, values) and any term in limit.terms { term.name == target.name }
+    }
+  } by {
+    prove not lasting.has(limit)
+    if limit.terms.first_where(term => needed.has(term.name)) is some(named) {
+      prove any target in unmet { target.name == named.name }
+    }
   }
 
   plan(sheet, values, History.new())
@@ -417,6 +438,7 @@ fn plan(sheet: Sheet, values: Values, history: History) -> List<Move> {
   proved require has_every_setting(sheet, values)
   claim if succeeds { is_safe_plan(result, sheet, values) }
   claim if succeeds and history.is_blank() { is_full_plan(result, sheet, values) }
+  claim if fails stop { stop is :no_order(_) or not history.is_blank() }
 
   moves = history.moves(sheet.targets, values)
   if moves.first_where(move => history.is_futile(move.target.name)) is some(futile) {

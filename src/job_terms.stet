@@ -51,9 +51,6 @@ pub proof fn rewrite_follows_reset(
     resets.value_for(moves[between].target.resets, moves[again].target.name) is not none
   }
 
-  name = moves[again].target.name
-  prove moves[first].target == moves[again].target
-  prove not matches_after(moves[again].target, moves[..again], values)
   planner.only_resets_undo(moves[..again], first, values)
 }
 

@@ -23,8 +23,9 @@ pub fn is_sound(steps: [Move], goals: [Move], limits: [Limit], start: Values) ->
   var values = copy start
   for turn, step in steps {
     invariant every name: Text { values.get(name) == expected(steps[..turn], start, name) }
-    invariant every limit in limits { limit.is_covered_by(values) }
     invariant is_each_needed(steps[..turn], start)
+
+    // Each step so far is safe on any drive that agrees with `values` on what the limits name.
     invariant every earlier in 0..turn { is_safe_turn(steps, earlier, limits, start) }
 
     if safety.objection(step.target, limits, values, :stopped) is not none { return false }

@@ -16,9 +16,7 @@ proof fn order_is_plan(moves: [Move], sheet: Sheet, values: Values) {
     is_full_plan(moves, sheet, values)
   }
 
-  prove every turn, move in moves { not matches_after(move.target, moves[..turn], values) } by {
-    planner.only_moves_change_settings(moves[..turn], values, move.target.name)
-  }
+  prove every turn, move in moves { not matches_after(move.target, moves[..turn], values) }
 
   prove every turn, move in moves {
     expected(moves, values, move.target.name) == move.lands_on
@@ -59,8 +57,6 @@ proof fn rest_is_safe(moves: [Move], sheet: Sheet, before: Values, after: Values
   rest = moves[1..]
   prove every turn, move in rest { not matches_after(move.target, rest[..turn], after) } by {
     expected_after_first(moves[0], rest[..turn], before, after, move.target.name)
-    prove [moves[0]] + rest[..turn] == moves[..turn + 1]
-    prove not matches_after(moves[turn + 1].target, moves[..turn + 1], before)
   }
 
   prove every turn, move in rest {
@@ -140,15 +136,6 @@ proof fn stays_within_reach(move: Move, sheet: Sheet, before: Values, after: Val
         == is_kept(limit, before, Change { name: moved.name, value: moved.rounded })
     }
   }
-
-  prove every limit in sheet.limits {
-    if limit.names(moved.name) or limit.names_any(moved.resets) {
-      is_kept(limit, after, none)
-    } else {
-      is_kept(limit, after, none) == is_kept(limit, before, none)
-        and every term in limit.terms { after.get(term.name) == before.get(term.name) }
-    }
-  }
 }
 
 proof fn stays_on_course(moves: [Move], sheet: Sheet, before: Values, after: Values) {
@@ -162,12 +149,10 @@ proof fn stays_on_course(moves: [Move], sheet: Sheet, before: Values, after: Val
   first_move_is_allowed(moves, sheet, before)
   rest_is_safe(moves, sheet, before, after)
   stays_within_reach(moves[0], sheet, before, after)
-  prove [moves[0]] + moves[1..] == moves
   prove every target in sheet.targets { matches_after(target, moves[1..], after) } by {
     expected_after_first(moves[0], moves[1..], before, after, target.name)
   }
 
-  sets_course(moves[1..], sheet, after)
   prove every again in 1..moves.size {
     if moves[again].target.name == moves[0].target.name {
       is_ever_reset(moves[0].target.name, sheet)
@@ -194,12 +179,6 @@ proof fn plan_still_stands(moves: [Move], sheet: Sheet, before: Values, after: V
     expected_alike(moves[..turn], before, after, move.target.name)
   }
 
-  prove every target in sheet.targets {
-    matches_after(target, moves, after) == matches_after(target, moves, before)
-  } by {
-    expected_alike(moves, before, after, target.name)
-  }
-
   prove every turn, move in moves {
     every now: Values {
       if is_after(now, moves[..turn], sheet.limits, after) {
@@ -211,8 +190,6 @@ proof fn plan_still_stands(moves: [Move], sheet: Sheet, before: Values, after: V
       every term in limit.terms {
         expected(moves[..turn], before, term.name) == expected(moves[..turn], after, term.name)
       }
-    } by {
-      expected_alike(moves[..turn], before, after, term.name)
     }
 
     prove is_after(now, moves[..turn], sheet.limits, before)

@@ -1,25 +1,28 @@
 # Notes
 
 ## Open questions about the spec
-None.
+- With `--only`, may a named setting be written while the motor runs, if it resets a `needs stop` setting that isn't named? The ticket counts that one as a plain `watch` line, which can't need a stop, but rule 2 forbids the write. Rule 2 is kept, so the write waits for a stop, as it does without the option.
 
 ## Rules that must always hold
 1. No change is sent that would break a declared limit, given the last values read. That goes for the value as it's typed, and as it's declared to be rounded.
-2. A setting that needs a stopped motor is never sent while the motor runs, and nor is one that's declared to reset it.
+2. A setting that needs a stopped motor is never sent while the motor runs, and nor is one that's declared to reset it. That holds even if `--only` leaves out the one that needs the stop.
 3. A drive that already matches, allowing for declared rounding, receives no writes.
 4. Only approved values are sent, each to its own setting.
 5. Every change is read back before the next is sent.
-6. Success is reported only if the last values read match the file and keep its limits.
+6. Success is reported only if the last values read match the file and keep its limits. With `--only`, they have to match every named setting, and keep all of the file's limits.
 7. Nothing is written until a safe order has been found for all the changes that are needed.
 8. If `plan` exits 0, then `apply` makes exactly that plan's writes on that drive and succeeds, so long as it takes each value, rounds and resets as declared, and nothing else changes.
 9. If `plan` exits 1, then `apply` on that drive, in the same state, writes nothing.
 10. If `apply` has written to a drive and ends without success, having read each write back, its message names every limit that its last reading breaks.
 11. No write relies on a reading since which the output has been held up for longer than the timeout.
 12. No write is sent whose declared resets would leave a limit on them broken, given the last values read. That too goes for the value as it's typed and as it's rounded.
+13. With `--only`, no setting is written unless it's named.
 
 ## Other rules that a user would notice
 - A file is refused if it has no `set` line, or if its own values break one of its limits, as written or once rounded.
 - A `writing` line is refused if its first setting has no `set` line, if its second has no `set` or `watch` line, if its pair was declared before, or if it's the first to complete a loop, in that order. Those are checked after the file's other mistakes.
+- With `--only`, a `set` line that isn't named counts as a `watch` line in the same place, in every rule here but rule 2. So the drive still has to list its setting, and messages give it among the watched ones. A `writing` line that begins with it does nothing.
+- `--only` takes each name exactly as it's typed, with any spaces. The first wrong one is the first on the command line.
 - Lines end with LF or CR LF. A file with any other line break inside a line, such as a lone CR, is refused.
 - If the first reading breaks limits that no needed change names, `plan` and `apply` give all of those, in the file's order, and exit 1 with no plan and no writes. That comes before "no safe order" and before a running motor, and no side effect is counted on to mend them, even a declared one.
 - After a change, every limit that names the setting has to hold, even one that was broken before. If no single change can mend it, there's no safe order.

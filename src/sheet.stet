@@ -7,6 +7,9 @@ pub type Sheet {
   pub readonly targets: List<Target>,
   pub readonly watched: List<Text>,  // Settings that limits depend on, but that are never written.
   pub readonly limits: List<Limit>,
+  // If it's narrowed to some named settings, the file's other targets, which are now watched.
+  pub readonly left_out: List<Target>? = none,
+  file_order: List<Text>,  // every setting, whether it's set or watched
 }
   // No setting has two approved values.
   claim has_distinct_names(@targets)
@@ -14,15 +17,19 @@ pub type Sheet {
   claim every limit in @limits {
     every term in limit.terms { is_declared(term.name, @targets, @watched) }
   }
-  claim has_stops_as_declared(@targets)
+  claim has_stops_as_declared(@targets, @left_out else [])
+  claim every name: Text {
+    @file_order.has(name) == is_declared(name, @targets, @watched)
+  }
 
-// A write waits for a stop just if its own setting needs one, or a setting that it resets does.
-spec fn has_stops_as_declared(targets: [Target]) -> Bool {
+// A write waits for a stop just if its own setting needs one, or a setting that it resets does,
+// even one that's left out.
+spec fn has_stops_as_declared(targets: [Target], left_out: [Target]) -> Bool {
   opaque
   every target in targets {
     target.waits_for_stop
       == (target.needs_stop or any reset in target.resets {
-        any other in targets { other.name == reset.setting and other.needs_stop }
+        any other in targets + left_out { other.name == reset.setting and other.needs_stop }
       })
   }
 }
@@ -42,8 +49,10 @@ pub fn Sheet.new(
   take watched: List<Text>,
   take limits: List<Limit>,
   declared: [Declared],
+  take file_order: List<Text>,
 ) -> Sheet {
   proved require has_distinct_names(targets)
+  proved require every name: Text { file_order.has(name) == is_declared(name, targets, watched) }
   proved require every limit in limits {
     every term in limit.terms { is_declared(term.name, targets, watched) }
   }
@@ -52,7 +61,21 @@ pub fn Sheet.new(
   for each in declared { resets_of.get_or_insert(each.cause, []).push(each.reset) }
   stopped = Set.of(targets.filter(target => target.needs_stop).map(target => copy target.name))
   linked = targets.map(target => target.with_resets(resets_of.get(target.name) else [], stopped))
-  Sheet { targets: linked, watched, limits }
+  Sheet { targets: linked, watched, limits, file_order }
+}
+
+// Keeps the targets that are named, and watches the others. Those that are kept don't change, so
+// one still waits for a stop if it resets a setting that needs one and is left out.
+pub fn Sheet.narrowed_to(self, names: [Text]) -> Sheet {
+  named = Set.of(names)
+  targets = @targets.filter(target => named.has(target.name))
+  kept = Set.of(targets.map(target => copy target.name))
+  Sheet {
+    ..self,
+    targets,
+    watched: @file_order.filter(name => not kept.has(name)),
+    left_out: (@left_out else []) + @targets.filter(target => not named.has(target.name)),
+  }
 }
 
 pub fn Sheet.names(self) -> List<Text> {

@@ -53,7 +53,7 @@ pub fn parse(text: Str) -> Sheet {
   }
 
   check_resets(declared, reset_lines, draft.names, approved)
-  Sheet.new(draft.targets, draft.watched, draft.limits, declared)
+  Sheet.new(draft.targets, draft.watched, draft.limits, declared, draft.names.keys())
 }
 
 // Refuses any other line break. An editor may show one as a new line, which a comment would

@@ -54,7 +54,7 @@ pub fn preview(sheet: Sheet) {
   }
 
   // It says that the drive matches if it does, and never otherwise.
-  claim before report.success() { is_last_reading_approved(sheet) }
+  claim before report.success(_) { is_last_reading_approved(sheet) }
   claim if succeeds { report.success called or not is_last_reading_approved(sheet) }
 
   values = read_values(sheet)
@@ -160,7 +160,7 @@ pub fn apply(sheet: Sheet, timeout: Wait, should_stop: fn() -> Bool) {
   claim if succeeds { has_every_reading() and is_last_reading_approved(sheet) }
 
   // The same goes for saying so.
-  claim before report.success() { has_every_reading() and is_last_reading_approved(sheet) }
+  claim before report.success(_) { has_every_reading() and is_last_reading_approved(sheet) }
 
   // If it fails once it has written, and has read each write back, its reason for stopping names
   // every limit that the last reading breaks.
@@ -484,7 +484,7 @@ fn hold_for_motor(moves: [Move], motor: Motor) {
 // Says that the drive matches, or fails with how it doesn't.
 fn confirm(sheet: Sheet, values: Values) {
   proved require has_every_setting(sheet, values)
-  claim before report.success() { is_approved(sheet, values) }
+  claim before report.success(_) { is_approved(sheet, values) }
   claim if succeeds { is_approved(sheet, values) }
   claim if is_approved(sheet, values) { succeeds or fails :output_lost }
 
@@ -494,7 +494,7 @@ fn confirm(sheet: Sheet, values: Values) {
     fail Stop.mismatch(unmet.map(target => copy target.name), broken)
   }
 
-  report.success()
+  report.success(sheet)
 }
 
 fn broken_limits(sheet: Sheet, values: Values) -> List<Text> {

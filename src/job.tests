@@ -686,6 +686,114 @@ test "a message names a setting once, however often it's planned" {
   _ = expect_held_for_motor(file, "current_limit, motor_current")
 }
 
+const waiting_file: Str = """
+  set min_speed = 1550
+  set max_speed = 1780
+  set accel_time = 45
+  set control_mode = 2, needs stop
+  watch rated_speed
+  limit min_speed <= max_speed <= 1.2 * rated_speed
+  writing control_mode resets accel_time to 10
+  """
+
+const named_match: Str = "The named settings match the file.\n"
+
+// Expects both commands to end this way, and `apply` to print what `preview` did, unless the motor
+// holds it up. Returns what `apply` printed.
+fn expect_only(file: Str, names: List<Text>, message: Str = "it succeeded") -> Text {
+  sheet = sheet_file.parse(file).narrowed_to(names)
+  expect message_of(() => preview(sheet)) == message
+  previewed = printed()
+  expect message_of(() => apply(sheet, timeout, () => false)) == message
+  applied = printed()[previewed.size..]
+  expect applied.starts_with(previewed) or message.starts_with("the motor has to be stopped")
+  applied
+}
+
+test "a change that waits for a stop doesn't hold up the named settings" {
+  Drive.drive = drive_for(waiting_file, [900, 1500, 30, 1, 1490])
+  Drive.drive.motor = :running
+  expect expect_only(waiting_file, ["min_speed", "max_speed"]) == """
+    Plan:
+      1. max_speed: 1500 -> 1780
+      2. min_speed: 900 -> 1550
+    max_speed: was 1500, now reads 1780
+    min_speed: was 900, now reads 1550
+    The named settings match the file.
+
+    """
+
+  expect written() == "max_speed min_speed"
+}
+
+test "a setting that isn't named isn't written to make room" {
+  Drive.drive = drive_for(waiting_file, [900, 1500, 30, 1, 1490])
+  message = "there's no safe order for min_speed, given min_speed <= max_speed"
+  expect expect_only(waiting_file, ["min_speed"], message) == "" and written() == ""
+}
+
+test "named settings are planned for their resets" {
+  Drive.drive = drive_for(waiting_file, [900, 1500, 30, 1, 1490])
+  _ = expect_only(waiting_file, ["accel_time", "control_mode"])
+  expect written() == "control_mode accel_time"
+}
+
+test "a named setting still waits for a stop" {
+  Drive.drive = drive_for(waiting_file, [900, 1500, 30, 1, 1490])
+  Drive.drive.motor = :running
+  message = "the motor has to be stopped to change control_mode"
+  expect expect_only(waiting_file, ["accel_time", "control_mode"], message) == ""
+  expect written() == ""
+}
+
+test "so does one that resets a setting which needs a stop and isn't named" {
+  Drive.drive = drive_for(macro_file, [1, 250])
+  Drive.drive.motor = :running
+  _ = expect_only(macro_file, ["macro"], "the motor has to be stopped to change macro")
+  expect written() == ""
+}
+
+test "a setting that isn't named isn't restored after its reset" {
+  Drive.drive = drive_for(waiting_file, [900, 1500, 45, 1, 1490])
+  expect expect_only(waiting_file, ["control_mode"]) == """
+    Plan:
+      1. control_mode: 1 -> 2, needs stop
+         resets accel_time: 45 -> 10
+    control_mode: was 1, now reads 2
+      accel_time changed too: was 45, now reads 10
+    The named settings match the file.
+
+    """
+
+  expect written() == "control_mode"
+}
+
+test "named settings that match get no writes, whatever the others hold" {
+  Drive.drive = drive_for(waiting_file, [900, 1500, 45, 1, 1490])
+  expect expect_only(waiting_file, ["accel_time"]) == named_match and written() == ""
+}
+
+test "success is about the named settings, even if all of them are named" {
+  Drive.drive = drive_for(waiting_file, [1550, 1780, 45, 2, 1490])
+  expect expect_only(waiting_file, ["min_speed", "max_speed", "accel_time", "control_mode"])
+    == named_match
+  expect written() == ""
+}
+
+test "every limit has to hold, even one that has no named setting" {
+  Drive.drive = drive_for(waiting_file, [900, 1500, each(30, 45), 1, 990])
+  expect expect_only(waiting_file, ["accel_time"], overspeed) == "" and written() == ""
+}
+
+test "a setting that isn't named is still read, and is given among the watched ones" {
+  Drive.drive = simulator.parse("set other = 1")
+  _ = expect_only(
+    "watch a\nset b = 1\nwatch c\nset d = 1",
+    ["d"],
+    "the drive shows no number for d, a, b, c",
+  )
+}
+
 test "a request to stop is met between changes" {
   Drive.drive = simulator.parse("set a = 1\nset b = 1")
   sheet = sheet_file.parse("set a = 2\nset b = 2")

@@ -2,7 +2,7 @@
 import io
 import ./planner { Move }
 import ./safety
-import ./sheet { Target }
+import ./sheet { Sheet, Target }
 import ./stop { Stop }
 import ./values { Values }
 
@@ -72,7 +72,13 @@ pub fn change(target: Target, before: Values, after: Values) -> Wait {
   waited
 }
 
-pub fn success() { _ = say("The drive matches the file.") }
+pub fn success(sheet: Sheet) {
+  if sheet.left_out is none {
+    _ = say("The drive matches the file.")
+  } else {
+    _ = say("The named settings match the file.")
+  }
+}
 
 fn shown(listed: Values, name: Str) -> Text { listed.get(name).map(values.show) else "nothing" }
 

@@ -43,6 +43,7 @@ type Command =
 
 data Connect {
   timeout: Timeout = 10s,  // how long the drive gets for each command
+  only: List<Text>,        // change just these settings, separated by commas, and watch the rest
 }
 
 type Timeout = Duration where it > 0s, "has to be above 0"
@@ -52,12 +53,13 @@ data Simulate {
 }
 
 Options is cli.Cli { command as "COMMAND" }
-Connect is cli.Cli
+Connect is cli.Cli { only as "--only NAMES" }
 Simulate is cli.Cli
 
 table Trouble | exit_code: u8 {
   unmatched   | 1
   bad_file    | 2
+  bad_option  | 2
   io          | 3
 }
 
@@ -84,6 +86,19 @@ fn load(file: cli.File) -> Sheet {
   sheet
 }
 
+// The sheet for a run that has these `--only` options, if it has any.
+fn select(whole: Sheet, only: [Text]) -> Sheet {
+  if only.is_empty() { return whole }
+  names = only.flat_map(option => option.split(',').map(name => copy name))
+  approved = Set.of(whole.targets.map(target => copy target.name))
+  if names.first_where(name => not approved.has(name)) is some(wrong) {
+    problem: Text = if wrong.is_empty() { "a name is empty" } else { "{wrong} has no `set` line" }
+    fail Failure { trouble: :bad_option, message: "--only: {problem}" }
+  }
+
+  whole.narrowed_to(names)
+}
+
 fn check_file(sheet: Sheet) {
   approved = sheet.targets.size.with_noun("approved value", "approved values")
   print("The file has {approved} and {sheet.limits.size.with_noun("limit", "limits")}.")
@@ -96,7 +111,8 @@ fn print(text: Str) {
 type Work = preview | apply
 
 // Opens the console and holds it for as long as `work` runs.
-fn at_console(path: cli.File, options: Connect, sheet: Sheet, work: Work) {
+fn at_console(path: cli.File, options: Connect, whole: Sheet, work: Work) {
+  sheet = select(whole, options.only)
   opened = device.open(path.path()) catch e {
     fail Failure { trouble: :io, message: "{path.text()}: {e.reason}" }
   }

@@ -68,3 +68,32 @@ test "a file with nothing to set is refused" with scenarios {
 test "a missing file is refused" with scenarios {
   expect run_with_file("check other", "") == refused("other: no such file or folder")
 }
+
+const mill_file: Str = "set accel_time = 45\nset min_speed = 1550\nwatch rated_speed\n"
+
+test "the first wrong name after --only is refused, before the console is opened" with scenarios {
+  (options, problem) = each(
+    ("--only accel_time,ramp,fan", "ramp has no `set` line"),
+    ("--only rated_speed", "rated_speed has no `set` line"),
+    ("--only accel_time,", "a name is empty"),
+    ("--only ''", "a name is empty"),
+    ("--only ,ramp", "a name is empty"),
+    ("--only accel_time --only ramp, --only fan", "ramp has no `set` line"),
+    ("--only 'accel_time, min_speed'", " min_speed has no `set` line"),
+  )
+
+  expect run_with_file("{each("plan", "apply")} mill console {options}", mill_file)
+    == refused("--only: {problem}")
+}
+
+test "the whole file is checked first, whatever --only names" with scenarios {
+  arguments = "{each("plan", "apply")} mill console --only {each("accel_time", "ramp")}"
+  expect run_with_file(arguments, mill_file + "limit min_speed < 1000\n")
+    == refused("mill:4: the values break min_speed < 1000")
+}
+
+test "only plan and apply take --only, and their help describes it" with scenarios {
+  outcome = run_with_file("{each("check", "simulate")} mill --only accel_time", mill_file)
+  expect outcome.exit_code == 2 and outcome.stderr.contains("unknown option --only")
+  expect run_with_file("{each("plan", "apply")} --help", "").stdout.contains("--only NAMES")
+}

@@ -820,7 +820,8 @@ data Knob {
   declares_step: Bool,
   needs_stop: Bool,
   is_watched: Bool = false,
-  landed: Int? = none,  // what its latest write left in it
+  is_left_out: Bool = false,  // it has a `set` line, but `--only` doesn't name it
+  landed: Int? = none,        // what its latest write left in it
 }
 
 data Link { low: Int, gap: Int, high: Int }  // low + gap <= high
@@ -846,7 +847,9 @@ fn Knob.declared(self) -> Int {
   if @declares_step { @stored() } else { @approved }
 }
 
-fn Knob.is_right(self) -> Bool { @is_watched or @value == @approved or @value == @declared() }
+fn Knob.is_right(self) -> Bool {
+  @is_watched or @is_left_out or @value == @approved or @value == @declared()
+}
 
 // One that the drive has stored its own way isn't sent again, unless it's reset.
 fn Knob.is_waiting(self) -> Bool { not @is_right() and @landed != @value }
@@ -1236,4 +1239,81 @@ test "on a drive that resets as declared, apply makes just the writes that plan 
   }
 
   expect restored > 100 and rewritten > 10 and refused > 500
+}
+
+// Leaves out some of the knobs, and returns the sheet for a run that names the rest.
+fn Judge.name_some(edit self, edit rng: random.Rng) -> Sheet {
+  var names = List<Text>()
+  for at in 0..@knobs.size {
+    if @knobs[at].is_watched { continue }
+    if rng.below(3) == 0 { @knobs[at].is_left_out = true } else { names.push("k{at}") }
+  }
+
+  rng.shuffle(edit names)
+  sheet_file.parse(@file()).narrowed_to(names)
+}
+
+test "whatever a drive does, it's only sent named settings, and nothing unsafe" {
+  var rng = random.new(11), successes = 0, left_wrong = 0
+  for _ in 0..2000 {
+    var judge = random_judge(edit rng)
+    judge.writes_until_start = rng.below(6)
+    judge.declared = random_resets(edit rng, judge.knobs)
+    judge.side_effects.append(judge.declared.filter(_ => rng.below(4) > 0))
+    sheet = judge.name_some(edit rng)
+    with Drive = edit judge { apply(sheet, timeout, () => false) } catch _ { continue }
+    expect judge.is_read_back and judge.knobs.all(knob => knob.is_right())
+    expect judge.links.all(link => link.holds(judge.knobs))
+    successes += 1
+    if judge.knobs.any(knob => not Knob { ..knob, is_left_out: false }.is_right()) {
+      left_wrong += 1
+    }
+  }
+
+  expect 400 < successes < 1600 and left_wrong > 200
+}
+
+// All that both commands print, write and end with, when the output is held up now and then.
+fn transcript(sheet: Sheet, judge: Judge, seed: Int) -> Text {
+  var previewed = copy judge, pauses = Pauses { judge, rng: random.new(seed) }
+  seen = Stdout.out.size
+  planned = with Drive = edit previewed { message_of(() => preview(sheet)) }
+  applied = with Drive = edit previewed { message_of(() => apply(sheet, timeout, () => false)) }
+  paused = with Drive, Stdout = edit pauses { message_of(() => apply(sheet, timeout, () => false)) }
+  "{Stdout.out[seen..].utf8_lossy()} {planned} {applied} {paused} {pauses.judge.log}"
+}
+
+test "naming settings is like cutting down the file, except that no need for a stop is lost" {
+  sim.set_max_delay(0ms)  // Some pauses add up to exactly the timeout.
+  var rng = random.new(12), successes = 0, stopped = 0
+  for seed in 0..2000 {
+    var judge = steady_judge(edit rng)
+    judge.declared = random_resets(edit rng, judge.knobs)
+    judge.side_effects = judge.declared.filter(_ => rng.below(4) > 0)
+    sheet = judge.name_some(edit rng)
+    var cut_down = copy judge
+    for edit knob in cut_down.knobs { knob.is_watched = knob.is_watched or knob.is_left_out }
+    cut_down.declared = judge.declared.filter(reset => not judge.knobs[reset.cause].is_left_out)
+
+    // A write that resets a setting which needs a stop goes on needing one itself.
+    var marked = Set<Int>()
+    for reset in cut_down.declared {
+      knob = judge.knobs[reset.knob]
+      if knob.is_left_out and knob.needs_stop and not judge.knobs[reset.cause].needs_stop {
+        cut_down.knobs[reset.cause].needs_stop = true
+        marked.add(reset.cause)
+      }
+    }
+
+    // No file can say that without also passing the need on to a write that resets this one.
+    if cut_down.declared.any(reset => marked.has(reset.knob)) { continue }
+
+    named = transcript(sheet, judge, seed)
+    expect named.replace("The named settings match", "The drive matches")
+      == transcript(sheet_file.parse(cut_down.file()), judge, seed)
+    if named.contains("The named settings match") { successes += 1 }
+    if named.contains("changed while the output was held up") { stopped += 1 }
+  }
+
+  expect successes > 500 and stopped > 20
 }

@@ -9,6 +9,7 @@ const file: Str = """
   set f = 4
   limit a <= b <= c + 1
   writing e resets b to 0
+  writing f resets e to 0
   """
 
 test "a narrowed sheet watches the settings that aren't named, all in the file's order" {
@@ -21,4 +22,9 @@ test "a narrowed sheet watches the settings that aren't named, all in the file's
 
 test "a write still waits for a stop if it resets a setting that needs one and is left out" {
   expect sheet_file.parse(file).narrowed_to(["e"]).targets[0].waits_for_stop
+}
+
+test "that need isn't passed on to a write that resets it" {
+  narrowed = sheet_file.parse(file).narrowed_to(["e", "f"])
+  expect narrowed.targets.map(target => target.waits_for_stop) == [true, false]
 }

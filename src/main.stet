@@ -86,8 +86,28 @@ fn load(file: cli.File) -> Sheet {
   sheet
 }
 
+// Without the option, every setting counts as named.
+spec fn is_named(name: Str, only: [Text]) -> Bool {
+  only.is_empty() or any option in only { option.split(',').remaining().has(name) }
+}
+
+// It has all of the file's limits, and just the named targets. Each of those is as the whole file
+// has it, so it has the same resets and waits for the same stops.
+spec fn is_named_part(sheet: Sheet, whole: Sheet, only: [Text]) -> Bool {
+  sheet.limits == whole.limits
+    and (every target in sheet.targets {
+      whole.targets.has(target) and is_named(target.name, only)
+    })
+    and every target in whole.targets {
+      sheet.targets.has(target) or not is_named(target.name, only)
+    }
+}
+
 // The sheet for a run that has these `--only` options, if it has any.
 fn select(whole: Sheet, only: [Text]) -> Sheet {
+  claim if only.is_empty() { succeeds and identical(result, whole) }
+  claim if succeeds { is_named_part(result, whole, only) }
+
   if only.is_empty() { return whole }
   names = only.flat_map(option => option.split(',').map(name => copy name))
   approved = Set.of(whole.targets.map(target => copy target.name))
@@ -112,6 +132,13 @@ type Work = preview | apply
 
 // Opens the console and holds it for as long as `work` runs.
 fn at_console(path: cli.File, options: Connect, whole: Sheet, work: Work) {
+  // No setting is written unless it's named.
+  claim before Drive.set(name, _) { is_named(name, options.only) }
+
+  // What each job claims of its sheet holds of every named setting, and of every limit.
+  claim before job.apply(given, _, _) { is_named_part(given, whole, options.only) }
+  claim before job.preview(given) { is_named_part(given, whole, options.only) }
+
   sheet = select(whole, options.only)
   opened = device.open(path.path()) catch e {
     fail Failure { trouble: :io, message: "{path.text()}: {e.reason}" }

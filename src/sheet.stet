@@ -57,6 +57,8 @@ pub fn Sheet.new(
     every term in limit.terms { is_declared(term.name, targets, watched) }
   }
 
+  claim result.left_out is none
+
   var resets_of = Map<Text, List<Reset>>()
   for each in declared { resets_of.get_or_insert(each.cause, []).push(each.reset) }
   stopped = Set.of(targets.filter(target => target.needs_stop).map(target => copy target.name))
@@ -67,6 +69,22 @@ pub fn Sheet.new(
 // Keeps the targets that are named, and watches the others. Those that are kept don't change, so
 // one still waits for a stop if it resets a setting that needs one and is left out.
 pub fn Sheet.narrowed_to(self, names: [Text]) -> Sheet {
+  claim every target in result.targets { @targets.has(target) and names.has(target.name) }
+  claim every target in @targets {
+    if names.has(target.name) {
+      result.targets.has(target)
+    } else {
+      result.left_out is some(others) and others.has(target)
+    }
+  }
+
+  // Every setting is still read, and every limit is still kept.
+  claim every name: Text {
+    is_declared(name, result.targets, result.watched) == is_declared(name, @targets, @watched)
+  }
+
+  claim result.limits == @limits
+
   named = Set.of(names)
   targets = @targets.filter(target => named.has(target.name))
   kept = Set.of(targets.map(target => copy target.name))

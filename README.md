@@ -30,10 +30,19 @@ If Ctrl-S or a pager holds up the output for longer than the timeout, `apply` re
 
 | Exit code | Meaning |
 |-|-|
-| 0 | The drive matches. For `plan`, it matches or can be brought to match |
+| 0 | The drive matches, or with `--only`, the named settings do. For `plan`, it matches or can be brought to match |
 | 1 | The drive's state is in the way: it breaks a limit that no needed change names, the motor runs, there's no safe order, a value was refused or not kept, or a setting changed while the output was held up |
 | 2 | The command line or the file is wrong |
 | 3 | The console is missing, in use, silent or garbled, or the output can't be written |
+
+### Changing only some settings
+While one change waits for a stop, `plan` and `apply` can be given the settings to change now:
+
+    tmp/main apply examples/mill.settings "$console" --only min_speed,max_speed
+
+Names are separated by commas, and the option may be repeated. Their order doesn't matter, and nor does giving one twice. The whole file is checked first, and then each name needs a `set` line and may not be empty, or the command exits 2 without opening the console.
+
+For that run, every other `set` line counts as a `watch` line. Its setting is read, is never written and needn't match, so it isn't restored if a named write resets it. But if it `needs stop`, a write that's declared to reset it still waits for a stop. The run succeeds when the named settings match and all of the file's limits hold, and then says `The named settings match the file.`
 
 ## The settings file
     set min_speed = 1550                    # an approved value
@@ -95,6 +104,12 @@ These hold for any settings and any answers from the drive. The numbers are thos
 - If `plan` passes a drive, and that drive goes on answering, takes each value, rounds and resets as declared and changes nothing else, then `apply` sends exactly that plan's writes, in order, and can't fail unless it's interrupted or its output is lost (8). It sends a setting at most once unless the file declares a reset of it.
 - If `plan` refuses a drive because of its state, `apply` on that drive writes nothing (9). For both of these, the same state means the same first listing, and a motor that stays as it was.
 
+**With `--only`**
+- No setting is written unless it's named (13).
+- All of the above holds with the named settings as the ones to match, and with all of the file's limits. So success is only reported if the last reading matches every named setting and keeps every limit (6).
+- Each named setting keeps its value, its resets and its need for a stop, even if that comes from resetting a setting that isn't named (2).
+- Without the option, both commands work from the whole file.
+
 **Where the proofs stop**
 - They start from the file and the drive's answers as they were understood. They end at the list of changes that's handed over for printing, and at the reason for stopping. The text and the exit codes on either side are only tested.
 - An order that's found is proved safe. Finding one is only tested, so rules 8 and 9 say that the two commands agree, and not that a refusal for want of an order is right.
@@ -104,6 +119,8 @@ These hold for any settings and any answers from the drive. The numbers are thos
 - That a safe order is found if there is one, by comparison with trying every order.
 - That with resets, a plan is found if there is one, that it only resets a setting which it has written if every safe plan does, and that no write can be left out, by comparison with visiting every state.
 - That `writing` lines are given to the right settings, and that a wrong one is refused with its line.
+- That `--only` accepts the names that have `set` lines, and refuses the first wrong one before the console is opened.
+- That a run with `--only` prints and writes what it would if the other `set` lines were `watch` lines, apart from the stops that it keeps and its line for success.
 - That `set` and `limit` lines mean what they say, by comparison with plain arithmetic, that no line is lost in a comment, and that a file which breaks its own limits is refused.
 - That numbers are typed and read back exactly, and that the drive's answers are understood.
 - That the lines of a printed plan are the writes that `apply` then makes on a drive with no surprises.

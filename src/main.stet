@@ -19,6 +19,10 @@ import ./stop { Stop }
 // job.apply's claims cover every write, since nothing else can make one.
 claim never uses Drive.set except [job.apply]
 
+// No job gets its sheet from anywhere else, so at_console's claims about `--only` cover them all.
+claim never uses job.apply except [at_console]
+claim never uses job.preview except [at_console]
+
 // Nothing else types at the console, where it could make a write of its own.
 claim never uses Wire.send except [Session.start, Drive]
 claim never uses Net.write except [Wire.send, simulator_pty.serve]
@@ -132,10 +136,8 @@ type Work = preview | apply
 
 // Opens the console and holds it for as long as `work` runs.
 fn at_console(path: cli.File, options: Connect, whole: Sheet, work: Work) {
-  // No setting is written unless it's named.
-  claim before Drive.set(name, _) { is_named(name, options.only) }
-
-  // What each job claims of its sheet holds of every named setting, and of every limit.
+  // A job only writes its sheet's targets, so no setting is written unless it's named. And its
+  // success is about every named setting, and every limit in the file.
   claim before job.apply(given, _, _) { is_named_part(given, whole, options.only) }
   claim before job.preview(given) { is_named_part(given, whole, options.only) }
 

@@ -92,10 +92,10 @@ These hold for any settings and any answers from the drive. The numbers are thos
 - A command is typed once, a write is never tried again on the same reading, and Enter follows only its exact echo. Reading the drive enters only `list` or `status`, a reading comes from the answer that was just given, and no other code can type on the open console.
 
 **The plan**
-- If the drive rounds and resets as declared, each write in the plan that `plan` prints is safe at its turn and is of a setting that doesn't match then, and every setting matches at the end. Where a needed write has resets, that holds because the search's answer is checked on every call, and the run would panic before it used one that failed.
+- If the drive rounds and resets as declared, each write in the plan that `plan` prints is safe at its turn and is of a setting that doesn't match then, and every setting matches at the end.
 - Such a plan only writes a setting again after a write that resets it. Without resets, it has each needed change once and no other.
 - `apply` writes nothing until it has printed such a plan (7).
-- The safety check still runs before every write, but it never objects. No plan, first or later, leads to a change that it would reject.
+- No plan, first or later, leads to a write that would fail the safety check which runs before each one.
 - If the first reading breaks a limit that no needed change names, `plan` doesn't succeed and `apply` writes nothing.
 
 **The outcome**
@@ -105,15 +105,16 @@ These hold for any settings and any answers from the drive. The numbers are thos
 - If `plan` refuses a drive because of its state, `apply` on that drive writes nothing (9). For both of these, the same state means the same first listing, and a motor that stays as it was.
 
 **With `--only`**
-- No setting is written unless it's named (13).
+- No setting is written unless it's named (13). The drive may still reset one that isn't.
 - All of the above holds with the named settings as the ones to match, and with all of the file's limits. So success is only reported if the last reading matches every named setting and keeps every limit (6).
-- Each named setting keeps its value, its resets and its need for a stop, even if that comes from resetting a setting that isn't named (2).
+- A named setting has the same approved value and declared resets as without the option. It waits for the same stops too, even if it only needs one because it resets a setting that isn't named (2).
 - Without the option, both commands work from the whole file.
 
 **Where the proofs stop**
-- They start from the file and the drive's answers as they were understood. They end at the list of changes that's handed over for printing, and at the reason for stopping. The text and the exit codes on either side are only tested.
-- An order that's found is proved safe. Finding one is only tested, so rules 8 and 9 say that the two commands agree, and not that a refusal for want of an order is right.
-- They don't show that the search ends or that nothing panics. A missing reading can't cause a panic. Overflow, the planners' indexes and the depth of their searches are checked at run time.
+- They take the command line, the file and the drive's answers as the program understood them. Reading those correctly is only tested. So is turning a value, a plan or a reason for stopping into text and an exit code.
+- Where a needed write has declared resets, the search for a plan isn't proved. Its answer goes through a proved check on every call, and the run would panic rather than use a plan that failed it.
+- Finding a safe order whenever there is one is only tested, so rules 8 and 9 say that the two commands agree, and not that a refusal for want of an order is right.
+- They don't show that the search ends or that nothing panics, so rule 8 doesn't exclude a hang or a crash. Overflow, the planners' lookups and the depth of their searches are checked at run time.
 
 ## What's only tested
 - That a safe order is found if there is one, by comparison with trying every order.

@@ -38,3 +38,53 @@ The owner has already settled these gaps, and they behave as README.md and NOTES
 - With `a + b <= 100` and both at 70, bringing both to 40 has no safe order.
 
 README.md also names the gap between a reading and its write. A keypad change there let a write break a limit, which was then reported. A motor that started there was sent a `needs stop` setting, and on a drive with no interlock the run exited 0 without a warning. Should the motor be asked about again after such a write?
+
+## 2027-01-07, at f31f589
+A second review of the same code, which looked where the first didn't. Two bugs, both when the line fails while a write is being typed. I found no panic and no false success.
+
+### What I tried
+Everything ran through the built program, on real pseudo-terminals.
+- Noise or silence at a command's echo and at its Enter, answers that come a byte at a time, and a drive that restarts or clamps a value. Listings with text that looks like a prompt or a setting, with long decimals, and with a setting that stops being a number.
+- Consoles left with odd modes, an unusual speed or stopped output, and odd paths to them. Closed standard input and error, timeouts from 1 µs to thousands of years, and a file replaced during a run.
+- 101,000 random files of up to 12 settings, with resets and limits. The 65,000 that applied ran again with a watched value that drifts, and again with about half of their resets undeclared. None crashed, hung or gave up.
+- Searches and replanning at 1,000 settings with resets. Other signals, such as SIGSTOP and SIGQUIT, and 5,000 signals to the simulator while it listed 10,000 settings.
+
+### Bugs
+1. **If noise hits a write's Enter, the command is left typed at the console, and whoever presses Enter next makes the write.**
+   - Input: simulate examples/mill.drive, behind a relay that turns the CR after a `set` command into `5`. Apply the file `set accel_time = 30`, with `--timeout 1s`. Then open the console and press Enter, as an engineer would to see what happened.
+   - Right answer: the line is dropped before the run ends, as it is after a wrong echo, so that Enter writes nothing. NOTES.md says "A half-typed line at the console is dropped", and README.md that line noise and half-typed commands "cause no wrong write".
+   - What it did: it exited 3 with `accel_time may have been written, but the drive didn't answer in time`, and sent no Ctrl-U. The later Enter gave `set accel_time 305: OK`, a value that nobody approved. If the CR is just lost, that Enter writes 30, with no new check of the limits or the motor.
+2. **A limit that's left broken isn't named, if the next command's echo is wrong.**
+   - Input: the file below, on a drive that holds 1, 1780, 30 and 1490, where writing motor_type resets rated_speed to 990. Noise changes one letter of the second write as it's typed.
+
+         set motor_type = 3
+         set max_speed = 1780
+         set accel_time = 45
+         watch rated_speed
+         limit max_speed <= 1.2 * rated_speed
+
+   - Right answer: exit 3, with a message that ends `, and the drive breaks max_speed <= 1.2 * rated_speed`, by rule 10. Enter was never pressed for accel_time, so the only write was motor_type, and that was read back. The same noise in the `status` just before does give that ending.
+   - What it did: it exited 3 with only ``accel_time may have been written, but the console is garbled: `set accel_time 45` was echoed as `set axcel_time 45` ``. So it warns of a write that it didn't make, and not of the overspeed that it had read. A drive that falls silent before the echo loses the limit too.
+
+### For the owner to decide
+I saw each of these. No rule plainly forbids them, but they could hurt.
+1. **A harmless change can make `apply` abandon a good plan halfway, and ask for a stop.** The motor runs, and the drive holds 1, 0, 0, 0, 0, 1 and 600, in this file's order, and resets as declared. The plan is a, d, c, b, which needs no stop, and works. But if volts reads 601 after the first write, the run exits 1 with `the motor has to be stopped to change x, y`, though no limit names volts and the rest of the plan is still safe. b, which matched at first, is left at 0, and running it again is refused too. Should a plan be kept for as long as it's safe?
+
+       set b = 1
+       set c = 1
+       set a = 1
+       set d = 1
+       set x = 5
+       set y = 1, needs stop
+       watch volts
+       limit c <= d
+       writing a resets b to 0
+       writing b resets x to 5
+       writing c resets x to 0
+       writing x resets y to 0
+
+2. **A write that turns another setting into a word hides all of its side effects.** With bug 2's file and no noise, writing motor_type also makes accel_time read `auto`. After the plan, the run only says `motor_type may have been written, but the drive shows no number for accel_time`. That listing showed the write, rated_speed at 990 and so the broken limit, but NOTES.md doesn't count such a reading. Should what it does show be reported?
+3. **Ctrl-C on `apply | tee log` loses the record of the write in hand.** It ends tee too, so the log has only the plan, and the message is just `the output can't be written`, as when nothing was written. A side effect on a setting that isn't in the file is then never reported, even by the next run. Should that report go to standard error?
+4. **A number with seven decimals doesn't count as a number.** A setting that isn't in the file went from 0.0123456 to 0.0500001 with no report, though README.md says "every side effect on a number is reported". When it was reset to 0, the report was `was nothing, now reads 0`. Do any of the drives list such values?
+5. **A signal doesn't end a search, and a large one can take 46 s.** The file approves k1 to k24 at -1 and 1 in turn, u at 6 and d at -6, and limits their sum to between -2 and 2. p1 to p1000 are approved at 5, each is at most the next, and k23 resets each to 1. From all zeros, it gives up after 46 s. `apply --timeout 1s` took as long despite two SIGINTs and a SIGTERM in its first 3 s, and wrote nothing. Should a signal cut the search short?
+6. **With one reset, a drifting value makes a large run 50 times slower.** With just that chain of 1,000, and p1 resetting a watched setting, `apply` takes 0.4 s. If another watched value changes after each write, it takes 21 s, or 65 s if all 1,000 have that reset. The plan never changed, so the answer to question 1 settles this too.

@@ -14,6 +14,10 @@ fn refused(message: Str) -> CommandResult {
   CommandResult { exit_code: 2, stderr: "driveset: {message}\n" }
 }
 
+fn any_command() -> Str {
+  each("check mill", "plan mill console", "apply mill console")
+}
+
 test "check accepts a good file" with scenarios {
   expect run_with_file("check mill", "set a = 1\nset b = 2\nlimit a < b\n")
     == CommandResult { stdout: "The file has 2 approved values and 1 limit.\n" }
@@ -57,12 +61,34 @@ test "each command refuses a reset that can't be planned for" with scenarios {
   )
 
   file = "set a = 1\nset b = 2\nwatch w\nwriting a resets b to 0\n{line}\n"
-  expect run_with_file(each("check mill", "plan mill console", "apply mill console"), file)
-    == refused("mill:5: {message}")
+  expect run_with_file(any_command(), file) == refused("mill:5: {message}")
 }
 
 test "a file with nothing to set is refused" with scenarios {
   expect run_with_file("check mill", "# To do\n") == refused("mill: it has no `set` lines")
+}
+
+const cut_short: Str = "this line has no line break, so the file may be cut short"
+
+test "a file that ends in the middle of a line is refused" with scenarios {
+  file = each(
+    "# Ball mill 2\nset min_speed = 155",
+    "# Ball mill 2\nset min_sp",
+    "# Ball mill 2\nset min_speed = 155\r",
+    "set min_speed = 1550\n# end",
+  )
+
+  expect run_with_file(any_command(), file) == refused("mill:2: {cut_short}")
+}
+
+test "a file's last line may end with LF or CR LF" with scenarios {
+  expect run_with_file("check mill", "# Ball mill 2\nset min_speed = 155{each("\n", "\r\n")}")
+    == CommandResult { stdout: "The file has 1 approved value and 0 limits.\n" }
+}
+
+test "an empty file has no line to cut, even with a byte-order mark" with scenarios {
+  expect run_with_file(any_command(), each("", "\u{feff}"))
+    == refused("mill: it has no `set` lines")
 }
 
 test "a missing file is refused" with scenarios {

@@ -216,11 +216,21 @@ fn simulate_drive(file: cli.File, options: Simulate) {
   simulator_pty.serve(drive) catch e { fail Failure { trouble: :io, message: "{e}" } }
 }
 
+// A byte-order mark alone is an empty file.
+spec fn has_whole_lines(contents: [u8]) -> Bool {
+  contents.last() is none | some('\n') or contents == "\u{feff}".bytes
+}
+
 fn run(command: Command) {
   // Only `apply` can write, and neither command succeeds unless its job did.
   claim if command is not :apply(_, _, _) { job.apply never called }
   claim if succeeds and command is :apply(_, _, _) { job.apply returned _ }
   claim if succeeds and command is :plan(_, _, _) { job.preview returned _ }
+
+  // The console is only opened for a file that doesn't end in the middle of a line.
+  claim before device.open(_) {
+    io.read.calls.size == 1 and last io.read returned contents and has_whole_lines(contents)
+  }
 
   match command {
     :check(file) => check_file(load(file))

@@ -1,9 +1,9 @@
 // These tests run the real main on a simulated machine.
 import server/scenarios { CommandResult, run_command }
 
-fn run_with_file(arguments: Str, text: Str) -> CommandResult {
+fn run_with_file(arguments: Str, contents: [u8]) -> CommandResult {
   var outcome = CommandResult {}
-  scenarios.run(main, autostart: false, files: [("mill", text)], () => {
+  scenarios.run(main, autostart: false, files: [("mill", contents)], () => {
     outcome = run_command(arguments)
   })
 
@@ -81,6 +81,16 @@ test "a file that ends in the middle of a line is refused" with scenarios {
   expect run_with_file(any_command(), file) == refused("mill:2: {cut_short}")
 }
 
+test "wherever a line is cut, and whatever else is wrong, that's the mistake given" with scenarios {
+  first = each("# Mill 2, at 40 °C\n", "\u{feff}sett a = 1\r\n", "# One\r# Two\n")
+  whole = "{first}set low = 15.5, needs stop\r\n\n  watch high  # in m³\nlimit low < high\n"
+  kept = whole.bytes[..each(1..whole.size)]
+  if kept.ends_with("\n") or kept == "\u{feff}".bytes { return }
+
+  line = kept.split('\n').count()
+  expect run_with_file(any_command(), kept) == refused("mill:{line}: {cut_short}")
+}
+
 test "a file's last line may end with LF or CR LF" with scenarios {
   expect run_with_file("check mill", "# Ball mill 2\nset min_speed = 155{each("\n", "\r\n")}")
     == CommandResult { stdout: "The file has 1 approved value and 0 limits.\n" }
@@ -89,6 +99,16 @@ test "a file's last line may end with LF or CR LF" with scenarios {
 test "an empty file has no line to cut, even with a byte-order mark" with scenarios {
   expect run_with_file(any_command(), each("", "\u{feff}"))
     == refused("mill: it has no `set` lines")
+}
+
+test "a file that isn't text is refused" with scenarios {
+  expect run_with_file("{each("check", "simulate")} mill", concat(["set a = 1 # ", [0xff], "\n"]))
+    == refused("mill: it isn't UTF-8 text")
+}
+
+test "a drive file's last line needs no line break" with scenarios {
+  expect run_with_file("simulate mill", "set a = 1\nset a = 2")
+    == refused("mill:2: a is declared twice")
 }
 
 test "a missing file is refused" with scenarios {

@@ -17,6 +17,7 @@
 11. No write relies on a reading since which the output has been held up for longer than the timeout.
 12. No write is sent whose declared resets would leave a limit on them broken, given the last values read. That too goes for the value as it's typed and as it's rounded.
 13. With `--only`, no setting is written unless it's named.
+14. Nothing is sent from a settings file that ends in the middle of a line.
 
 ## Other rules that a user would notice
 - A file is refused if it has no `set` line, or if its own values break one of its limits, as written or once rounded.
@@ -24,6 +25,7 @@
 - With `--only`, a `set` line that isn't named counts as a `watch` line in the same place, in every rule here but rule 2. So the drive still has to list its setting, and messages give it among the watched ones. A `writing` line that begins with it does nothing.
 - `--only` takes each name exactly as it's typed, with any spaces. The first wrong one is the first on the command line.
 - Lines end with LF or CR LF. A file with any other line break inside a line, such as a lone CR, is refused.
+- A settings file's last line needs its line break too, whatever it holds. That comes before the file's other mistakes, even bytes that aren't UTF-8. A byte-order mark alone counts as an empty file. A drive file's last line needs no line break.
 - If the first reading breaks limits that no needed change names, `plan` and `apply` give all of those, in the file's order, and exit 1 with no plan and no writes. That comes before "no safe order" and before a running motor, and no side effect is counted on to mend them, even a declared one.
 - After a change, every limit that names the setting has to hold, even one that was broken before. If no single change can mend it, there's no safe order.
 - If a side effect breaks a limit that no needed change names, the other changes go on. If it's still broken after them, the run ends with exit code 1.

@@ -54,6 +54,8 @@ For that run, every other `set` line counts as a `watch` line. Its setting is re
 
 A setting matches if it reads as the approved value or as its declared rounding, so here `max_speed` matches at 1784 or 1780. Values are exact decimals of up to six places, within a trillion of zero. A limit compares sums of numbers, names and `NUMBER * name`, using `<=`, `<`, `>=` or `>`.
 
+Every line has to end with LF or CR LF. If the last one doesn't, the file may have been cut short, so `check`, `plan` and `apply` exit 2 without opening the console. A cut exactly between lines can't be noticed.
+
 ### Resets
 A `writing` line, anywhere in the file, says that each accepted write of the first setting puts exactly that value in the second. The first needs a `set` line, and the second a `set` or `watch` line. A pair may be declared only once, and resets may not form a loop.
 
@@ -80,6 +82,9 @@ The console echoes what's typed and prompts with `drive> `. Ctrl-U drops the lin
 
 ## What's proved
 These hold for any settings and any answers from the drive. The numbers are those of the rules in NOTES.md.
+
+**The file**
+- The console is only opened if the settings file, as it was read, doesn't end in the middle of a line (14).
 
 **Each write**
 - No change is sent unless every limit that names the setting would hold, given the last values read, both for the value as it's typed and as it's declared to be rounded (1).
@@ -120,6 +125,7 @@ These hold for any settings and any answers from the drive. The numbers are thos
 - That a safe order is found if there is one, by comparison with trying every order.
 - That with resets, a plan is found if there is one, that it only resets a setting which it has written if every safe plan does, and that no write can be left out, by comparison with visiting every state.
 - That `writing` lines are given to the right settings, and that a wrong one is refused with its line.
+- That a file which is cut inside any line is refused with that line's number, ahead of its other mistakes.
 - That `--only` accepts the names that have `set` lines, and refuses the first wrong one before the console is opened.
 - That a run with `--only` prints and writes what it would if the other `set` lines were `watch` lines, apart from the stops that it keeps and its line for success.
 - That `set` and `limit` lines mean what they say, by comparison with plain arithmetic, that no line is lost in a comment, and that a file which breaks its own limits is refused.

@@ -69,18 +69,27 @@ table Trouble | exit_code: u8 {
 
 data Failure { trouble: Trouble, message: Text }
 
-fn parse_file<T: Owned>(file: cli.File, parse: fn(Str) -> T fails BadLine) -> T {
-  text = io.read_text(file.path()) catch e {
-    fail Failure { trouble: :bad_file, message: e.unquoted() }
-  }
+fn parse_file<T: Owned>(file: cli.File, parse: fn([u8]) -> T fails BadLine | io.Error) -> T {
+  parse(io.read(file.path())) catch e {
+    message: Text = match e {
+      io.Error(error) => error.unquoted()
+      BadLine(line) => "{file.text()}:{line.number}: {line.message}"
+    }
 
-  parse(text) catch e {
-    fail Failure { trouble: :bad_file, message: "{file.text()}:{e.number}: {e.message}" }
+    fail Failure { trouble: :bad_file, message }
   }
 }
 
+fn text_of(file: cli.File, contents: [u8]) -> Str {
+  contents.utf8() else fail io.error(file.path(), :not_utf8)
+}
+
 fn load(file: cli.File) -> Sheet {
-  sheet = parse_file(file, sheet_file.parse)
+  sheet = parse_file(file, contents => {
+    // This comes first, since a cut may fall inside a character.
+    sheet_file.check_last_line(contents)
+    sheet_file.parse(text_of(file, contents))
+  })
 
   // Every drive would match an empty file, which is more likely a failed copy than an intent.
   if sheet.targets.is_empty() {
@@ -211,7 +220,7 @@ fn FirstSignal.remember(edit self, arrived: unix.SignalKind?) -> unix.SignalKind
 }
 
 fn simulate_drive(file: cli.File, options: Simulate) {
-  var drive = parse_file(file, simulator.parse)
+  var drive = parse_file(file, contents => simulator.parse(text_of(file, contents)))
   if options.running { drive.motor = :running }
   simulator_pty.serve(drive) catch e { fail Failure { trouble: :io, message: "{e}" } }
 }

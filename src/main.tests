@@ -40,6 +40,7 @@ test "check accepts a mill's file" with scenarios {
 
     writing P1.current resets current_limit to 150
     writing P1.current resets rated_speed to 990.5  # rpm
+
     """
 
   expect run_with_file("check mill", file)

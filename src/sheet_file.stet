@@ -56,6 +56,17 @@ pub fn parse(text: Str) -> Sheet {
   Sheet.new(draft.targets, draft.watched, draft.limits, declared, draft.names.keys())
 }
 
+// What's left of a line that was cut is often a valid line, with another value or no `needs stop`.
+pub fn check_last_line(contents: [u8]) {
+  lines = contents.strip_prefix(byte_order_mark) else contents
+  if lines.last() is some(last) and last != '\n' {
+    fail BadLine {
+      number: lines.count(byte => byte == '\n') + 1,
+      message: "this line has no line break, so the file may be cut short",
+    }
+  }
+}
+
 // Refuses any other line break. An editor may show one as a new line, which a comment would
 // swallow.
 pub fn split_lines(text: Str) -> List<Str> {

@@ -59,6 +59,13 @@ test "a command that's damaged on its way is dropped, and not entered" {
   expect Wire.drive.writes.is_empty()
 }
 
+test "so is one whose Enter is lost, or is heard as a digit" {
+  session = Session.start(1s)
+  Wire.noise_in = ("\r", each("", "5"))
+  expect session.set("speed", 30) is :failed(:silent)
+  expect Wire.drive.receive("\r") == "\r\ndrive> " and Wire.drive.writes.is_empty()
+}
+
 test "an answer that makes no sense is a fault" {
   session = Session.start(1s)
   Wire.noise_out = ("stopped", "stopping")

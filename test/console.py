@@ -4,6 +4,7 @@
 import atexit
 import contextlib
 import os
+import queue
 import signal
 import subprocess
 import termios
@@ -20,6 +21,7 @@ class Drive:
         self.listings = 0
         self.motor = "stopped"
         self.locked = None
+        self.hear = lambda line, key: key  # what's left of a key that's typed after `line`
         self.on_write, self.echo, self.line = on_write, echo, line
         self.master, self.console = os.openpty()
         self.path = os.ttyname(self.console)
@@ -29,6 +31,9 @@ class Drive:
     def serve(self):
         while not self.is_unplugged:
             key = os.read(self.master, 1)
+            key = self.hear(self.line, key)
+            if not key:
+                continue
             if key in b"\r\x15":
                 lines = self.answer(self.line.decode().split()) if key == b"\r" else []
                 shown = "".join("\r\n" + line for line in lines + ["drive> "]).encode()
@@ -38,6 +43,16 @@ class Drive:
                 shown = self.echo(self.line)
             os.write(self.master, shown)
         os.close(self.master)
+
+    def mishear(self, line, key, heard):
+        self.hear = lambda *typed: heard if typed == (line, key) else typed[1]
+
+    def left_typed(self):
+        """Returns what Enter would now enter, once the drive has heard all that was sent."""
+        lines = queue.Queue()
+        self.hear = lambda line, key: lines.put(line) if key == b"\n" else key
+        os.write(self.console, b"\n")
+        return lines.get(timeout=30)
 
     def answer(self, words):
         if words == ["list"]:
@@ -54,9 +69,9 @@ class Drive:
         return ["OK"]
 
 
-def start(drive, *options, stdout=subprocess.PIPE):
-    command = [os.environ["PROGRAM"], "apply", "approved", drive.path, *options]
-    run = subprocess.Popen(command, stdout=stdout, stderr=subprocess.PIPE, text=True)
+def start(drive, *options, command="apply", stdout=subprocess.PIPE):
+    words = [os.environ["PROGRAM"], command, "approved", drive.path, *options]
+    run = subprocess.Popen(words, stdout=stdout, stderr=subprocess.PIPE, text=True)
     atexit.register(run.kill)
     return run
 
@@ -178,6 +193,18 @@ finish(start(drive), 3, "high may have been written, but the console was closed"
 drive = Drive(echo=lambda line: b"9" if line == b"set high 2" else line[-1:])
 finish(start(drive), 3, "`set high 20` was echoed as `set high 9")
 assert drive.writes == []
+
+# Nor is one left typed if its Enter is lost, or is heard as a digit.
+silent = "the drive didn't answer in time"
+for command, line, heard, message in [
+    ("apply", b"set high 20", b"5", "high may have been written, but " + silent),
+    ("apply", b"set high 20", b"", "high may have been written, but " + silent),
+    ("plan", b"list", b"", silent),
+]:
+    drive = Drive()
+    drive.mishear(line, b"\r", heard)
+    expect_ending(start(drive, "--timeout", "1s", command=command), 3, message)
+    assert drive.left_typed() == b"" and drive.writes == [], (drive.line, drive.writes)
 
 # Nothing is written if it can't be reported.
 drive = Drive()

@@ -26,6 +26,7 @@ pub type Session { timeout: Duration }
 // discards everything up to its echo.
 pub fn Session.start(timeout: Duration) -> Session {
   claim before Wire.send(bytes) { not bytes.has('\r') and not bytes.has('\n') }
+  claim if fails { is_line_dropped() }
 
   marker = "#{Random.below(1_000_000_000).zero_pad(9)}"
   tasks.limit_waits(timeout, () => {
@@ -41,6 +42,7 @@ pub fn Session.start(timeout: Duration) -> Session {
 pub Session is Drive {
   fn list(self) -> Drive.list {
     claim before Wire.send(bytes) { is_part_of(bytes, "list") }
+    claim if result is :failed(_) { is_line_dropped() }
 
     // A reading is the drive's own answer to this call, and is never remembered or guessed.
     claim if result is :ok(listed) {
@@ -55,6 +57,7 @@ pub Session is Drive {
 
   fn status(self) -> Drive.status {
     claim before Wire.send(bytes) { is_part_of(bytes, "status") }
+    claim if result is :failed(_) { is_line_dropped() }
 
     // "Stopped" is the drive's own answer to this call, and is never remembered or guessed.
     claim if result is :ok(:stopped) { Session.ask returned "motor stopped" }
@@ -64,6 +67,7 @@ pub Session is Drive {
 
   fn set(self, name: Str, value: Value) -> Drive.set {
     claim before Wire.send(bytes) { is_part_of(bytes, "set {name} {values.show(value)}") }
+    claim if result is :failed(_) { is_line_dropped() }
 
     // It's never tried again, since the reading and the motor's state would no longer be fresh.
     claim Session.ask.calls.size <= 1
@@ -80,6 +84,9 @@ pub Session is Drive {
 spec fn is_part_of(typed: [u8], command: [u8]) -> Bool {
   typed == command or typed == enter or typed == drop_line
 }
+
+// The last key to be sent was Ctrl-U, so a drive that still hears has nothing typed.
+spec fn is_line_dropped() -> Bool { last Wire.send(bytes) returned _ and bytes == drop_line }
 
 fn Session.ask(self, command: Str) -> Text {
   // The command is typed once. Enter follows only if all that came back is its exact echo.

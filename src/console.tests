@@ -7,6 +7,8 @@ type Cable {
   chunk_size: Size = 4096,
   noise_in: (Text, Text) = ("", ""),   // Replaces some text on its way to the drive.
   noise_out: (Text, Text) = ("", ""),  // The same, on its way back.
+  keys: Int = 0,                       // how many have been typed
+  misheard: (Int, Text)? = none,       // The number of one key, and what the drive hears for it.
 }
 
 fn with_noise(bytes: [u8], noise: (Text, Text)) -> List<u8> {
@@ -15,7 +17,18 @@ fn with_noise(bytes: [u8], noise: (Text, Text)) -> List<u8> {
 
 Cable is Wire {
   fn send(edit self, bytes: [u8]) -> Wire.send {
-    @shown.append(with_noise(@drive.receive(with_noise(bytes, @noise_in)), @noise_out))
+    var heard = List<u8>()
+    for key in with_noise(bytes, @noise_in) {
+      if @misheard is some((at, other)) and at == @keys {
+        heard.extend(other)
+      } else {
+        heard.push(key)
+      }
+
+      @keys += 1
+    }
+
+    @shown.append(with_noise(@drive.receive(heard), @noise_out))
     :sent
   }
 
@@ -63,7 +76,34 @@ test "so is one whose Enter is lost, or is heard as a digit" {
   session = Session.start(1s)
   Wire.noise_in = ("\r", each("", "5"))
   expect session.set("speed", 30) is :failed(:silent)
-  expect Wire.drive.receive("\r") == "\r\ndrive> " and Wire.drive.writes.is_empty()
+  expect is_nothing_typed() and Wire.drive.writes.is_empty()
+}
+
+// Gives each command once, and returns whether that ended on a fault.
+fn ends_on_fault() -> Bool {
+  session = Session.start(1s) catch _ { return true }
+  session.list() is :failed(_)
+    or session.status() is :failed(_)
+    or session.set("speed", 30) is :failed(_)
+}
+
+// Whether Enter would only bring another prompt.
+fn is_nothing_typed() -> Bool {
+  var drive = copy Wire.drive
+  drive.receive("\r") == "\r\ndrive> "
+}
+
+test "whichever key noise hits, a fault leaves nothing typed" {
+  _ = Wire.drive.receive(each("", "set speed 9"))
+  at = each(0..37)
+  Wire.misheard = (at, each("", "5", "55", "\r", "\r5", "\u{15}", "\u{15}5", "\u{7f}"))
+  Wire.chunk_size = each(1, 4096)
+  if ends_on_fault() { expect is_nothing_typed() } else { expect Wire.keys == 37 }
+}
+
+test "so does one whose cause is in what the drive shows" {
+  Wire.noise_out = (each("#", "drive> ", "list", "=", "stopped", "30", "OK"), each("", "?"))
+  expect ends_on_fault() and is_nothing_typed()
 }
 
 test "an answer that makes no sense is a fault" {

@@ -18,6 +18,7 @@
 12. No write is sent whose declared resets would leave a limit on them broken, given the last values read. That too goes for the value as it's typed and as it's rounded.
 13. With `--only`, no setting is written unless it's named.
 14. Nothing is sent from a settings file that ends in the middle of a line.
+15. If the drive still hears, a run that ends on a console fault leaves nothing typed.
 
 ## Other rules that a user would notice
 - A file is refused if it has no `set` line, or if its own values break one of its limits, as written or once rounded.
@@ -49,6 +50,6 @@
 - A side effect on a setting that isn't in the file is reported, and isn't undone. Settings that aren't numbers are ignored, except that a number which comes or goes is reported.
 - Declared resets, and limits that link three or more changing settings, can need a search. It gives up after 100,000 tries and says so. With resets, a try that leads nowhere counts once more for each 50 settings that are linked, and it also gives up at 10,000 tries deep. It gives up rather than write a setting early, if it can't tell whether that's needed.
 - "No safe order" is about the first group of linked settings that has none. If the group has resets, it names the writes that are still held up once the safe ones are made, and each limit that those would break.
-- Enter is pressed only once the drive has echoed the whole command correctly. A half-typed line at the console is dropped.
+- Enter is pressed only once the drive has echoed the whole command correctly. A half-typed line at the console is dropped. After any command that gets no proper answer, or a failure to get the first prompt, Ctrl-U is sent once, and its answer isn't waited for.
 - The console is locked with flock for the whole run, and a second run is refused at once. Its speed is left as it was, and it's left in raw mode.
 - SIGTERM, SIGHUP and Ctrl-Z end `apply` between changes, as Ctrl-C does, except that SIGHUP is ignored under nohup. If nobody is reading its output, it ends three timeouts after the signal.

@@ -95,6 +95,7 @@ These hold for any settings and any answers from the drive. The numbers are thos
 - Only approved values are sent, each under its own name, and no setting has two (4). The drive is read again after each one, before the next is sent (5).
 - No write is made if the waits on output since the last reading add up to more than the timeout (11), or once a reading after such a pause has shown a `set` or `watch` setting to have changed. `apply` takes no other extra reading. Timing each wait is only tested.
 - A command is typed once, a write is never tried again on the same reading, and Enter follows only its exact echo. Reading the drive enters only `list` or `status`, a reading comes from the answer that was just given, and no other code can type on the open console.
+- Whenever getting the first prompt or a command ends in a fault, the last key sent for it is Ctrl-U (15). That the drive is then left with nothing typed is only tested.
 
 **The plan**
 - If the drive rounds and resets as declared, each write in the plan that `plan` prints is safe at its turn and is of a setting that doesn't match then, and every setting matches at the end.
@@ -138,8 +139,11 @@ These hold for any settings and any answers from the drive. The numbers are thos
 - That no write begins after a signal, and that a signal ends a run whose output isn't being read.
 - That every side effect on a number is reported.
 - That resets are overcome whether or not they're declared, that a new plan has all the changes that are left and is only printed if its writes differ, and that settings which reset each other end the run.
-- That line noise, half-typed commands, stale answers, signals and a second run cause no wrong write, on real pseudo-terminals.
+- That a fault leaves nothing typed, whichever one key noise hits.
+- That a changed character or a lost Enter, half-typed commands, stale answers, signals and a second run cause no wrong write, on real pseudo-terminals.
 - Size: a chain of 1,000 linked settings takes about a second on the simulated drive, even if one write resets them all.
 
 ## What it can't promise
 The motor could start, or someone could use the drive's keypad, between a reading and the write that follows it. Only the drive's own interlock closes that gap. And side effects that the file doesn't declare aren't planned for, even once they've been seen, so one can leave a limit broken until a later write mends it, or the run stops. Noise that changes or drops a digit of a reading isn't noticed, since the console has no checksum and no reading is taken twice to check it.
+
+When a command gets no proper answer, whatever is left typed is dropped before the run ends. But a dead line can't be cleared, so press Ctrl-U before Enter once it's back. And noise that the drive takes for Enter can enter part of a command, such as `set accel_time 3` for 30, which is why the message says that the setting may have been written.

@@ -34,7 +34,9 @@ pub fn Session.start(timeout: Duration) -> Session {
     _ = receive_until("{prompt}{marker}")
     send(drop_line)
     _ = receive_until(prompt)
-  })
+  }) catch e {
+    fail abandon_line(e)
+  }
 
   Session { timeout }
 }
@@ -52,7 +54,7 @@ pub Session is Drive {
         and identical(read, listed)
     }
 
-    :ok(parse_list(@ask("list"))) catch e { :failed(e) }
+    :ok(parse_list(@ask("list"))) catch e { :failed(abandon_line(e)) }
   }
 
   fn status(self) -> Drive.status {
@@ -62,7 +64,7 @@ pub Session is Drive {
     // "Stopped" is the drive's own answer to this call, and is never remembered or guessed.
     claim if result is :ok(:stopped) { Session.ask returned "motor stopped" }
 
-    :ok(parse_status(@ask("status"))) catch e { :failed(e) }
+    :ok(parse_status(@ask("status"))) catch e { :failed(abandon_line(e)) }
   }
 
   fn set(self, name: Str, value: Value) -> Drive.set {
@@ -73,14 +75,14 @@ pub Session is Drive {
     claim Session.ask.calls.size <= 1
     claim if result is :accepted { Session.ask returned "OK" }
 
-    answer = @ask("set {name} {values.show(value)}") catch e { return :failed(e) }
+    answer = @ask("set {name} {values.show(value)}") catch e { return :failed(abandon_line(e)) }
     if answer == "OK" { return :accepted }
-    reason = answer.strip_prefix("ERR") else return :failed(unexpected(answer))
+    reason = answer.strip_prefix("ERR") else return :failed(abandon_line(unexpected(answer)))
     :refused(printf.replace_control_chars(reason.trim()))
   }
 }
 
-// All that's typed for a command: its text, and then Enter or else Ctrl-U.
+// All that's typed for a command: its text, Enter, and after a fault Ctrl-U.
 spec fn is_part_of(typed: [u8], command: [u8]) -> Bool {
   typed == command or typed == enter or typed == drop_line
 }
@@ -94,7 +96,7 @@ fn Session.ask(self, command: Str) -> Text {
     if Wire.send.calls.size == 0 {
       bytes == command
     } else {
-      bytes == drop_line or (bytes == enter and Wire.send.calls.size == 1 and received() == command)
+      bytes == enter and Wire.send.calls.size == 1 and received() == command
     }
   }
 
@@ -112,23 +114,25 @@ spec fn received() -> [u8] {
 }
 
 // Types a command, and fails unless the drive echoes just that. Noise could have turned it into
-// another valid command, so a failure also drops it, in case someone presses Enter later.
+// another valid command.
 fn type_and_check(command: Str) {
   claim if succeeds { received() == command }
 
-  {
-    send(command)
-    var echo = List<u8>()
-    while echo != command.bytes {
-      echo.append(receive())
-      if not command.bytes.starts_with(echo) {
-        fail Fault.garbled("`{command}` was echoed as `{excerpt(echo.utf8_lossy())}`")
-      }
+  send(command)
+  var echo = List<u8>()
+  while echo != command.bytes {
+    echo.append(receive())
+    if not command.bytes.starts_with(echo) {
+      fail Fault.garbled("`{command}` was echoed as `{excerpt(echo.utf8_lossy())}`")
     }
-  } catch e {
-    _ = tasks.uncanceled(1s, () => Wire.send(drop_line))
-    fail e
   }
+}
+
+// Drops whatever a fault has left typed, in case someone presses Enter later. That's needed even
+// once Enter has been sent, since noise can lose it or change it.
+fn abandon_line(take fault: Fault) -> Fault {
+  _ = tasks.uncanceled(1s, () => Wire.send(drop_line))
+  fault
 }
 
 // Returns what came before `ending`, after which the drive has to be waiting for input.

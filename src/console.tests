@@ -1,3 +1,4 @@
+import sim
 import ./simulator { Simulator }
 
 // A simulated drive at the end of a line that may be slow or noisy.
@@ -107,15 +108,15 @@ test "so does one whose cause is in what the drive shows" {
 }
 
 test "an answer that makes no sense is a fault" {
-  session = Session.start(1s)
   Wire.noise_out = ("stopped", "stopping")
-  expect session.status() is :failed(:garbled("didn't expect `motor stopping`"))
+  expect Session.start(1s).status() is :failed(:garbled("didn't expect `motor stopping`"))
   Wire.noise_out = ("OK", "0K")
-  expect session.set("speed", 1) is :failed(:garbled("didn't expect `0K`"))
+  expect Session.start(1s).set("speed", 1) is :failed(:garbled("didn't expect `0K`"))
   Wire.noise_out = ("mode =", "speed =")
-  expect session.list() is :failed(:garbled("it lists speed twice"))
+  expect Session.start(1s).list() is :failed(:garbled("it lists speed twice"))
   Wire.noise_out = ("mode =", "mode")
-  expect session.list() is :failed(:garbled("didn't expect `mode 1`"))
+  expect Session.start(1s).list() is :failed(:garbled("didn't expect `mode 1`"))
+  session = Session.start(1s)
   Wire.noise_out = ("drive> ", "drive> ALARM")
   expect session.list() is :failed(:garbled("didn't expect `ALARM`"))
 }
@@ -126,6 +127,7 @@ test "a setting that isn't a number is left out" {
 }
 
 test "a device that isn't a drive is never sent Enter" {
+  sim.set_max_delay(0ms)  // Otherwise the last Ctrl-U takes time.
   Wire.noise_out = ("drive> ", "$ ")
   started = Clock.monotonic()
   expect Session.start(3s) fails :silent

@@ -11,6 +11,7 @@ type Bench {
   drive: Simulator = simulator.parse(""),
   motor_starts_after: Text = "",  // a setting whose write is followed by someone starting the motor
   locked: Text = "",              // a setting whose writes are refused
+  garbled: Text = "",             // a setting whose writes get no proper answer
   commands: List<Text> = [],
 }
 
@@ -28,6 +29,7 @@ Bench is Drive {
   fn set(edit self, name: Str, value: Value) -> Drive.set {
     @commands.push("set")
     if name == @locked { return :refused("locked") }
+    if name == @garbled { return :failed(:garbled("noise")) }
     answer = @drive.receive("set {name} {values.show(value)}\r")
     if name == @motor_starts_after { @drive.motor = :running }
     if answer.contains("\nOK") { :accepted } else { :refused("no") }
@@ -222,6 +224,14 @@ test "such a limit is also reported if a later change is refused" {
   Drive.locked = "accel_time"
   expect message_of(() => apply_file(new_motor_file))
     == "the drive refused accel_time: locked, and {overspeed}"
+}
+
+test "such a limit is also reported if a later write gets no proper answer" {
+  (rated_speed, ending) = each((Value(990), ", and {overspeed}"), (Value(1490), ""))
+  Drive.drive = old_motor(rated_speed)
+  Drive.garbled = "accel_time"
+  expect message_of(() => apply_file(new_motor_file))
+    == "accel_time may have been written, but the console is garbled: noise{ending}"
 }
 
 test "such a limit is also reported if the motor starts" {

@@ -262,6 +262,24 @@ drive = old_motor()
 drive.locked = "accel_time"
 expect_ending(start(drive), 1, "the drive refused accel_time: locked" + overspeed)
 
+unconfirmed = "accel_time may have been written, but "
+garbled = "the console is garbled: `set accel_time 45` was echoed as `set axcel_time 45`"
+for rated_speed, ending in [(990, overspeed), (1490, "")]:
+    drive = old_motor(lambda: drive.values.update(rated_speed=rated_speed))
+    drive.mishear(b"set a", b"c", b"x")
+    drive.echo = lambda line: (  # The second write's echo comes in one piece.
+        line[-1:] if not line.startswith(b"set a") else line[4:] if line.endswith(b"45") else b""
+    )
+    expect_ending(start(drive, "--timeout", "1s"), 3, unconfirmed + garbled + ending)
+    assert drive.writes == ["motor_type=3"], drive.writes
+
+# The drive stops hearing as the second write is typed, at its Enter, or at the listing after it.
+for writes, line in [(1, b"set acc"), (1, b"set accel_time 45"), (2, b"list")]:
+    drive = old_motor()
+    drive.hear = lambda typed, key: b"" if (len(drive.writes), typed) == (writes, line) else key
+    expect_ending(start(drive, "--timeout", "1s"), 3, unconfirmed + silent + overspeed)
+    assert len(drive.writes) == writes, drive.writes
+
 started = threading.Event()
 drive = old_motor(lambda: (started.wait(30), run.send_signal(signal.SIGINT), time.sleep(0.5)))
 run = start(drive)

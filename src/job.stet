@@ -162,15 +162,21 @@ pub fn apply(sheet: Sheet, timeout: Wait, should_stop: fn() -> Bool) {
   // The same goes for saying so.
   claim before report.success(_) { has_every_reading() and is_last_reading_approved(sheet) }
 
-  // If it fails once it has written, and has read each write back, its reason for stopping names
-  // every limit that the last reading breaks.
+  // If it fails once any write has been read back, its reason for stopping names every limit that
+  // the last reading breaks.
   claim if fails stop {
-    if Drive.set called and has_every_reading() and last Drive.list returned :ok(values) {
+    if has_read_a_write_back() and last Drive.list returned :ok(values) {
       not has_every_setting(sheet, values) or names_broken_limits(stop, sheet, values)
     }
   }
 
-  // If the reading after a pause is what failed, it goes by the one before.
+  // If the reading after a later write is what failed, it goes by the one before.
+  claim if fails stop {
+    Drive.set.calls.size <= 1
+      or every read_back(_, _, values) failed _ { names_broken_limits(stop, sheet, values) }
+  }
+
+  // So it does if the reading after a pause is what failed.
   claim if fails stop {
     not Drive.set called
       or every read_again(_, values) failed _ { names_broken_limits(stop, sheet, values) }

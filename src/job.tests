@@ -1007,9 +1007,10 @@ test "whatever stops a run that has written, its message ends with each broken l
     }
 
     if judge.log.is_empty() { continue }
+    has_read_back = judge.is_read_back or judge.log.size > 1
     var broken = List<Text>()
     for link in judge.links {
-      if judge.is_read_back and not link.holds(judge.last_listed) {
+      if has_read_back and not link.holds(judge.last_listed) {
         broken.push_unique("the drive breaks {link.text()}")
       }
     }
@@ -1022,6 +1023,8 @@ test "whatever stops a run that has written, its message ends with each broken l
   for reason in ["interrupted", "answer", "keep", "refused", "motor", "output", "no safe order"] {
     expect endings.any(message => message.contains(reason))
   }
+
+  expect endings.any(message => message.contains("may have been written"))
 }
 
 // A slow drive, and a reader who holds up some lines of output and may use the keypad meanwhile.

@@ -156,6 +156,11 @@ spec fn has_every_reading() -> Bool {
   Drive.list.calls.size == 1 + Drive.set.calls.size + read_again.calls.size
 }
 
+// A second write is only made once the first has been read back.
+spec fn has_read_a_write_back() -> Bool {
+  Drive.set.calls.size > 1 or (Drive.set called and has_every_reading())
+}
+
 spec fn names_broken_limits(stop: Stop, sheet: Sheet, values: Values) -> Bool {
   every limit in sheet.limits { is_kept(limit, values, none) or stop.says_broken(limit.text) }
 }

@@ -13,7 +13,7 @@
 7. Nothing is written until a safe order has been found for all the changes that are needed.
 8. If `plan` exits 0, then `apply` makes exactly that plan's writes on that drive and succeeds, so long as it takes each value, rounds and resets as declared, and nothing else changes.
 9. If `plan` exits 1, then `apply` on that drive, in the same state, writes nothing.
-10. If `apply` has written to a drive and ends without success, having read each write back, its message names every limit that its last reading breaks.
+10. Once any write has been read back, an `apply` that ends without success names every limit that its last reading shows broken.
 11. No write relies on a reading since which the output has been held up for longer than the timeout.
 12. No write is sent whose declared resets would leave a limit on them broken, given the last values read. That too goes for the value as it's typed and as it's rounded.
 13. With `--only`, no setting is written unless it's named.
@@ -45,7 +45,7 @@
 - No setting passes through a value that isn't in the file, so two that could only move together in small steps have no safe order.
 - Rounding down is toward zero, and up is away from it. A value exactly halfway between steps is refused under plain `rounds to`, since drives differ on which way it goes.
 - If the drive stores something other than the approved value or its declared rounding, that setting is sent again only if it's reset later. The other changes go on, and the run ends with exit code 1.
-- A write that the drive refuses is read back, and ends the run. So does a write whose answer is lost, without the reading, and the message names that setting.
+- A write that the drive refuses is read back, and ends the run. So does a write whose echo, answer or reading fails, and the message says that its setting may have been written, even if Enter was never pressed.
 - A run gives up on a setting that's wrong again after N + 2 writes, where N settings have been seen to change other approved ones. A write that a declared reset has undone doesn't count.
 - A side effect on a setting that isn't in the file is reported, and isn't undone. Settings that aren't numbers are ignored, except that a number which comes or goes is reported.
 - Declared resets, and limits that link three or more changing settings, can need a search. It gives up after 100,000 tries and says so. With resets, a try that leads nowhere counts once more for each 50 settings that are linked, and it also gives up at 10,000 tries deep. It gives up rather than write a setting early, if it can't tell whether that's needed.

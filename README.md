@@ -24,7 +24,7 @@ Build it with `stet build`, which writes tmp/main. Then:
 
 `check FILE` checks a settings file without a drive. The drive gets 10 seconds for each command, which `--timeout 30s` changes. Ctrl-C stops a run between changes, and running it again does the rest.
 
-If Ctrl-S or a pager holds up the output for longer than the timeout, `apply` reads the drive again before its next write, and stops if a setting in the file has changed. If it stops for any reason after a write that it has read back, it also names each limit that its last reading breaks:
+If Ctrl-S or a pager holds up the output for longer than the timeout, `apply` reads the drive again before its next write, and stops if a setting in the file has changed. If it stops for any reason once a write has been read back, even because a later write fails, it also names each limit that its last reading breaks:
 
     driveset: the drive refused accel_time: locked, and the drive breaks max_speed <= 1.2 * rated_speed
 
@@ -106,7 +106,7 @@ These hold for any settings and any answers from the drive. The numbers are thos
 
 **The outcome**
 - Neither command says that the drive matches, and `apply` doesn't succeed, unless the last reading, taken after the last write, matches the file and keeps every limit (6).
-- If `apply` fails after it has written, and has read each write back, its reason for stopping has every limit that the last reading breaks (10). If a reading after a pause is what failed, it goes by the one before.
+- If `apply` fails once any write has been read back, its reason for stopping has every limit that the last reading breaks (10). If a reading after a pause or a later write is what failed, it goes by the one before.
 - If `plan` passes a drive, and that drive goes on answering, takes each value, rounds and resets as declared and changes nothing else, then `apply` sends exactly that plan's writes, in order, and can't fail unless it's interrupted or its output is lost (8). It sends a setting at most once unless the file declares a reset of it.
 - If `plan` refuses a drive because of its state, `apply` on that drive writes nothing (9). For both of these, the same state means the same first listing, and a motor that stays as it was.
 

@@ -214,7 +214,7 @@ pub fn apply(sheet: Sheet, timeout: Wait, should_stop: fn() -> Bool) {
   var held_up = report.plan("Plan", moves, values)
   prove is_held_up_for(held_up)
 
-  // Whether there has been a write, and `values` show what the latest one did.
+  // Whether any write has been read back.
   var is_read_back = false
   {
     while not moves.is_empty() {
@@ -222,7 +222,7 @@ pub fn apply(sheet: Sheet, timeout: Wait, should_stop: fn() -> Bool) {
       invariant has_every_reading()
       invariant is_read_back == Drive.set called
       invariant is_held_up_for(held_up)
-      invariant read_again never failed
+      invariant read_again never failed and read_back never failed
 
       // What's left of the plan is always safe from the last reading.
       invariant is_safe_plan(moves, sheet, values)
@@ -269,7 +269,6 @@ pub fn apply(sheet: Sheet, timeout: Wait, should_stop: fn() -> Bool) {
         and keeps_limits(target, sheet.limits, listed)
       prove any approved in sheet.targets { approved == target }
       prove not target.waits_for_stop or is_motor_freshly_stopped()
-      is_read_back = false
       refusal = send(target, sheet.limits, values, motor)
       before = read_back(target, sheet, edit values)
       is_read_back = true
@@ -311,13 +310,14 @@ pub fn apply(sheet: Sheet, timeout: Wait, should_stop: fn() -> Bool) {
 
     confirm(sheet, values)
   } catch stop {
-    prove is_read_back
-      or not Drive.set called
-      or not has_every_reading()
-      or not is_last_reading_whole(sheet)
-    prove not is_read_back or not is_last_reading_whole(sheet) or is_last_reading(values)
+    prove is_read_back or not has_read_a_write_back() or not is_last_reading_whole(sheet)
+    prove not is_last_reading_whole(sheet) or is_last_reading(values)
     prove every read_again(_, kept) failed _ {
       identical(kept, values) and is_read_back == Drive.set called
+    }
+
+    prove every read_back(_, _, kept) failed _ {
+      identical(kept, values) and is_read_back == (Drive.set.calls.size > 1)
     }
 
     if not is_read_back { fail stop }

@@ -12,13 +12,16 @@ type Bench {
   motor_starts_after: Text = "",  // a setting whose write is followed by someone starting the motor
   locked: Text = "",              // a setting whose writes are refused
   garbled: Text = "",             // a setting whose writes get no proper answer
+  becomes_word: Text = "",        // a setting that has no number once anything has been sent
   commands: List<Text> = [],
 }
 
 Bench is Drive {
   fn list(edit self) -> Drive.list {
     @commands.push("list")
-    :ok(@drive.values)
+    var listed = copy @drive.values
+    if @commands.has("set") { listed.retain((name, _) => name != @becomes_word) }
+    :ok(listed)
   }
 
   fn status(edit self) -> Drive.status {
@@ -271,6 +274,49 @@ test "such a limit is also reported when settings that reset each other are give
     == "gave up on max_speed, which other writes keep resetting"
       + ", and the drive breaks min_speed <= max_speed"
   expect Drive.set.calls.size == 8
+}
+
+const new_motor_plan: Str = "Plan:\n  1. motor_type: 1 -> 3\n  2. accel_time: 30 -> 45\n"
+
+test "a write that turns a setting into a word is still reported, with what it left broken" {
+  Drive.drive = old_motor()
+  Drive.becomes_word = "accel_time"
+  expect message_of(() => apply_file(new_motor_file))
+    == "the drive shows no number for accel_time, and {overspeed}"
+  expect written() == "motor_type"
+  expect printed() == new_motor_plan + """
+    motor_type: was 1, now reads 3
+      rated_speed changed too: was 1490, now reads 990
+      accel_time changed too: was 30, now reads nothing
+
+    """
+}
+
+test "a limit on a setting with no number isn't called broken" {
+  Drive.drive = old_motor()
+  Drive.becomes_word = "rated_speed"
+  expect apply_file(new_motor_file) fails :missing(["rated_speed"])
+  expect written() == "motor_type"
+  expect printed() == new_motor_plan + """
+    motor_type: was 1, now reads 3
+      rated_speed changed too: was 1490, now reads nothing
+
+    """
+}
+
+test "the setting that's written may itself lose its number, even in the last write" {
+  Drive.drive = simulator.parse("set a = 1")
+  Drive.becomes_word = "a"
+  expect apply_file("set a = 2") fails :missing(["a"])
+  expect printed().ends_with("a: was 1, now reads nothing, though 2 was sent\n")
+}
+
+test "a refusal is given ahead of a setting with no number" {
+  Drive.drive = old_motor()
+  Drive.becomes_word = "accel_time"
+  Drive.locked = "motor_type"
+  expect apply_file(new_motor_file) fails :refused("motor_type", "locked")
+  expect printed().ends_with("  accel_time changed too: was 30, now reads nothing\n")
 }
 
 test "a running motor is no obstacle if what needs it stopped matches" {

@@ -86,8 +86,9 @@ def finish(run, code, message=""):
 
 
 def expect_ending(run, code, message):
-    _, err = run.communicate(timeout=30)
+    out, err = run.communicate(timeout=30)
     assert (run.returncode, err) == (code, f"driveset: {message}\n"), (run.returncode, err)
+    return out
 
 
 class SlowStatusDrive(Drive):
@@ -279,6 +280,16 @@ for writes, line in [(1, b"set acc"), (1, b"set accel_time 45"), (2, b"list")]:
     drive.hear = lambda typed, key: b"" if (len(drive.writes), typed) == (writes, line) else key
     expect_ending(start(drive, "--timeout", "1s"), 3, unconfirmed + silent + overspeed)
     assert len(drive.writes) == writes, drive.writes
+
+# A listing that shows a word for one of the file's settings is still the write's read-back.
+for name, ending, side_effects in [
+    ("accel_time", overspeed, "990\n  accel_time changed too: was 30, now reads nothing\n"),
+    ("rated_speed", "", "nothing\n"),
+]:
+    drive = old_motor(lambda: drive.values.update({name: "auto"}))
+    out = expect_ending(start(drive), 1, f"the drive shows no number for {name}{ending}")
+    assert out.endswith("reads 3\n  rated_speed changed too: was 1490, now reads " + side_effects), out
+    assert drive.writes == ["motor_type=3"], drive.writes
 
 started = threading.Event()
 drive = old_motor(lambda: (started.wait(30), run.send_signal(signal.SIGINT), time.sleep(0.5)))

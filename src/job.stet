@@ -155,6 +155,14 @@ pub fn apply(sheet: Sheet, timeout: Wait, should_stop: fn() -> Bool) {
     Drive.list.calls.size <= 1 + Drive.set.calls.size + read_again.calls.size
   }
 
+  // Each write that's followed by a listing gets a report, and no write follows a listing that
+  // lacks a number for any of the file's settings.
+  claim if has_every_reading() and last Drive.list returned :ok(_) {
+    report.change.calls.size == Drive.set.calls.size
+  }
+
+  claim before Drive.set(_, _) { is_last_reading_whole(sheet) }
+
   // Success means that the last values, read after every change, match the file and keep its
   // limits.
   claim if succeeds { has_every_reading() and is_last_reading_approved(sheet) }
@@ -163,10 +171,12 @@ pub fn apply(sheet: Sheet, timeout: Wait, should_stop: fn() -> Bool) {
   claim before report.success(_) { has_every_reading() and is_last_reading_approved(sheet) }
 
   // If it fails once any write has been read back, its reason for stopping names every limit that
-  // the last reading breaks.
+  // the last reading shows broken. A listing after a write counts, whatever it lacks.
   claim if fails stop {
-    if has_read_a_write_back() and last Drive.list returned :ok(values) {
-      not has_every_setting(sheet, values) or names_broken_limits(stop, sheet, values)
+    if has_read_a_write_back()
+        and read_again never failed
+        and last Drive.list returned :ok(values) {
+      names_broken_limits(stop, sheet, values)
     }
   }
 

@@ -895,6 +895,8 @@ type Judge {
   commands: Int = 0,
   silent_at: Int? = none,  // the number of a command whose answer is lost
   refuses_at: Int? = none,
+  words: List<Int> = [],  // the knobs that are listed with no number, after this many writes
+  words_after: Int = 0,
 }
 
 fn Knob.stored(self) -> Int { @approved - @approved % @step }
@@ -936,7 +938,10 @@ Judge is Drive {
     @is_read_back = true
     @last_listed = @knobs
     var listed = Values()
-    for at, knob in @knobs { listed["k{at}"] = Number(knob.value) }
+    for at, knob in @knobs {
+      if @log.size < @words_after or not @words.has(at) { listed["k{at}"] = Number(knob.value) }
+    }
+
     :ok(listed)
   }
 
@@ -1071,6 +1076,49 @@ test "whatever stops a run that has written, its message ends with each broken l
   }
 
   expect endings.any(message => message.contains("may have been written"))
+}
+
+test "whichever settings a write turns into words, the run ends with all that its listing shows" {
+  var rng = random.new(13), named = 0, unknown = 0, refused = 0
+  for _ in 0..4000 {
+    var judge = random_judge(edit rng)
+    every_knob = List.filled_by(judge.knobs.size, at => at)
+    judge.words = every_knob.filter(_ => rng.below(3) == 0)
+    judge.words_after = 1 + rng.below(3)
+    judge.refuses_at = rng.below(8)
+    file = judge.file()
+    message = with Drive = edit judge { message_of(() => apply_file(file)) }
+    if judge.words.is_empty() or judge.log.size < judge.words_after { continue }
+    expect judge.log.size == judge.words_after
+
+    var reasons: List<Text> = [
+      "the drive shows no number for k{judge.words.map(at => "{at}").join(", k")}",
+    ]
+    name = judge.log[judge.log.size - 1].cut(':').0
+    if judge.refuses_at == judge.log.size {
+      reasons = ["the drive refused {name}: no"]
+      refused += 1
+    }
+
+    for link in judge.links.filter(link => not link.holds(judge.knobs)) {
+      if judge.words.has(link.low) or judge.words.has(link.high) {
+        unknown += 1
+      } else {
+        reasons.push_unique("the drive breaks {link.text()}")
+        named += 1
+      }
+    }
+
+    expect message == reasons.join(", and ")
+
+    // The output ends with that write's report, which has each number that went.
+    lines = Stdout.out.split_off(0).utf8_lossy().lines().map(line => copy line)
+    start = lines.find_last_where(line => not line.starts_with(" ")) else panic("there's a plan")
+    expect lines[start].starts_with("{name}: was ")
+    expect lines[start..].count(line => line.contains("now reads nothing")) == judge.words.size
+  }
+
+  expect named > 20 and unknown > 20 and refused > 20
 }
 
 // A slow drive, and a reader who holds up some lines of output and may use the keypad meanwhile.

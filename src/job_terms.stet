@@ -161,8 +161,15 @@ spec fn has_read_a_write_back() -> Bool {
   Drive.set.calls.size > 1 or (Drive.set called and has_every_reading())
 }
 
+// A limit on a setting with no number is neither kept nor broken.
+spec fn is_shown_broken(limit: Limit, values: Values) -> Bool {
+  (every term in limit.terms { values.has(term.name) }) and not is_kept(limit, values, none)
+}
+
 spec fn names_broken_limits(stop: Stop, sheet: Sheet, values: Values) -> Bool {
-  every limit in sheet.limits { is_kept(limit, values, none) or stop.says_broken(limit.text) }
+  every limit in sheet.limits {
+    not is_shown_broken(limit, values) or stop.says_broken(limit.text)
+  }
 }
 
 // Since the last reading, the output has been held up for just this long in all.

@@ -37,7 +37,8 @@
 - The plan depends only on the file and the listing, and not on whether the motor runs.
 - A message names a setting once, however often it's planned.
 - If the drive doesn't reset as declared, `apply` plans again by the same rules, and that's no failure. It prints `New plan:` only if writes are left and they differ from the old plan's.
-- Rule 10's limits follow the reason for stopping, in the file's order, each as `, and the drive breaks LIMIT`. One that the file has twice is given once. They don't change the exit code. A reading that fails, or lacks a setting, doesn't count as the last one.
+- Rule 10's limits follow the reason for stopping, in the file's order, each as `, and the drive breaks LIMIT`. One that the file has twice is given once. They don't change the exit code. A limit on a setting with no number isn't called broken. A reading that fails doesn't count as the last one, and nor does one after a pause that lacks a setting.
+- A listing after a write is its read-back, and the last reading, even if it has no number for some of the file's settings. The write and its side effects are printed, and the run then ends with exit code 1. The reason is the drive's refusal, if there was one, and otherwise those settings.
 - Rule 11 adds up the waits on output since the last reading, and not time spent on the drive or on planning. The drive is then read again, but only if there's a write left. The run ends if a `set` or `watch` setting differs, and names the `set` ones and then the watched ones, each in the file's order. Other settings that changed in the pause aren't reported.
 - A signal during such a pause doesn't skip that reading, so the message gives any change that it finds in place of "interrupted".
 - Otherwise each reading is taken once, and doesn't expire.

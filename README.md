@@ -24,14 +24,14 @@ Build it with `stet build`, which writes tmp/main. Then:
 
 `check FILE` checks a settings file without a drive. The drive gets 10 seconds for each command, which `--timeout 30s` changes. Ctrl-C stops a run between changes, and running it again does the rest.
 
-If Ctrl-S or a pager holds up the output for longer than the timeout, `apply` reads the drive again before its next write, and stops if a setting in the file has changed. If it stops for any reason once a write has been read back, even because a later write fails, it also names each limit that its last reading breaks:
+If Ctrl-S or a pager holds up the output for longer than the timeout, `apply` reads the drive again before its next write, and stops if a setting in the file has changed. If it stops for any reason once a write has been read back, even because a later write fails, it also names each limit that its last reading shows broken:
 
     driveset: the drive refused accel_time: locked, and the drive breaks max_speed <= 1.2 * rated_speed
 
 | Exit code | Meaning |
 |-|-|
 | 0 | The drive matches, or with `--only`, the named settings do. For `plan`, it matches or can be brought to match |
-| 1 | The drive's state is in the way: it breaks a limit that no needed change names, the motor runs, there's no safe order, a value was refused or not kept, or a setting changed while the output was held up |
+| 1 | The drive's state is in the way: it breaks a limit that no needed change names, the motor runs, there's no safe order, it shows no number for a setting in the file, a value was refused or not kept, or a setting changed while the output was held up |
 | 2 | The command line or the file is wrong |
 | 3 | The console is missing, in use, silent or garbled, or the output can't be written |
 
@@ -93,6 +93,7 @@ These hold for any settings and any answers from the drive. The numbers are thos
 - A setting that needs a stopped motor, or that's declared to reset one that does, is sent only if the drive last said that the motor was stopped, and nothing has been read, written or printed since (2).
 - A setting that matches is never sent, so a drive that matches receives no writes (3). `plan` never writes.
 - Only approved values are sent, each under its own name, and no setting has two (4). The drive is read again after each one, before the next is sent (5).
+- Each write that's followed by a listing gets a report, unless the output is lost. No write follows a listing that lacks a number for one of the file's settings.
 - No write is made if the waits on output since the last reading add up to more than the timeout (11), or once a reading after such a pause has shown a `set` or `watch` setting to have changed. `apply` takes no other extra reading. Timing each wait is only tested.
 - A command is typed once, a write is never tried again on the same reading, and Enter follows only its exact echo. Reading the drive enters only `list` or `status`, a reading comes from the answer that was just given, and no other code can type on the open console.
 - Whenever getting the first prompt or a command ends in a fault, the last key sent for it is Ctrl-U (15). That the drive is then left with nothing typed is only tested.
@@ -106,7 +107,7 @@ These hold for any settings and any answers from the drive. The numbers are thos
 
 **The outcome**
 - Neither command says that the drive matches, and `apply` doesn't succeed, unless the last reading, taken after the last write, matches the file and keeps every limit (6).
-- If `apply` fails once any write has been read back, its reason for stopping has every limit that the last reading breaks (10). If a reading after a pause or a later write is what failed, it goes by the one before.
+- If `apply` fails once any write has been read back, its reason for stopping has every limit that the last reading shows broken (10). A listing after a write counts, whatever it lacks. If a reading after a pause or a later write is what failed, it goes by the one before.
 - If `plan` passes a drive, and that drive goes on answering, takes each value, rounds and resets as declared and changes nothing else, then `apply` sends exactly that plan's writes, in order, and can't fail unless it's interrupted or its output is lost (8). It sends a setting at most once unless the file declares a reset of it.
 - If `plan` refuses a drive because of its state, `apply` on that drive writes nothing (9). For both of these, the same state means the same first listing, and a motor that stays as it was.
 
@@ -137,7 +138,7 @@ These hold for any settings and any answers from the drive. The numbers are thos
 - That time spent on the drive doesn't count as a pause, and that a pause with no write left costs no reading.
 - That once the motor is seen to run, no other change goes ahead of one that needs it stopped.
 - That no write begins after a signal, and that a signal ends a run whose output isn't being read.
-- That every side effect on a number is reported.
+- That every side effect on a number is reported, even one that turns it into a word, and that a limit on such a setting isn't called broken.
 - That resets are overcome whether or not they're declared, that a new plan has all the changes that are left and is only printed if its writes differ, and that settings which reset each other end the run.
 - That a fault leaves nothing typed, whichever one key noise hits.
 - That a changed character or a lost Enter, half-typed commands, stale answers, signals and a second run cause no wrong write, on real pseudo-terminals.

@@ -2,7 +2,7 @@
 part job_terms, proofs/job
 
 import io
-import ./drive { Drive }
+import ./drive { Drive, Fault }
 import ./history { History }
 import ./limits { Change, Limit, is_kept }
 import ./planner {
@@ -141,7 +141,7 @@ pub fn apply(sheet: Sheet, timeout: Wait, should_stop: fn() -> Bool) {
 
   // Whether it's steady is judged by comparing each reading with the one before it, and with the
   // write between them if there was one.
-  claim before read_back(target, _, values) {
+  claim before read_back(target, values) {
     is_last_reading(values) and last Drive.set(name, _) returned _ and name == target.name
   }
 
@@ -183,7 +183,7 @@ pub fn apply(sheet: Sheet, timeout: Wait, should_stop: fn() -> Bool) {
   // If the reading after a later write is what failed, it goes by the one before.
   claim if fails stop {
     Drive.set.calls.size <= 1
-      or every read_back(_, _, values) failed _ { names_broken_limits(stop, sheet, values) }
+      or every read_back(_, values) failed _ { names_broken_limits(stop, sheet, values) }
   }
 
   // So it does if the reading after a pause is what failed.
@@ -280,7 +280,7 @@ pub fn apply(sheet: Sheet, timeout: Wait, should_stop: fn() -> Bool) {
       prove any approved in sheet.targets { approved == target }
       prove not target.waits_for_stop or is_motor_freshly_stopped()
       refusal = send(target, sheet.limits, values, motor)
-      before = read_back(target, sheet, edit values)
+      before = read_back(target, edit values)
       is_read_back = true
 
       // On a steady drive, the last two readings differ by just this move.
@@ -299,6 +299,7 @@ pub fn apply(sheet: Sheet, timeout: Wait, should_stop: fn() -> Bool) {
       held_up = report.change(target, before, values)
       prove is_held_up_for(held_up)
       if refusal is some(reason) { fail Stop.refused(target.name, reason) }
+      check_numbers(sheet, values)
 
       history.record(target, sheet.targets, before, values)
       if went_as_planned(move, sheet, before, values) {
@@ -320,13 +321,15 @@ pub fn apply(sheet: Sheet, timeout: Wait, should_stop: fn() -> Bool) {
 
     confirm(sheet, values)
   } catch stop {
-    prove is_read_back or not has_read_a_write_back() or not is_last_reading_whole(sheet)
-    prove not is_last_reading_whole(sheet) or is_last_reading(values)
+    prove if read_again never failed and last Drive.list returned :ok(_) {
+      is_last_reading(values) and (is_read_back or not has_read_a_write_back())
+    }
+
     prove every read_again(_, kept) failed _ {
       identical(kept, values) and is_read_back == Drive.set called
     }
 
-    prove every read_back(_, _, kept) failed _ {
+    prove every read_back(_, kept) failed _ {
       identical(kept, values) and is_read_back == (Drive.set.calls.size > 1)
     }
 
@@ -337,18 +340,21 @@ pub fn apply(sheet: Sheet, timeout: Wait, should_stop: fn() -> Bool) {
   }
 }
 
-// Takes a new reading after a write, and returns the one that it replaces.
-fn read_back(target: Target, sheet: Sheet, edit values: Values) -> Values {
-  claim replaces_reading(sheet, old values, values, succeeds)
+// Takes a new reading after a write, whatever it lacks, and returns the one that it replaces.
+fn read_back(target: Target, edit values: Values) -> Values {
+  claim replaces_reading(old values, values, succeeds)
+  claim succeeds == last Drive.list returned :ok(_)
   claim if succeeds { identical(result, old values) }
 
-  after = read_values(sheet) catch stop { fail Stop.unconfirmed(target.name, stop) }
+  after = list_values() catch fault { fail Stop.unconfirmed(target.name, fault) }
   replace(edit values, after)
 }
 
 // Takes a new reading after a pause, and returns the declared settings that differ from the last.
 fn read_again(sheet: Sheet, edit values: Values) -> List<Text> {
-  claim replaces_reading(sheet, old values, values, succeeds)
+  claim replaces_reading(old values, values, succeeds)
+  claim succeeds == lists_every_setting(sheet)
+  claim if succeeds { has_every_setting(sheet, values) }
   claim if succeeds { result.is_empty() == is_unchanged(sheet, old values, values) }
 
   before = replace(edit values, read_values(sheet))
@@ -400,8 +406,8 @@ fn send(target: Target, limits: [Limit], values: Values, motor: Motor) -> Text? 
   match Drive.set(target.name, target.approved) {
     :accepted => none
     :refused(reason) => reason
-    :failed(fault) => fail Stop.unconfirmed(target.name, :fault(fault))
-    :timed_out | :canceled | :malformed => fail Stop.unconfirmed(target.name, :fault(:silent))
+    :failed(fault) => fail Stop.unconfirmed(target.name, fault)
+    :timed_out | :canceled | :malformed => fail Stop.unconfirmed(target.name, :silent)
   }
 }
 
@@ -514,12 +520,11 @@ fn confirm(sheet: Sheet, values: Values) {
 }
 
 fn broken_limits(sheet: Sheet, values: Values) -> List<Text> {
-  proved require has_every_setting(sheet, values)
-  claim every limit in sheet.limits { is_kept(limit, values, none) or result.has(limit.text) }
-  claim result.is_empty() == every limit in sheet.limits { is_kept(limit, values, none) }
+  claim every limit in sheet.limits { not is_shown_broken(limit, values) or result.has(limit.text) }
+  claim result.is_empty() == every limit in sheet.limits { not is_shown_broken(limit, values) }
 
-  broken = sheet.limits.filter(limit => not limit.holds(values))
-  prove every limit in sheet.limits { is_kept(limit, values, none) or broken.has(limit) }
+  broken = sheet.limits.filter(limit => limit.is_covered_by(values) and not limit.holds(values))
+  prove every limit in sheet.limits { not is_shown_broken(limit, values) or broken.has(limit) }
   broken.map(limit => copy limit.text)
 }
 
@@ -527,15 +532,25 @@ fn read_values(sheet: Sheet) -> Values {
   claim if succeeds { has_every_setting(sheet, result) }
   claim succeeds == lists_every_setting(sheet)
 
-  values = match Drive.list() {
+  values = list_values() catch fault { fail Stop.fault(fault) }
+  check_numbers(sheet, values)
+  values
+}
+
+fn list_values() -> Values {
+  match Drive.list() {
     :ok(listed) => listed
-    :failed(fault) => fail Stop.fault(fault)
-    :timed_out | :canceled | :malformed => fail Stop.fault(:silent)
+    :failed(fault) => fail fault
+    :timed_out | :canceled | :malformed => fail Fault.silent
   }
+}
+
+// Fails unless a reading has a number for each of the file's settings.
+fn check_numbers(sheet: Sheet, values: Values) {
+  claim succeeds == has_every_setting(sheet, values)
 
   missing = sheet.names().filter(name => not values.has(name))
   if not missing.is_empty() { fail Stop.missing(missing) }
-  values
 }
 
 fn read_motor() -> Motor {

@@ -350,7 +350,7 @@ test "a refusal is read back, and ends the run" {
 test "a write whose answer is lost isn't repeated or followed" {
   Drive.drive = simulator.parse("set a = 1\nset b = 1")
   Drive.set.answer_next(each(:failed(:silent), :timed_out))
-  expect apply_file("set a = 2\nset b = 2") fails :unconfirmed("a", :fault(:silent))
+  expect apply_file("set a = 2\nset b = 2") fails :unconfirmed("a", :silent)
   expect written() == "a"
 }
 
@@ -358,7 +358,7 @@ test "nor is one that can't be read back" {
   Drive.drive = simulator.parse("set a = 1\nset b = 1")
   Drive.list.answer_next(:ok(Drive.drive.values))
   Drive.list.answer_next(:failed(:closed))
-  expect apply_file("set a = 2\nset b = 2") fails :unconfirmed("a", :fault(:closed))
+  expect apply_file("set a = 2\nset b = 2") fails :unconfirmed("a", :closed)
   expect written() == "a"
 }
 

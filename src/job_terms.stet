@@ -136,14 +136,13 @@ spec fn is_last_reading_whole(sheet: Sheet) -> Bool {
   last Drive.list returned :ok(listed) and has_every_setting(sheet, listed)
 }
 
-// The drive is listed once, and that takes the place of the earlier values only if it's whole.
-spec fn replaces_reading(sheet: Sheet, earlier: Values, now: Values, is_replaced: Bool) -> Bool {
+// The drive is listed once, and either that takes the place of the earlier values or they're kept.
+spec fn replaces_reading(earlier: Values, now: Values, is_replaced: Bool) -> Bool {
   Drive.list.calls.size == 1
-    and is_replaced == lists_every_setting(sheet)
     and if is_replaced {
-      is_last_reading(now) and has_every_setting(sheet, now) and is_held_up_for(0s)
+      is_last_reading(now) and is_held_up_for(0s)
     } else {
-      identical(now, earlier) and not is_last_reading_whole(sheet)
+      identical(now, earlier)
     }
 }
 
@@ -212,7 +211,7 @@ spec fn is_steady(sheet: Sheet) -> Bool {
   lists_every_setting(sheet)
     and (every Drive.set returned answer { answer is :accepted })
     and (every read_again returned changed { changed.is_empty() })
-    and every read_back(target, _, after) returned before {
+    and every read_back(target, after) returned before {
       has_landed(Move { target, lands_on: target.rounded }, sheet, before, after)
     }
 }

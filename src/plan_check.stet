@@ -29,6 +29,7 @@ pub fn is_sound(steps: [Move], goals: [Move], limits: [Limit], start: Values) ->
     invariant every earlier in 0..turn { is_safe_turn(steps, earlier, limits, start) }
 
     if safety.objection(step.target, limits, values, :stopped) is not none { return false }
+    prove not matches_after(step.target, steps[..turn], start)
     proof turn_is_safe(steps, turn, limits, start, values)
     step.land(edit values)
   }

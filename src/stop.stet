@@ -9,7 +9,7 @@ pub type Stop =
   | motor_running(settings: List<Text>)
   | keeps_resetting(setting: Text)
   | refused(setting: Text, reason: Text)
-  | unconfirmed(setting: Text, cause: Stop)
+  | unconfirmed(setting: Text, cause: Fault)
   | mismatch(settings: List<Text>, broken_limits: List<Text>)
   | changed_in_pause(settings: List<Text>)
   | interrupted
@@ -71,9 +71,9 @@ pub fn Stop.is_io(self) -> Bool {
   claim if self is :fault(_) | :output_lost { result }
 
   match self {
-    :fault(_) | :output_lost => true
+    :fault(_) | :unconfirmed(_, _) | :output_lost => true
     :missing(_) | :no_order(_) | :motor_running(_) | :mismatch(_, _) => false
     :keeps_resetting(_) | :refused(_, _) | :changed_in_pause(_) | :interrupted => false
-    :unconfirmed(_, cause) | :left_broken(cause, _) => cause.is_io()
+    :left_broken(cause, _) => cause.is_io()
   }
 }

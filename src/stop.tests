@@ -12,10 +12,9 @@ test "the drive's state is told apart from trouble in reaching it, which sets th
     :refused("a", "no"),
     :mismatch(["a"], []),
     :changed_in_pause(["a"]),
-    :unconfirmed("a", :missing(["b"])),
   )
 
-  trouble: Stop = each(:fault(:silent), :output_lost, :unconfirmed("a", :fault(:closed)))
+  trouble: Stop = each(:fault(:silent), :output_lost, :unconfirmed("a", :closed))
   expect not state.is_io() and trouble.is_io()
   expect not state.with_broken(["a < b"]).is_io() and trouble.with_broken(["a < b"]).is_io()
 }
@@ -30,6 +29,6 @@ test "a message names the setting that it's about" {
   expect Stop.missing(["a", "b"]).describe() == "the drive shows no number for a, b"
   expect Stop.keeps_resetting("a").describe() == "gave up on a, which other writes keep resetting"
   expect Stop.refused("a", "too high").describe() == "the drive refused a: too high"
-  expect Stop.unconfirmed("a", :fault(:silent)).describe()
+  expect Stop.unconfirmed("a", :silent).describe()
     == "a may have been written, but the drive didn't answer in time"
 }

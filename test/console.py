@@ -85,9 +85,9 @@ def finish(run, code, message=""):
     return out
 
 
-def expect_ending(run, code, message):
+def expect_ending(run, code, message, report=""):
     out, err = run.communicate(timeout=30)
-    assert (run.returncode, err) == (code, f"driveset: {message}\n"), (run.returncode, err)
+    assert (run.returncode, err) == (code, f"{report}driveset: {message}\n"), (run.returncode, err)
     return out
 
 
@@ -298,13 +298,40 @@ started.set()
 expect_ending(run, -signal.SIGINT, "interrupted before the next change" + overspeed)
 assert drive.writes == ["motor_type=3"], drive.writes
 
+# A write's report goes to standard error if the output is stuck, or its reader has ended.
+lost = "the output can't be written"
+report = "motor_type: was 1, now reads 3\n  rated_speed changed too: was 1490, now reads 990\n"
 _, pipe = os.pipe()
 drive = old_motor(lambda: fill(pipe))
 run = start(drive, "--timeout", "1s", stdout=pipe)
 wait_until(lambda: drive.listings == 2)
 run.send_signal(signal.SIGTERM)
-expect_ending(run, -signal.SIGTERM, "the output can't be written" + overspeed)
+expect_ending(run, -signal.SIGTERM, lost + overspeed, report)
 assert drive.writes == ["motor_type=3"], drive.writes
+
+report += "  fan_speed changed too: was 7, now reads 0\n"
+for code in [-signal.SIGINT, 3]:
+    reader, pipe = os.pipe()
+    started = threading.Event()
+
+    def end_reader():
+        drive.values.update(fan_speed=0)
+        os.close(reader)
+        if code == -signal.SIGINT:
+            started.wait(30)
+            run.send_signal(signal.SIGINT)
+            time.sleep(0.5)
+
+    drive = old_motor(end_reader)
+    drive.values.update(fan_speed=7)
+    run = start(drive, "--timeout", "3s", stdout=pipe)
+    started.set()
+    expect_ending(run, code, lost + overspeed, report)
+    assert drive.writes == ["motor_type=3"], drive.writes
+
+drive = old_motor()
+expect_ending(start(drive, stdout=pipe), 3, lost)  # Its reader has already ended.
+assert drive.writes == [], drive.writes
 
 # After Ctrl-S has held up the output for longer than the timeout, the drive is read again.
 with open("approved", "w") as file:

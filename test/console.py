@@ -5,6 +5,8 @@ import atexit
 import contextlib
 import os
 import queue
+import re
+import resource
 import signal
 import subprocess
 import termios
@@ -26,7 +28,8 @@ class Drive:
         self.master, self.console = os.openpty()
         self.path = os.ttyname(self.console)
         self.is_unplugged = False
-        threading.Thread(target=self.serve, daemon=True).start()
+        self.server = threading.Thread(target=self.serve, daemon=True)
+        self.server.start()
 
     def serve(self):
         while not self.is_unplugged:
@@ -43,6 +46,14 @@ class Drive:
                 shown = self.echo(self.line)
             os.write(self.master, shown)
         os.close(self.master)
+
+    def unplug(self):
+        """Frees the pseudo-terminal, once a run is done with it."""
+        self.is_unplugged = True
+        with contextlib.suppress(OSError):  # The server may have ended without this key.
+            os.write(self.console, b"\x15")
+        self.server.join(30)
+        os.close(self.console)
 
     def mishear(self, line, key, heard):
         self.hear = lambda *typed: heard if typed == (line, key) else typed[1]
@@ -69,9 +80,9 @@ class Drive:
         return ["OK"]
 
 
-def start(drive, *options, command="apply", stdout=subprocess.PIPE):
+def start(drive, *options, command="apply", stdout=subprocess.PIPE, **how):
     words = [os.environ["PROGRAM"], command, "approved", drive.path, *options]
-    run = subprocess.Popen(words, stdout=stdout, stderr=subprocess.PIPE, text=True)
+    run = subprocess.Popen(words, stdout=stdout, stderr=subprocess.PIPE, text=True, **how)
     atexit.register(run.kill)
     return run
 
@@ -332,6 +343,42 @@ for code in [-signal.SIGINT, 3]:
 drive = old_motor()
 expect_ending(start(drive, stdout=pipe), 3, lost)  # Its reader has already ended.
 assert drive.writes == [], drive.writes
+
+
+def log_to_small_disk(room):
+    """Starts a run whose output fails after `room` bytes, on a drive that needs a new plan."""
+
+    def side_effects(drive):
+        if len(drive.writes) == 1:
+            drive.values.update(rated_speed=990, max_speed=1000, fan_speed=0)
+        elif len(drive.writes) == 3:
+            drive.values.update(fan_speed="auto")
+
+    def limit_files():
+        signal.signal(signal.SIGXFSZ, signal.SIG_IGN)
+        resource.setrlimit(resource.RLIMIT_FSIZE, (room, room))
+
+    drive = Drive(on_write=side_effects)
+    drive.values = dict(motor_type=1, max_speed=1780, accel_time=30, rated_speed=1490, fan_speed=7)
+    with open("log", "w") as log:
+        return start(drive, stdout=log, preexec_fn=limit_files), drive
+
+
+# At whichever byte the output is lost, each write's whole report is in it or on standard error.
+with open("approved", "w") as file:
+    file.write("set motor_type = 3\nset max_speed = 1780\nset accel_time = 45\n")
+finish(log_to_small_disk(10_000)[0], 0)
+with open("log") as log:
+    whole = log.read()
+reports = list(re.finditer(r"^\w+: was .*\n(  .*\n)*", whole, re.MULTILINE))
+assert len(reports) == 3 and "New plan:" in whole, whole
+for room in range(len(whole)):
+    run, drive = log_to_small_disk(room)
+    due = [found for found in reports if found.start() <= room]
+    expect_ending(run, 3, lost, "".join(found[0] for found in due if found.end() > room))
+    with open("log") as log:
+        assert log.read() == whole[:room] and len(drive.writes) == len(due), (room, drive.writes)
+    drive.unplug()
 
 # After Ctrl-S has held up the output for longer than the timeout, the drive is read again.
 with open("approved", "w") as file:

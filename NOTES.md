@@ -53,4 +53,5 @@
 - "No safe order" is about the first group of linked settings that has none. If the group has resets, it names the writes that are still held up once the safe ones are made, and each limit that those would break.
 - Enter is pressed only once the drive has echoed the whole command correctly. A half-typed line at the console is dropped. After any command that gets no proper answer, or a failure to get the first prompt, Ctrl-U is sent once, and its answer isn't waited for.
 - The console is locked with flock for the whole run, and a second run is refused at once. Its speed is left as it was, and it's left in raw mode.
-- SIGTERM, SIGHUP and Ctrl-Z end `apply` between changes, as Ctrl-C does, except that SIGHUP is ignored under nohup. If nobody is reading its output, it ends three timeouts after the signal.
+- SIGTERM, SIGHUP and Ctrl-Z end `apply` between changes, as Ctrl-C does, except that SIGHUP is ignored under nohup. If nobody is reading its output, it ends three timeouts after the signal, and any write's report that was held up goes to standard error.
+- A report that goes to standard error is whole, even if some of it was printed. A plan, or the line for success, doesn't go there.

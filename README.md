@@ -28,6 +28,8 @@ If Ctrl-S or a pager holds up the output for longer than the timeout, `apply` re
 
     driveset: the drive refused accel_time: locked, and the drive breaks max_speed <= 1.2 * rated_speed
 
+If a write's report can't be printed in full, as when Ctrl-C ends the `tee` in `apply | tee log`, all of it goes to standard error, ahead of the message.
+
 | Exit code | Meaning |
 |-|-|
 | 0 | The drive matches, or with `--only`, the named settings do. For `plan`, it matches or can be brought to match |
@@ -93,7 +95,8 @@ These hold for any settings and any answers from the drive. The numbers are thos
 - A setting that needs a stopped motor, or that's declared to reset one that does, is sent only if the drive last said that the motor was stopped, and nothing has been read, written or printed since (2).
 - A setting that matches is never sent, so a drive that matches receives no writes (3). `plan` never writes.
 - Only approved values are sent, each under its own name, and no setting has two (4). The drive is read again after each one, before the next is sent (5).
-- Each write that's followed by a listing gets a report, unless the output is lost. No write follows a listing that lacks a number for one of the file's settings.
+- No write follows a listing that lacks a number for one of the file's settings.
+- Each write that's followed by a listing gets a report. If printing that fails, so does `apply`, and its reason for stopping holds all of the report's lines. What they say, and that they then reach standard error, is only tested.
 - No write is made if the waits on output since the last reading add up to more than the timeout (11), or once a reading after such a pause has shown a `set` or `watch` setting to have changed. `apply` takes no other extra reading. Timing each wait is only tested.
 - A command is typed once, a write is never tried again on the same reading, and Enter follows only its exact echo. Reading the drive enters only `list` or `status`, a reading comes from the answer that was just given, and no other code can type on the open console.
 - Whenever getting the first prompt or a command ends in a fault, the last key sent for it is Ctrl-U (15). That the drive is then left with nothing typed is only tested.
@@ -139,6 +142,7 @@ These hold for any settings and any answers from the drive. The numbers are thos
 - That once the motor is seen to run, no other change goes ahead of one that needs it stopped.
 - That no write begins after a signal, and that a signal ends a run whose output isn't being read.
 - That every side effect on a number is reported, even one that turns it into a word, and that a limit on such a setting isn't called broken.
+- That at whichever byte the output fails, each write's whole report is in the output or on standard error.
 - That resets are overcome whether or not they're declared, that a new plan has all the changes that are left and is only printed if its writes differ, and that settings which reset each other end the run.
 - That a fault leaves nothing typed, whichever one key noise hits.
 - That a changed character or a lost Enter, half-typed commands, stale answers, signals and a second run cause no wrong write, on real pseudo-terminals.

@@ -42,7 +42,7 @@ pub fn preview(sheet: Sheet) {
   // It passes a drive that's ready, and refuses one that isn't, unless its output is lost.
   claim every start: Values {
     every motor: Motor {
-      if is_found_as(start, motor) and not fails :output_lost {
+      if is_found_as(start, motor) and not fails :output_lost(_) {
         succeeds == is_ready(sheet, start, motor)
       }
     }
@@ -50,7 +50,7 @@ pub fn preview(sheet: Sheet) {
 
   // A lost answer is never blamed on the drive's state, so exit code 1 is always such a refusal.
   claim if fails stop {
-    stop.is_io() or (is_answering() and stop is not :output_lost)
+    stop.is_io() or (is_answering() and stop is not :output_lost(_))
   }
 
   // It says that the drive matches if it does, and never otherwise.
@@ -121,7 +121,7 @@ pub fn apply(sheet: Sheet, timeout: Wait, should_stop: fn() -> Bool) {
   claim every start: Values {
     every motor: Motor {
       if is_found_as(start, motor) and is_ready(sheet, start, motor) and is_steady(sheet) {
-        if fails stop { stop.reason() is :interrupted | :output_lost }
+        if fails stop { stop.reason() is :interrupted | :output_lost(_) }
       }
     }
   }
@@ -162,6 +162,12 @@ pub fn apply(sheet: Sheet, timeout: Wait, should_stop: fn() -> Bool) {
   }
 
   claim before Drive.set(_, _) { is_last_reading_whole(sheet) }
+
+  // A report that can't be printed ends the run, and is handed on with the reason for stopping.
+  claim if succeeds { report.change never failed }
+  claim if fails stop {
+    every report.change failed lost { stop.unprinted() == lost.unprinted() }
+  }
 
   // Success means that the last values, read after every change, match the file and keep its
   // limits.
@@ -232,7 +238,7 @@ pub fn apply(sheet: Sheet, timeout: Wait, should_stop: fn() -> Bool) {
       invariant has_every_reading()
       invariant is_read_back == Drive.set called
       invariant is_held_up_for(held_up)
-      invariant read_again never failed and read_back never failed
+      invariant read_again never failed and read_back never failed and report.change never failed
 
       // What's left of the plan is always safe from the last reading.
       invariant is_safe_plan(moves, sheet, values)
@@ -508,7 +514,7 @@ fn confirm(sheet: Sheet, values: Values) {
   proved require has_every_setting(sheet, values)
   claim before report.success(_) { is_approved(sheet, values) }
   claim if succeeds { is_approved(sheet, values) }
-  claim if is_approved(sheet, values) { succeeds or fails :output_lost }
+  claim if is_approved(sheet, values) { succeeds or fails :output_lost(_) }
 
   unmet = sheet.targets.filter(target => not safety.is_met(target, values))
   broken = broken_limits(sheet, values)

@@ -67,7 +67,11 @@ table Trouble | exit_code: u8 {
   io          | 3
 }
 
-data Failure { trouble: Trouble, message: Text }
+data Failure {
+  trouble: Trouble,
+  message: Text,
+  unprinted: List<Text> = [],  // lines that standard output didn't take, which come first
+}
 
 fn parse_file<T: Owned>(file: cli.File, parse: fn([u8]) -> T fails BadLine | io.Error) -> T {
   parse(io.read(file.path())) catch e {
@@ -160,6 +164,7 @@ fn at_console(path: cli.File, options: Connect, whole: Sheet, work: Work) {
       fail Failure {
         trouble: if stop.is_io() { :io } else { :unmatched },
         message: stop.describe(),
+        unprinted: stop.unprinted(),
       }
     }
   }
@@ -251,6 +256,8 @@ fn run(command: Command) {
 
 fn exit_code_of(work: fn() fails Failure) -> u8 {
   work() catch failure {
+    // Unlike io.print_error, this can't keep a signal from ending a run that nobody is reading.
+    for line in failure.unprinted { Log.line(system.unquoted_line(line)) }
     return io.report(failure.trouble.exit_code, "driveset: {system.unquoted_line(failure.message)}")
   }
 

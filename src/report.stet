@@ -15,7 +15,7 @@ pub spec fn micros_held_up() -> Int {
 }
 
 pub fn plan(title: Str, moves: [Move], before: Values) -> Wait {
-  claim succeeds or fails :output_lost
+  claim succeeds or fails :output_lost(_)
   claim if succeeds { result.micros() == micros_held_up() }
 
   var waited = say("{title}:"), now = copy before
@@ -43,11 +43,27 @@ pub fn plan(title: Str, moves: [Move], before: Values) -> Wait {
   waited
 }
 
-// Says what was read back after a target was sent, including side effects on any other setting.
+// Says what was read back after a target was sent, or fails with all that it had to say.
 pub fn change(target: Target, before: Values, after: Values) -> Wait {
-  claim succeeds or fails :output_lost
+  claim succeeds or fails :output_lost(_)
   claim if succeeds { result.micros() == micros_held_up() }
+  claim if fails stop {
+    last change_lines returned lines and stop == :output_lost(lines)
+  }
 
+  lines = change_lines(target, before, after)
+  var waited: Wait = 0s
+  for line in lines {
+    invariant waited.micros() == micros_held_up()
+
+    waited += say(line) catch _ { fail Stop.output_lost(lines) }
+  }
+
+  waited
+}
+
+// One for the target, and one for each side effect on any other setting.
+fn change_lines(target: Target, before: Values, after: Values) -> List<Text> {
   name = target.name
   approved = values.show(target.approved)
   remark = if not safety.is_met(target, after) {
@@ -58,18 +74,19 @@ pub fn change(target: Target, before: Values, after: Values) -> Wait {
     ""
   }
 
-  var waited = say("{name}: was {shown(before, name)}, now reads {shown(after, name)}{remark}")
-  for other in after.keys() + before.keys().filter(listed => not after.has(listed)) {
-    invariant waited.micros() == micros_held_up()
+  var lines: List<Text> = [
+    "{name}: was {shown(before, name)}, now reads {shown(after, name)}{remark}",
+  ]
 
+  for other in after.keys() + before.keys().filter(listed => not after.has(listed)) {
     if other != name and before.get(other) != after.get(other) {
-      waited += say(
+      lines.push(
         "  {other} changed too: was {shown(before, other)}, now reads {shown(after, other)}"
       )
     }
   }
 
-  waited
+  lines
 }
 
 pub fn success(sheet: Sheet) {
@@ -86,6 +103,6 @@ fn shown(listed: Values, name: Str) -> Text { listed.get(name).map(values.show) 
 // the check of the motor and the write that relies on it.
 pub fn say(line: Str) -> Wait {
   start = Clock.monotonic()
-  io.write_stdout("{line}\n") catch _ { fail Stop.output_lost }
+  io.write_stdout("{line}\n") catch _ { fail Stop.output_lost([]) }
   Clock.monotonic() - start
 }

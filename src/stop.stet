@@ -13,14 +13,15 @@ pub type Stop =
   | mismatch(settings: List<Text>, broken_limits: List<Text>)
   | changed_in_pause(settings: List<Text>)
   | interrupted
-  | output_lost
+  | output_lost(report: List<Text>)  // the lines about a write, if it was lost during those
   | left_broken(cause: Stop, broken_limits: List<Text>)
 
 // Adds the limits that the drive is left breaking, each once. A mismatch has its own place for
 // them.
 pub fn Stop.with_broken(take self, limits: [Text]) -> Stop {
   claim every limit in limits { result.says_broken(limit) }
-  claim if self is :interrupted | :output_lost { result.reason() == self }
+  claim if self is :interrupted | :output_lost(_) { result.reason() == self }
+  claim result.unprinted() == @unprinted()
 
   distinct = Set.of(limits).keys()
   if self is :mismatch(settings, _) { return :mismatch(settings, distinct) }
@@ -45,8 +46,17 @@ pub fn Stop.describe(self) -> Text {
     }
     :changed_in_pause(settings) => "{settings.join(", ")} changed while the output was held up"
     :interrupted => "interrupted before the next change"
-    :output_lost => "the output can't be written"
+    :output_lost(_) => "the output can't be written"
     :left_broken(cause, broken_limits) => join_with_broken([cause.describe()], broken_limits)
+  }
+}
+
+// The report of a write that couldn't be printed in full, if there's one.
+pub fn Stop.unprinted(self) -> [Text] {
+  match self {
+    :output_lost(report) => report
+    :left_broken(cause, _) => cause.unprinted()
+    else => []
   }
 }
 
@@ -68,10 +78,10 @@ pub spec fn Stop.says_broken(self, limit: Str) -> Bool {
 
 // Whether the trouble is in reaching the drive or the user, and not in the drive's state.
 pub fn Stop.is_io(self) -> Bool {
-  claim if self is :fault(_) | :output_lost { result }
+  claim if self is :fault(_) | :output_lost(_) { result }
 
   match self {
-    :fault(_) | :unconfirmed(_, _) | :output_lost => true
+    :fault(_) | :unconfirmed(_, _) | :output_lost(_) => true
     :missing(_) | :no_order(_) | :motor_running(_) | :mismatch(_, _) => false
     :keeps_resetting(_) | :refused(_, _) | :changed_in_pause(_) | :interrupted => false
     :left_broken(cause, _) => cause.is_io()

@@ -14,7 +14,7 @@ test "the drive's state is told apart from trouble in reaching it, which sets th
     :changed_in_pause(["a"]),
   )
 
-  trouble: Stop = each(:fault(:silent), :output_lost, :unconfirmed("a", :closed))
+  trouble: Stop = each(:fault(:silent), :output_lost([]), :unconfirmed("a", :closed))
   expect not state.is_io() and trouble.is_io()
   expect not state.with_broken(["a < b"]).is_io() and trouble.with_broken(["a < b"]).is_io()
 }

@@ -80,9 +80,9 @@ class Drive:
         return ["OK"]
 
 
-def start(drive, *options, command="apply", stdout=subprocess.PIPE, **how):
+def start(drive, *options, command="apply", stdout=subprocess.PIPE, stderr=subprocess.PIPE, **how):
     words = [os.environ["PROGRAM"], command, "approved", drive.path, *options]
-    run = subprocess.Popen(words, stdout=stdout, stderr=subprocess.PIPE, text=True, **how)
+    run = subprocess.Popen(words, stdout=stdout, stderr=stderr, text=True, **how)
     atexit.register(run.kill)
     return run
 
@@ -319,6 +319,14 @@ wait_until(lambda: drive.listings == 2)
 run.send_signal(signal.SIGTERM)
 expect_ending(run, -signal.SIGTERM, lost + overspeed, report)
 assert drive.writes == ["motor_type=3"], drive.writes
+
+# The signal still ends the run if standard error is stuck too.
+_, pipe = os.pipe()
+drive = old_motor(lambda: fill(pipe))
+run = start(drive, "--timeout", "1s", stdout=pipe, stderr=pipe)
+wait_until(lambda: drive.listings == 2)
+run.send_signal(signal.SIGTERM)
+assert run.wait(30) == -signal.SIGTERM and drive.writes == ["motor_type=3"], drive.writes
 
 report += "  fan_speed changed too: was 7, now reads 0\n"
 for code in [-signal.SIGINT, 3]:

@@ -52,6 +52,12 @@ test "check names the line of a mistake" with scenarios {
     == refused("mill:2: a is declared twice")
 }
 
+test "a misspelt `writing` gets a hint that has it" with scenarios {
+  file = "set a = 1\nset b = 2\nwritting a resets b to 0\n"
+  expect run_with_file("{each("check", "simulate")} mill", file)
+    == refused("mill:3: expected set, watch, limit or writing")
+}
+
 test "each command refuses a reset that can't be planned for" with scenarios {
   (line, message) = each(
     ("writing w resets a to 0", "w has no `set` line"),

@@ -45,7 +45,7 @@ test "however its lines end, a file is read whole or else refused" {
 }
 
 test "a mistake is refused, with its line" {
-  expect complaint("\nsett a = 1") == "2: expected set, watch or limit"
+  expect complaint("\nsett a = 1") == "2: expected set, watch, limit or writing"
   expect complaint("set 1a = 1") == "1: expected a setting's name"
   expect complaint("set a 1") == "1: expected = after a"
   expect complaint("set a = 1\nwatch a") == "2: a is declared twice"

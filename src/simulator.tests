@@ -85,3 +85,18 @@ test "any bytes can be typed" (typed: List<u8>) {
   _ = drive.receive(typed)
   expect drive.receive("\u{15}status\r").ends_with("motor stopped\r\ndrive> ")
 }
+
+test "in either kind of file, the hint for a misspelt first word has the word that was meant" {
+  line = each("set c = 3", "watch c", "limit a < b", "writing a resets b to 0")
+  start = "set a = 1\nset b = 2\n"
+  _ = sheet_file.parse(start + line)
+
+  // A letter is left out, doubled or changed.
+  word = line.cut(' ').0
+  at = each(0..word.size)
+  slip = each("", word[at..=at].repeat(2), "X", "é")
+  file = "{start}{word[..at]}{slip}{line[at + 1..]}"
+  hint = complaint(file)
+  expect hint.starts_with("3: expected ") and hint.split_in(ascii_set(", ")).has(word)
+  expect sheet_file.parse(file) fails BadLine { number: 3, message: hint.trim_prefix("3: ") }
+}

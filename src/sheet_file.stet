@@ -128,7 +128,7 @@ fn read_declaration(edit s: Scanner, edit draft: Draft) {
   } else if eat_keyword(edit s, "limit") {
     draft.limits.append(read_limits(edit s))
   } else {
-    fail Mistake { message: "expected set, watch or limit" }
+    fail Mistake { message: "expected set, watch, limit or writing" }
   }
 
   if s.skip_to_token() is not none { fail Mistake { message: "didn't expect {s.rest.trim()}" } }

@@ -1,7 +1,7 @@
 # Notes
 
 ## Open questions about the spec
-- With `--only`, may a named setting be written while the motor runs, if it resets a `needs stop` setting that isn't named? The ticket counts that one as a plain `watch` line, which can't need a stop, but rule 2 forbids the write. Rule 2 is kept, so the write waits for a stop, as it does without the option.
+None.
 
 ## Rules that must always hold
 1. No change is sent that would break a declared limit, given the last values read. That goes for the value as it's typed, and as it's declared to be rounded.

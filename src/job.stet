@@ -530,7 +530,6 @@ fn broken_limits(sheet: Sheet, values: Values) -> List<Text> {
   claim result.is_empty() == every limit in sheet.limits { not is_shown_broken(limit, values) }
 
   broken = sheet.limits.filter(limit => limit.is_covered_by(values) and not limit.holds(values))
-  prove every limit in sheet.limits { not is_shown_broken(limit, values) or broken.has(limit) }
   broken.map(limit => copy limit.text)
 }
 

@@ -186,14 +186,6 @@ proof fn plan_still_stands(moves: [Move], sheet: Sheet, before: Values, after: V
       }
     }
   } by {
-    prove every limit in sheet.limits {
-      every term in limit.terms {
-        expected(moves[..turn], before, term.name) == expected(moves[..turn], after, term.name)
-      }
-    }
-
     prove is_after(now, moves[..turn], sheet.limits, before)
   }
-
-  prove every limit in sheet.limits { is_kept(limit, after, none) == is_kept(limit, before, none) }
 }

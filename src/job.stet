@@ -157,16 +157,17 @@ pub fn apply(sheet: Sheet, timeout: Wait, should_stop: fn() -> Bool) {
 
   // Each write that's followed by a listing gets a report, and no write follows a listing that
   // lacks a number for any of the file's settings.
-  claim if has_every_reading() and last Drive.list returned :ok(_) {
+  claim if has_every_reading() and (last Drive.list returned :ok(_) or read_again failed _) {
     report.change.calls.size == Drive.set.calls.size
   }
 
+  claim before Drive.set(_, _) { report.change.calls.size == Drive.set.calls.size }
   claim before Drive.set(_, _) { is_last_reading_whole(sheet) }
 
-  // A report that can't be printed ends the run, and is handed on with the reason for stopping.
+  // A report that can't be printed ends the run, and its failure is the reason for stopping.
   claim if succeeds { report.change never failed }
   claim if fails stop {
-    every report.change failed lost { stop.unprinted() == lost.unprinted() }
+    every report.change failed lost { stop.reason() == lost }
   }
 
   // Success means that the last values, read after every change, match the file and keep its

@@ -21,7 +21,6 @@ pub type Stop =
 pub fn Stop.with_broken(take self, limits: [Text]) -> Stop {
   claim every limit in limits { result.says_broken(limit) }
   claim if self is :interrupted | :output_lost(_) { result.reason() == self }
-  claim result.unprinted() == @unprinted()
 
   distinct = Set.of(limits).keys()
   if self is :mismatch(settings, _) { return :mismatch(settings, distinct) }

@@ -22,7 +22,7 @@ Build it with `stet build`, which writes tmp/main. Then:
       2. current_limit: 450 -> 600
       3. accel_time: 10 -> 45
 
-`check FILE` checks a settings file without a drive. The drive gets 10 seconds for each command, which `--timeout 30s` changes. Ctrl-C stops a run between changes, and running it again does the rest.
+`check FILE` checks a settings file without a drive. The drive gets 10 seconds for each command, which `--timeout 30s` changes. Ctrl-C stops a run between changes, and running it again does the rest. If nobody is reading the run's output, it ends three timeouts after the signal.
 
 If Ctrl-S or a pager holds up the output for longer than the timeout, `apply` reads the drive again before its next write, and stops if a setting in the file has changed. If it stops for any reason once a write has been read back, even because a later write fails, it also names each limit that its last reading shows broken:
 
@@ -69,10 +69,10 @@ A write is then only safe if the limits on what it resets hold once its resets a
          resets current_limit: 350 -> 150
       3. current_limit: 150 -> 350
 
-If the drive doesn't reset as declared, `apply` plans again from what it read.
+If the drive doesn't reset as declared, that's no failure. `apply` plans again from what it read, by the same rules, and prints `New plan:` if writes are left and they differ from the old plan's.
 
 ## The simulated drive
-A drive file has the same `set` and `limit` lines, which give the drive's starting values and what it rounds and refuses. A line such as `writing control_mode resets accel_time to 10` adds a side effect, and here those may form a loop. `simulate` prints its console's path, and then each write that it gets. SIGUSR1 starts the motor, as does `--running`, and SIGUSR2 stops it.
+A drive file has the same `set` and `limit` lines, which give the drive's starting values and what it rounds and refuses. A line such as `writing control_mode resets accel_time to 10` adds a side effect, and here those may repeat a pair or form a loop. Its last line needs no line break. `simulate` prints its console's path, and then each write that it gets. SIGUSR1 starts the motor, as does `--running`, and SIGUSR2 stops it.
 
 The console echoes what's typed and prompts with `drive> `. Ctrl-U drops the line and prompts again.
 
@@ -86,20 +86,20 @@ The console echoes what's typed and prompts with `drive> `. Ctrl-U drops the lin
 These hold for any settings and any answers from the drive. The numbers are those of the rules in NOTES.md.
 
 **The file**
-- The console is only opened if the settings file, as it was read, doesn't end in the middle of a line (14).
+- The console is only opened if the settings file, as it was read, doesn't end in the middle of a line (11).
 
 **Each write**
 - No change is sent unless every limit that names the setting would hold, given the last values read, both for the value as it's typed and as it's declared to be rounded (1).
-- Nor is it sent unless every limit that names a setting which it's declared to reset would hold once all its resets are made, again for both values (12).
+- Nor is it sent unless every limit that names a setting which it's declared to reset would hold once all its resets are made, again for both values (1).
 - The rounded value, here and below, is the one multiple of the step that the declared direction allows. With no declared rounding, it's the approved value.
 - A setting that needs a stopped motor, or that's declared to reset one that does, is sent only if the drive last said that the motor was stopped, and nothing has been read, written or printed since (2).
 - A setting that matches is never sent, so a drive that matches receives no writes (3). `plan` never writes.
 - Only approved values are sent, each under its own name, and no setting has two (4). The drive is read again after each one, before the next is sent (5).
 - No write follows a listing that lacks a number for one of the file's settings.
 - Each write that's followed by a listing gets a report. If printing that fails, so does `apply`, and its reason for stopping holds all of the report's lines. What they say, and that they then reach standard error, is only tested.
-- No write is made if the waits on output since the last reading add up to more than the timeout (11), or once a reading after such a pause has shown a `set` or `watch` setting to have changed. `apply` takes no other extra reading. Timing each wait is only tested.
+- No write is made if the waits on output since the last reading add up to more than the timeout (10), or once a reading after such a pause has shown a `set` or `watch` setting to have changed. `apply` takes no other extra reading. Timing each wait is only tested.
 - A command is typed once, a write is never tried again on the same reading, and Enter follows only its exact echo. Reading the drive enters only `list` or `status`, a reading comes from the answer that was just given, and no other code can type on the open console.
-- Whenever getting the first prompt or a command ends in a fault, the last key sent for it is Ctrl-U (15). That the drive is then left with nothing typed is only tested.
+- Whenever getting the first prompt or a command ends in a fault, the last key sent for it is Ctrl-U (12). That the drive is then left with nothing typed is only tested.
 
 **The plan**
 - If the drive rounds and resets as declared, each write in the plan that `plan` prints is safe at its turn and is of a setting that doesn't match then, and every setting matches at the end.
@@ -110,12 +110,12 @@ These hold for any settings and any answers from the drive. The numbers are thos
 
 **The outcome**
 - Neither command says that the drive matches, and `apply` doesn't succeed, unless the last reading, taken after the last write, matches the file and keeps every limit (6).
-- If `apply` fails once any write has been read back, its reason for stopping has every limit that the last reading shows broken (10). A listing after a write counts, whatever it lacks. If a reading after a pause or a later write is what failed, it goes by the one before.
+- If `apply` fails once any write has been read back, its reason for stopping has every limit that the last reading shows broken (9). A listing after a write counts, whatever it lacks. If a reading after a pause or a later write is what failed, it goes by the one before.
 - If `plan` passes a drive, and that drive goes on answering, takes each value, rounds and resets as declared and changes nothing else, then `apply` sends exactly that plan's writes, in order, and can't fail unless it's interrupted or its output is lost (8). It sends a setting at most once unless the file declares a reset of it.
-- If `plan` refuses a drive because of its state, `apply` on that drive writes nothing (9). For both of these, the same state means the same first listing, and a motor that stays as it was.
+- If `plan` refuses a drive because of its state, `apply` on that drive writes nothing (8). For both of these, the same state means the same first listing, and a motor that stays as it was.
 
 **With `--only`**
-- No setting is written unless it's named (13). The drive may still reset one that isn't.
+- No setting is written unless it's named (4). The drive may still reset one that isn't.
 - All of the above holds with the named settings as the ones to match, and with all of the file's limits. So success is only reported if the last reading matches every named setting and keeps every limit (6).
 - A named setting has the same approved value and declared resets as without the option. It waits for the same stops too, even if it only needs one because it resets a setting that isn't named (2).
 - Without the option, both commands work from the whole file.
@@ -123,7 +123,7 @@ These hold for any settings and any answers from the drive. The numbers are thos
 **Where the proofs stop**
 - They take the command line, the file and the drive's answers as the program understood them. Reading those correctly is only tested. So is turning a value, a plan or a reason for stopping into text and an exit code.
 - Where a needed write has declared resets, the search for a plan isn't proved. Its answer goes through a proved check on every call, and the run would panic rather than use a plan that failed it.
-- Finding a safe order whenever there is one is only tested, so rules 8 and 9 say that the two commands agree, and not that a refusal for want of an order is right.
+- Finding a safe order whenever there is one is only tested, so rule 8 says that the two commands agree, and not that a refusal for want of an order is right.
 - They don't show that the search ends or that nothing panics, so rule 8 doesn't exclude a hang or a crash. Overflow, the planners' lookups and the depth of their searches are checked at run time.
 
 ## What's only tested

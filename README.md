@@ -22,7 +22,7 @@ Build it with `stet build`, which writes tmp/main. Then:
       2. current_limit: 450 -> 600
       3. accel_time: 10 -> 45
 
-`check FILE` checks a settings file without a drive. The drive gets 10 seconds for each command, which `--timeout 30s` changes. Ctrl-C stops a run between changes, and running it again does the rest. If nobody is reading the run's output, it ends three timeouts after the signal.
+`check FILE` checks a settings file without a drive. The drive gets 10 seconds for each command, which `--timeout 30s` changes. Ctrl-C stops a run between changes, and running it again does the rest.
 
 If Ctrl-S or a pager holds up the output for longer than the timeout, `apply` reads the drive again before its next write, and stops if a setting in the file has changed. If it stops for any reason once a write has been read back, even because a later write fails, it also names each limit that its last reading shows broken:
 
@@ -123,12 +123,12 @@ These hold for any settings and any answers from the drive. The numbers are thos
 **Where the proofs stop**
 - They take the command line, the file and the drive's answers as the program understood them. Reading those correctly is only tested. So is turning a value, a plan or a reason for stopping into text and an exit code.
 - Where a needed write has declared resets, the search for a plan isn't proved. Its answer goes through a proved check on every call, and the run would panic rather than use a plan that failed it.
-- Finding a safe order whenever there is one is only tested, so rule 8 says that the two commands agree, and not that a refusal for want of an order is right.
+- Finding a safe order is only tested, so rule 8 says that the two commands agree, and not that a refusal for want of an order is right.
 - They don't show that the search ends or that nothing panics, so rule 8 doesn't exclude a hang or a crash. Overflow, the planners' lookups and the depth of their searches are checked at run time.
 
 ## What's only tested
-- That a safe order is found if there is one, by comparison with trying every order.
-- That with resets, a plan is found if there is one, that it only resets a setting which it has written if every safe plan does, and that no write can be left out, by comparison with visiting every state.
+- That a safe order is found if there is one, unless the search gives up, by comparison with trying every order.
+- That with resets, a plan is found if there is one and the search doesn't give up, that it only resets a setting which it has written if every safe plan does, and that no write can be left out, by comparison with visiting every state.
 - That `writing` lines are given to the right settings, and that a wrong one is refused with its line.
 - That a file which is cut inside any line is refused with that line's number, ahead of its other mistakes.
 - That `--only` accepts the names that have `set` lines, and refuses the first wrong one before the console is opened.
@@ -141,7 +141,7 @@ These hold for any settings and any answers from the drive. The numbers are thos
 - That time spent on the drive doesn't count as a pause, and that a pause with no write left costs no reading.
 - That once the motor is seen to run, no other change goes ahead of one that needs it stopped.
 - That no write begins after a signal, and that a signal ends a run whose output isn't being read.
-- That every side effect on a number is reported, even one that turns it into a word, and that a limit on such a setting isn't called broken.
+- That every side effect on a number of up to six decimals is reported, even one that turns it into a word, and that a limit on such a setting isn't called broken.
 - That at whichever byte the output fails, each write's whole report is in the output or on standard error.
 - That resets are overcome whether or not they're declared, that a new plan has all the changes that are left and is only printed if its writes differ, and that settings which reset each other end the run.
 - That a fault leaves nothing typed, whichever one key noise hits.
@@ -152,3 +152,11 @@ These hold for any settings and any answers from the drive. The numbers are thos
 The motor could start, or someone could use the drive's keypad, between a reading and the write that follows it. Only the drive's own interlock closes that gap. And side effects that the file doesn't declare aren't planned for, even once they've been seen, so one can leave a limit broken until a later write mends it, or the run stops. Noise that changes or drops a digit of a reading isn't noticed, since the console has no checksum and no reading is taken twice to check it.
 
 When a command gets no proper answer, whatever is left typed is dropped before the run ends. But a dead line can't be cleared, so press Ctrl-U before Enter once it's back. And noise that the drive takes for Enter can enter part of a command, such as `set accel_time 3` for 30, which is why the message says that the setting may have been written.
+
+The program also has these limits:
+- The search can give up although a safe order exists. It then says that it gave up.
+- With resets, the order of the file's lines can decide whether the plan needs a stop.
+- A watched value that drifts makes `apply` plan again. The new plan can ask for a stop halfway through a run, and planning after every write is slow on a large file.
+- `--only` can succeed after a write has reset a setting that isn't named, even one that needs a stop, if the file doesn't declare that reset. The change is reported.
+- A reading that needs more than six decimals doesn't count as a number, so a change from one such reading to another isn't reported.
+- A signal doesn't cut `apply`'s search short. If nobody is reading its output, `apply` ends three timeouts after the signal, and about 5 seconds later still if standard error is stuck too.

@@ -1,24 +1,32 @@
 #!/bin/sh
-# Raises a chain of 1,000 linked settings, which the file lists in the opposite of the only safe order.
+# Raises 1,000 linked settings, which the file lists in the opposite of the only safe order.
 set -eu
+. "$(dirname "$0")/rig.sh"
 
+# Takes the number of settings, and the value that they count up from.
 chain() {
-  awk -v start="$1" 'BEGIN {
-    for (n = 1; n <= 1000; n++) print "set speed" n " = " start + n
-    for (n = 2; n <= 1000; n++) print "limit speed" n - 1 " < speed" n
+  awk -v size="$1" -v start="$2" 'BEGIN {
+    for (n = 1; n <= size; n++) print "set speed" n " = " start + n
+    for (n = 2; n <= size; n++) print "limit speed" n - 1 " < speed" n
   }'
 }
 
-chain 0 > drive
-chain 5000 > approved
-mkfifo log
-timeout 300 "$PROGRAM" simulate drive > log &
-trap "kill $!" EXIT
-exec 3< log
-read -r console <&3
-head -n 1000 <&3 > writes &
+# Expects `apply` to raise the top 1,000 of a chain. Takes the chain's size, the line for success,
+# and any options.
+raise_top() {
+  size=$1
+  success=$2
+  shift 2
+  chain "$size" 0 > drive
+  chain "$size" 5000 > approved
+  start_simulator drive
+  "$PROGRAM" apply approved "$console" "$@" > out
+  stop_simulator
+  awk -v size="$size" 'BEGIN {
+    for (n = size; n > size - 1000; n--) print "set speed" n " " 5000 + n ": OK"
+  }' | cmp - writes
+  tail -n 1 out | grep -qx "$success"
+}
 
-"$PROGRAM" apply approved "$console" > out
-wait $!
-awk 'BEGIN { for (n = 1000; n >= 1; n--) print "set speed" n " " 5000 + n ": OK" }' | cmp - writes
-tail -n 1 out | grep -qx 'The drive matches the file.'
+raise_top 1000 'The drive matches the file.'
+raise_top 2000 'The named settings match the file.' --only "$(seq -f speed%g -s , 1001 2000)"

@@ -1,6 +1,7 @@
 #!/bin/sh
 # Runs `plan` and `apply` with --only, on simulated drives.
 set -eu
+. "$(dirname "$0")/rig.sh"
 
 # Starts a drive that holds these five values. Any other argument is for `simulate`.
 start_drive() {
@@ -8,18 +9,13 @@ start_drive() {
   printf 'set control_mode = %s\nset rated_speed = %s\n' "$4" "$5" >> drive
   grep writing approved >> drive
   shift 5
-  timeout 60 "$PROGRAM" simulate drive "$@" > log &
-  simulator=$!
-  trap 'kill $simulator' EXIT
-  exec 3< log
-  read -r console <&3
+  start_simulator drive "$@"
 }
 
 # Ends the drive, and checks the names of the settings that it was sent.
 expect_writes() {
-  kill $simulator
-  trap - EXIT
-  expect "$1" "$(cut -d ' ' -f 2 <&3 | paste -s -d ' ')"
+  stop_simulator
+  expect "$1" "$(cut -d ' ' -f 2 writes | paste -s -d ' ')"
 }
 
 expect() {

@@ -1,6 +1,7 @@
 #!/bin/sh
 # Plans and applies a write that resets 1,000 linked settings, and that needs another written early.
 set -eu
+. "$(dirname "$0")/rig.sh"
 
 # Takes motor_current, current_limit, and the value of each of the rest.
 settings() {
@@ -16,12 +17,7 @@ settings() {
 
 settings 400 600 0 > drive
 settings 250 350 5 > approved
-mkfifo log
-timeout 300 "$PROGRAM" simulate drive > log &
-trap "kill $!" EXIT
-exec 3< log
-read -r console <&3
-head -n 1003 <&3 > writes &
+start_simulator drive
 
 timeout 10 "$PROGRAM" plan approved "$console" > plan
 sed -n 's/^  [0-9]*\. \(.*\): .* -> \(.*\)/set \1 \2: OK/p' plan > planned
@@ -31,7 +27,7 @@ sed -n 's/^  [0-9]*\. \(.*\): .* -> \(.*\)/set \1 \2: OK/p' plan > planned
 } | cmp - planned
 
 "$PROGRAM" apply approved "$console" > out
-wait $!
+stop_simulator
 cmp planned writes
 test "$(grep -c 'New plan' out)" = 0
 tail -n 1 out | grep -qx 'The drive matches the file.'

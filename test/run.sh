@@ -1,6 +1,7 @@
 #!/bin/sh
 # Tests the output and exit codes of the built program, $PROGRAM. It runs in an empty folder.
 set -eu
+. "$(dirname "$0")/rig.sh"
 
 # Runs a command, saves what it prints in the files out and err, and checks its exit code.
 expect_exit() {
@@ -44,11 +45,7 @@ expect_text err "other: it isn't a terminal"
 cmp approved other
 
 printf 'set max_speed = 1500\nset rated_speed = 990\n' > drive
-mkfifo log
-timeout 60 "$PROGRAM" simulate drive > log &
-trap "kill $!" EXIT
-exec 3< log
-read -r console <&3
+start_simulator drive
 
 # A drive that can't be brought to match is refused, and the plan below finds it unchanged.
 printf 'set max_speed = 1650\nwatch rated_speed\nlimit rated_speed >= 1400\n' > other_motor

@@ -1,49 +1,12 @@
 import random
-import sim
 import system { FakeStdout }
 import tasks
-import ./sheet_file { BadLine }
+import ./bench { Bench, apply_file, message_of, preview_of, printed, timeout, written }
+import ./sheet_file
 import ./simulator { Simulator }
-import ./values { Number, Value }
-
-// A simulated drive, without its console.
-type Bench {
-  drive: Simulator = simulator.parse(""),
-  motor_starts_after: Text = "",  // a setting whose write is followed by someone starting the motor
-  locked: Text = "",              // a setting whose writes are refused
-  garbled: Text = "",             // a setting whose writes get no proper answer
-  becomes_word: Text = "",        // a setting that has no number once anything has been sent
-  commands: List<Text> = [],
-}
-
-Bench is Drive {
-  fn list(edit self) -> Drive.list {
-    @commands.push("list")
-    var listed = copy @drive.values
-    if @commands.has("set") { listed.retain((name, _) => name != @becomes_word) }
-    :ok(listed)
-  }
-
-  fn status(edit self) -> Drive.status {
-    @commands.push("status")
-    :ok(@drive.motor)
-  }
-
-  fn set(edit self, name: Str, value: Value) -> Drive.set {
-    @commands.push("set")
-    if name == @locked { return :refused("locked") }
-    if name == @garbled { return :failed(:garbled("noise")) }
-    answer = @drive.receive("set {name} {values.show(value)}\r")
-    if name == @motor_starts_after { @drive.motor = :running }
-    if answer.contains("\nOK") { :accepted } else { :refused("no") }
-  }
-}
+import ./values { Value }
 
 with Drive = Bench {}, Stdout = FakeStdout.new()
-
-fn printed() -> Text { Stdout.out.utf8_lossy() }
-
-fn preview_of(file: Str) { preview(sheet_file.parse(file)) }
 
 test "a preview lists only what's needed, in a safe order" {
   Drive.drive = simulator.parse("set low = 1\nset high = 2\nset ramp = 3")
@@ -67,12 +30,6 @@ test "a preview says what would stop the changes" {
   expect preview_of("set a = 6\nwatch b\nlimit a < b") fails :no_order(_)
   expect preview_of("set a = 1\nwatch b\nlimit a > b") fails :mismatch([], ["a > b"])
 }
-
-const timeout = 1s
-
-fn apply_file(file: Str) { apply(sheet_file.parse(file), timeout, () => false) }
-
-fn written() -> Text { Drive.set.calls.map(call => copy call.args.name).join(" ") }
 
 test "changes are made in a safe order and read back, and a second run makes none" {
   Drive.drive = simulator.parse("set low = 1\nset high = 0, rounds to 10\nset ramp = 3")
@@ -106,11 +63,6 @@ fn expect_refused(file: Str, message: Str) {
   expect message_of(() => preview_of(file)) == message
   expect message_of(() => apply_file(file)) == message
   expect printed() == "" and written() == ""
-}
-
-fn message_of(command: fn() fails Stop | BadLine) -> Text {
-  command() catch Stop(stop) { return stop.describe() }
-  "it succeeded"
 }
 
 const mill_file: Str = """
@@ -526,19 +478,6 @@ test "settings that reset each other are given up on, if one of the two resets i
   expect written() == "a b a b a b a b"
 }
 
-test "the limit on a setting's writes leaves out those that a declared reset has undone" {
-  var history = History.new()
-  targets = sheet_file.parse("set a = 1\nset b = 1\nwriting a resets b to 0").targets
-  right: Values = Map.of_pairs([("a", 1), ("b", 1)])
-  reset: Values = Map.of_pairs([("a", 1), ("b", 0)])
-  for _ in 0..5 {
-    history.record(targets[1], targets, reset, right)
-    history.record(targets[0], targets, right, reset)
-  }
-
-  expect history.is_futile("a") and not history.is_futile("b")
-}
-
 // A drive that holds these values, in the file's order, and that resets as the file says.
 fn drive_for(file: Str, start: [Int]) -> Simulator {
   var lines = file.lines().filter(line => line.starts_with("writing")).map(line => copy line)
@@ -865,562 +804,4 @@ test "whichever command a request to stop comes during, no write begins after it
   apply(sheet, timeout, () => Drive.commands.size > request) catch :interrupted {}
   expect not Drive.commands[min(request + 1, Drive.commands.size)..].has("set")
   expect Drive.list.calls.size == Drive.set.calls.size + 1
-}
-
-// A drive in whole numbers that's written from the spec, and shares no code with the program. It
-// would store anything, and fails the test if it's sent what it shouldn't be.
-data Knob {
-  value: Int,
-  approved: Int,
-  step: Int,
-  declares_step: Bool,
-  needs_stop: Bool,
-  is_watched: Bool = false,
-  is_left_out: Bool = false,  // it has a `set` line, but `--only` doesn't name it
-  landed: Int? = none,        // what its latest write left in it
-}
-
-data Link { low: Int, gap: Int, high: Int }  // low + gap <= high
-data SideEffect { cause: Int, knob: Int, value: Int }
-
-type Judge {
-  knobs: List<Knob> = [],
-  links: List<Link> = [],
-  side_effects: List<SideEffect> = [],
-  declared: List<SideEffect> = [],  // those that the file has, which needn't happen
-  writes_until_start: Int = 0,
-  is_read_back: Bool = false,
-  log: List<Text> = [],  // each write, as `k1: 3 -> 7`
-  last_listed: List<Knob> = [],
-  commands: Int = 0,
-  silent_at: Int? = none,  // the number of a command whose answer is lost
-  refuses_at: Int? = none,
-  words: List<Int> = [],  // the knobs that are listed with no number, after this many writes
-  words_after: Int = 0,
-}
-
-fn Knob.stored(self) -> Int { @approved - @approved % @step }
-
-fn Knob.declared(self) -> Int {
-  if @declares_step { @stored() } else { @approved }
-}
-
-fn Knob.is_right(self) -> Bool {
-  @is_watched or @is_left_out or @value == @approved or @value == @declared()
-}
-
-// One that the drive has stored its own way isn't sent again, unless it's reset.
-fn Knob.is_waiting(self) -> Bool { not @is_right() and @landed != @value }
-
-fn Link.holds(self, knobs: [Knob]) -> Bool { knobs[@low].value + @gap <= knobs[@high].value }
-
-fn Link.text(self) -> Text { "k{@low} + {@gap} <= k{@high}" }
-
-fn Judge.answers_next_command(edit self) -> Bool {
-  @commands += 1
-  @commands != @silent_at
-}
-
-// Whether the declared resets of a knob that has just been turned would be safe.
-fn Judge.may_reset(self, cause: Int) -> Bool {
-  resets = @declared.filter(effect => effect.cause == cause)
-  var knobs = copy @knobs
-  for reset in resets { knobs[reset.knob].value = reset.value }
-  resets.all(reset => {
-    (@writes_until_start > 0 or not knobs[reset.knob].needs_stop or knobs[reset.knob].is_watched)
-      and @links.all(link => not [link.low, link.high].has(reset.knob) or link.holds(knobs))
-  })
-}
-
-Judge is Drive {
-  fn list(edit self) -> Drive.list {
-    if not @answers_next_command() { return :failed(:silent) }
-    @is_read_back = true
-    @last_listed = @knobs
-    var listed = Values()
-    for at, knob in @knobs {
-      if @log.size < @words_after or not @words.has(at) { listed["k{at}"] = Number(knob.value) }
-    }
-
-    :ok(listed)
-  }
-
-  fn status(edit self) -> Drive.status {
-    if not @answers_next_command() { return :failed(:silent) }
-    :ok(if @writes_until_start > 0 { :stopped } else { :running })
-  }
-
-  fn set(edit self, name: Str, value: Value) -> Drive.set {
-    at = name[1..].to_int() else panic("a name is k and a position")
-    knob = copy @knobs[at]
-    expect @is_read_back and value == Number(knob.approved) and not knob.is_right()
-    expect @writes_until_start > 0 or not knob.needs_stop
-
-    // No change goes ahead while another has to wait for the motor.
-    expect @writes_until_start > 0
-      or not @knobs.any(other => other.needs_stop and other.is_waiting())
-    @log.push("{name}: {knob.value} -> {knob.approved}")
-    for possible in [knob.approved, knob.declared()] {
-      @knobs[at].value = possible
-      expect @links.all(link => (link.low != at and link.high != at) or link.holds(@knobs))
-      expect @may_reset(at)
-    }
-
-    @knobs[at].value = knob.stored()
-    for effect in @side_effects {
-      if effect.cause == at { @knobs[effect.knob].value = effect.value }
-    }
-
-    @knobs[at].landed = @knobs[at].value
-    @writes_until_start -= 1
-    @is_read_back = false
-    if not @answers_next_command() { return :failed(:silent) }
-    if @log.size == @refuses_at { :refused("no") } else { :accepted }
-  }
-}
-
-fn random_judge(edit rng: random.Rng) -> Judge {
-  size = 2 + rng.below(6)
-  knobs = List.filled_by(size, _ => Knob {
-    value: rng.below(20),
-    approved: rng.below(20),
-    step: 1 + rng.below(3),
-    declares_step: rng.below(8) > 0,
-    needs_stop: rng.below(4) == 0,
-  })
-
-  // The approved values keep every link, with little to spare.
-  links = List.filled_by(rng.below(size), _ => {
-    low = rng.below(size)
-    high = rng.below(size)
-    Link { low, high, gap: knobs[high].stored() - knobs[low].approved - rng.below(6) }
-  })
-
-  side_effects = List.filled_by(rng.below(4), _ => {
-    SideEffect { cause: rng.below(size), knob: rng.below(size), value: rng.below(20) }
-  })
-
-  Judge { knobs, links, side_effects, writes_until_start: rng.below(20) }
-}
-
-fn Judge.file(self) -> Text {
-  var file = ""
-  for at, knob in @knobs {
-    if knob.is_watched {
-      file.add("watch k{at}\n")
-      continue
-    }
-
-    file.add("set k{at} = {knob.approved}")
-    if knob.declares_step { file.add(", rounds down to {knob.step}") }
-    file.add(if knob.needs_stop { ", needs stop\n" } else { "\n" })
-  }
-
-  for link in @links { file.add("limit {link.text()}\n") }
-  for effect in @declared {
-    file.add("writing k{effect.cause} resets k{effect.knob} to {effect.value}\n")
-  }
-
-  file
-}
-
-test "whatever a drive rounds or resets, and whenever it starts, it's sent nothing unsafe" {
-  var rng = random.new(3), successes = 0
-  for _ in 0..1000 {
-    var judge = random_judge(edit rng)
-    sheet = sheet_file.parse(judge.file())
-    with Drive = edit judge { apply(sheet, timeout, () => false) } catch _ { continue }
-    expect judge.is_read_back and judge.knobs.all(knob => knob.is_right())
-    expect judge.links.all(link => link.holds(judge.knobs))
-    successes += 1
-  }
-
-  expect 200 < successes < 800
-}
-
-test "whatever stops a run that has written, its message ends with each broken limit, once" {
-  var rng = random.new(6), endings = List<Text>()
-  for _ in 0..4000 {
-    var judge = random_judge(edit rng), turns = 0
-    judge.silent_at = rng.below(30)
-    judge.refuses_at = rng.below(10)
-    if rng.below(4) == 0 { judge.links.append(copy judge.links) }
-    sheet = sheet_file.parse(judge.file())
-    stops_at = rng.below(10)
-    loses_output_at = rng.below(10)
-    Stdout.lost = false
-    message = with Drive = edit judge {
-      message_of(() => apply(sheet, timeout, () => {
-        turns += 1
-        Stdout.lost = turns == loses_output_at
-        turns == stops_at
-      }))
-    }
-
-    if judge.log.is_empty() { continue }
-    has_read_back = judge.is_read_back or judge.log.size > 1
-    var broken = List<Text>()
-    for link in judge.links {
-      if has_read_back and not link.holds(judge.last_listed) {
-        broken.push_unique("the drive breaks {link.text()}")
-      }
-    }
-
-    expect message.count("the drive breaks") == broken.size
-    expect message.ends_with(broken.join(", and "))
-    if not broken.is_empty() { endings.push(message) }
-  }
-
-  for reason in ["interrupted", "answer", "keep", "refused", "motor", "output", "no safe order"] {
-    expect endings.any(message => message.contains(reason))
-  }
-
-  expect endings.any(message => message.contains("may have been written"))
-}
-
-test "whichever settings a write turns into words, the run ends with all that its listing shows" {
-  var rng = random.new(13), named = 0, unknown = 0, refused = 0
-  for _ in 0..4000 {
-    var judge = random_judge(edit rng)
-    every_knob = List.filled_by(judge.knobs.size, at => at)
-    judge.words = every_knob.filter(_ => rng.below(3) == 0)
-    judge.words_after = 1 + rng.below(3)
-    judge.refuses_at = rng.below(8)
-    file = judge.file()
-    message = with Drive = edit judge { message_of(() => apply_file(file)) }
-    if judge.words.is_empty() or judge.log.size < judge.words_after { continue }
-    expect judge.log.size == judge.words_after
-
-    var reasons: List<Text> = [
-      "the drive shows no number for k{judge.words.map(at => "{at}").join(", k")}",
-    ]
-    name = judge.log[judge.log.size - 1].cut(':').0
-    if judge.refuses_at == judge.log.size {
-      reasons = ["the drive refused {name}: no"]
-      refused += 1
-    }
-
-    for link in judge.links.filter(link => not link.holds(judge.knobs)) {
-      if judge.words.has(link.low) or judge.words.has(link.high) {
-        unknown += 1
-      } else {
-        reasons.push_unique("the drive breaks {link.text()}")
-        named += 1
-      }
-    }
-
-    expect message == reasons.join(", and ")
-
-    // The output ends with that write's report, which has each number that went.
-    lines = Stdout.out.split_off(0).utf8_lossy().lines().map(line => copy line)
-    start = lines.find_last_where(line => not line.starts_with(" ")) else panic("there's a plan")
-    expect lines[start].starts_with("{name}: was ")
-    expect lines[start..].count(line => line.contains("now reads nothing")) == judge.words.size
-  }
-
-  expect named > 20 and unknown > 20 and refused > 20
-}
-
-// A slow drive, and a reader who holds up some lines of output and may use the keypad meanwhile.
-type Pauses {
-  judge: Judge,
-  rng: random.Rng,
-  held: Duration = 0s,            // since the last listing
-  is_listed_again: Bool = false,  // since the last write
-  changed: List<Text> = [],       // what that listing showed to have changed
-  resumed: Int = 0,               // how many writes followed such a listing
-}
-
-Pauses is Drive {
-  fn list(edit self) -> Drive.list {
-    if @judge.is_read_back {
-      expect @held > timeout
-      @is_listed_again = true
-      differing = List
-        .filled_by(@judge.knobs.size, at => at)
-        .filter(at => @judge.knobs[at].value != @judge.last_listed[at].value)
-      @changed = differing.sorted_by(at => @judge.knobs[at].is_watched).map(at => "k{at}")
-    }
-
-    @held = 0s
-    _ = tasks.sleep(timeout)
-    @judge.list()
-  }
-
-  fn status(edit self) -> Drive.status {
-    _ = tasks.sleep(timeout)
-    @judge.status()
-  }
-
-  fn set(edit self, name: Str, value: Value) -> Drive.set {
-    expect @held <= timeout and @changed.is_empty()
-    if replace(edit @is_listed_again, false) { @resumed += 1 }
-    @judge.set(name, value)
-  }
-}
-
-Pauses is Stdout {
-  fn write(self, _data: [u8]) { panic("all output is unbuffered") }
-
-  fn flush(self) -> Stdout.flush { :done }
-
-  fn write_unbuffered(edit self, _data: [u8], _more_ms: Int) -> Stdout.write_unbuffered {
-    pause = [0s, 0s, 0s, timeout / 2, timeout, timeout + 1ms][@rng.below(6)]
-    _ = tasks.sleep(pause)
-    @held += pause
-    if @held > timeout and @rng.below(3) == 0 {
-      @judge.knobs[@rng.below(@judge.knobs.size)].value = @rng.below(20)
-    }
-
-    :done
-  }
-}
-
-test "a drive is read again just when the pauses since its last reading add up to too long" {
-  sim.set_max_delay(0ms)  // Some pauses add up to exactly the timeout.
-  var rng = random.new(7), stopped = 0, resumed = 0
-  for seed in 0..2000 {
-    var pauses = Pauses { judge: random_judge(edit rng), rng: random.new(seed) }
-    for edit knob in pauses.judge.knobs { knob.is_watched = rng.below(4) == 0 }
-    file = pauses.judge.file()
-    message = with Drive, Stdout = edit pauses { message_of(() => apply_file(file)) }
-    if not pauses.changed.is_empty() {
-      reason = "{pauses.changed.join(", ")} changed while the output was held up"
-      broken = pauses.judge.links
-        .filter(link => not pauses.judge.log.is_empty() and not link.holds(pauses.judge.knobs))
-        .map(link => ", and the drive breaks {link.text()}")
-      expect message == reason + Set.of(broken).keys().join("")
-      stopped += 1
-    } else if pauses.is_listed_again {
-      // It's only read again for a write, which nothing else can then have stopped.
-      expect message.starts_with("the motor has to be stopped")
-    } else {
-      expect not message.contains("held up")
-    }
-
-    resumed += pauses.resumed
-  }
-
-  expect stopped > 100 and resumed > 100
-}
-
-// A drive that rounds as declared, has no side effects, and whose motor stays as it is.
-fn steady_judge(edit rng: random.Rng) -> Judge {
-  size = 2 + rng.below(5)
-  knobs = List.filled_by(size, _ => {
-    approved = rng.below(20)
-    Knob {
-      value: if rng.below(3) == 0 { rng.below(20) } else { approved - rng.below(3) },
-      approved,
-      step: 1 + rng.below(4),
-      declares_step: true,
-      needs_stop: rng.below(4) == 0,
-      is_watched: rng.below(4) == 0,
-    }
-  })
-
-  // The approved values keep every link as typed and as rounded, but a mix of the two may not.
-  links = List.filled_by(rng.below(size + 1), _ => {
-    low = rng.below(size)
-    high = rng.below(size)
-    as_typed = knobs[high].approved - knobs[low].approved
-    as_rounded = knobs[high].stored() - knobs[low].stored()
-    Link { low, high, gap: min(as_typed, as_rounded) - rng.below(3) }
-  })
-
-  Judge { knobs, links, writes_until_start: if rng.below(4) == 0 { 0 } else { Int.max_value() } }
-}
-
-test "apply succeeds if plan does, and otherwise writes nothing and gives the same reason" {
-  var rng = random.new(4), changed = 0, out_of_reach = 0, held_up = 0
-  for _ in 0..4000 {
-    var judge = steady_judge(edit rng)
-    file = judge.file()
-    start = copy judge.knobs
-    planned = with Drive = edit judge { message_of(() => preview_of(file)) }
-    applied = with Drive = edit judge { message_of(() => apply_file(file)) }
-    expect applied == planned
-
-    // A knob that's right is never written, so a link between two of them stays as it is.
-    lasting = judge.links
-      .filter(link => start[link.low].is_right() and start[link.high].is_right())
-      .filter(link => not link.holds(start))
-    if planned == "it succeeded" {
-      expect judge.knobs.all(knob => knob.is_right())
-      expect judge.links.all(link => link.holds(judge.knobs))
-      if judge.knobs != start { changed += 1 }
-    } else if lasting.is_empty() {
-      expect judge.knobs == start
-      expect planned.starts_with("there's no safe order") or planned.starts_with("the motor has")
-      held_up += 1
-    } else {
-      expect judge.knobs == start
-      expect planned == lasting.map(link => "the drive breaks {link.text()}").join(", and ")
-      out_of_reach += 1
-    }
-  }
-
-  expect changed > 300 and out_of_reach > 200 and held_up > 200
-}
-
-test "the lines that plan prints are the writes that apply then makes, in that order" {
-  var rng = random.new(5), reordered = 0
-  for _ in 0..1000 {
-    var judge = steady_judge(edit rng)
-    file = judge.file()
-    seen = Stdout.out.size
-    with Drive = edit judge { preview_of(file) } catch _ { continue }
-    lines = Stdout.out[seen..].utf8_lossy().lines().map(line => copy line.cut(',').0)
-    with Drive = edit judge { apply_file(file) }
-    if judge.log.is_empty() {
-      expect lines == ["The drive matches the file."]
-    } else {
-      expect lines[0] == "Plan:"
-      expect lines[1..] == List.filled_by(judge.log.size, at => "  {at + 1}. {judge.log[at]}")
-    }
-
-    if not judge.log.is_sorted() { reordered += 1 }
-  }
-
-  expect reordered > 10
-}
-
-// Resets that form no loop. Some put in the approved value, and many are near it.
-fn random_resets(edit rng: random.Rng, knobs: [Knob]) -> List<SideEffect> {
-  var resets = List<SideEffect>(), ranks = List.filled_by(knobs.size, at => at)
-  rng.shuffle(edit ranks)
-  for cause in 0..knobs.size {
-    for at, knob in knobs {
-      if not knobs[cause].is_watched and ranks[cause] < ranks[at] and rng.below(3) == 0 {
-        value = [knob.approved, knob.approved + rng.below(7) - 3, rng.below(20)][rng.below(3)]
-        resets.push(SideEffect { cause, knob: at, value })
-      }
-    }
-  }
-
-  resets
-}
-
-test "whether or not a drive resets as declared, it's sent nothing unsafe" {
-  var rng = random.new(9), successes = 0
-  for _ in 0..2000 {
-    var judge = random_judge(edit rng)
-    judge.declared = random_resets(edit rng, judge.knobs)
-    judge.side_effects.append(judge.declared.filter(_ => rng.below(4) > 0))
-    sheet = sheet_file.parse(judge.file())
-    with Drive = edit judge { apply(sheet, timeout, () => false) } catch _ { continue }
-    expect judge.is_read_back and judge.knobs.all(knob => knob.is_right())
-    expect judge.links.all(link => link.holds(judge.knobs))
-    successes += 1
-  }
-
-  expect 400 < successes < 1600
-}
-
-test "on a drive that resets as declared, apply makes just the writes that plan prints, or none" {
-  var rng = random.new(10), restored = 0, rewritten = 0, refused = 0
-  for _ in 0..6000 {
-    var judge = steady_judge(edit rng)
-    judge.declared = random_resets(edit rng, judge.knobs)
-    judge.side_effects = judge.declared
-    file = judge.file()
-    wrong = judge.knobs.count(knob => not knob.is_right())
-    seen = Stdout.out.size
-    planned = with Drive = edit judge { message_of(() => preview_of(file)) }
-    lines = Stdout.out[seen..].utf8_lossy().lines().map(line => copy line.cut(',').0)
-    applied = with Drive = edit judge { message_of(() => apply_file(file)) }
-    expect applied == planned and not Stdout.out[seen..].contains("New plan")
-    if planned != "it succeeded" {
-      expect judge.log.is_empty()
-      refused += 1
-      continue
-    }
-
-    expect judge.knobs.all(knob => knob.is_right())
-    expect lines[1..].filter(line => not line.starts_with("     resets "))
-      == List.filled_by(judge.log.size, at => "  {at + 1}. {judge.log[at]}")
-    if judge.log.size > wrong { restored += 1 }
-    if Set.of(judge.log.map(write => copy write.cut(':').0)).size < judge.log.size {
-      rewritten += 1
-    }
-  }
-
-  expect restored > 100 and rewritten > 10 and refused > 500
-}
-
-// Leaves out some of the knobs, and returns the sheet for a run that names the rest.
-fn Judge.name_some(edit self, edit rng: random.Rng) -> Sheet {
-  var names = List<Text>()
-  for at in 0..@knobs.size {
-    if @knobs[at].is_watched { continue }
-    if rng.below(3) == 0 { @knobs[at].is_left_out = true } else { names.push("k{at}") }
-  }
-
-  rng.shuffle(edit names)
-  sheet_file.parse(@file()).narrowed_to(names)
-}
-
-test "whatever a drive does, it's only sent named settings, and nothing unsafe" {
-  var rng = random.new(11), successes = 0, left_wrong = 0
-  for _ in 0..2000 {
-    var judge = random_judge(edit rng)
-    judge.writes_until_start = rng.below(6)
-    judge.declared = random_resets(edit rng, judge.knobs)
-    judge.side_effects.append(judge.declared.filter(_ => rng.below(4) > 0))
-    sheet = judge.name_some(edit rng)
-    with Drive = edit judge { apply(sheet, timeout, () => false) } catch _ { continue }
-    expect judge.is_read_back and judge.knobs.all(knob => knob.is_right())
-    expect judge.links.all(link => link.holds(judge.knobs))
-    successes += 1
-    if judge.knobs.any(knob => not Knob { ..knob, is_left_out: false }.is_right()) {
-      left_wrong += 1
-    }
-  }
-
-  expect 400 < successes < 1600 and left_wrong > 200
-}
-
-// All that both commands print, write and end with, when the output is held up now and then.
-fn transcript(sheet: Sheet, judge: Judge, seed: Int) -> Text {
-  var previewed = copy judge, pauses = Pauses { judge, rng: random.new(seed) }
-  seen = Stdout.out.size
-  planned = with Drive = edit previewed { message_of(() => preview(sheet)) }
-  applied = with Drive = edit previewed { message_of(() => apply(sheet, timeout, () => false)) }
-  paused = with Drive, Stdout = edit pauses { message_of(() => apply(sheet, timeout, () => false)) }
-  "{Stdout.out[seen..].utf8_lossy()} {planned} {applied} {paused} {pauses.judge.log}"
-}
-
-test "naming settings is like cutting down the file, except that no need for a stop is lost" {
-  sim.set_max_delay(0ms)  // Some pauses add up to exactly the timeout.
-  var rng = random.new(12), successes = 0, stopped = 0
-  for seed in 0..2000 {
-    var judge = steady_judge(edit rng)
-    judge.declared = random_resets(edit rng, judge.knobs)
-    judge.side_effects = judge.declared.filter(_ => rng.below(4) > 0)
-    sheet = judge.name_some(edit rng)
-    var cut_down = copy judge
-    for edit knob in cut_down.knobs { knob.is_watched = knob.is_watched or knob.is_left_out }
-    cut_down.declared = judge.declared.filter(reset => not judge.knobs[reset.cause].is_left_out)
-
-    // A write that resets a setting which needs a stop goes on needing one itself.
-    var marked = Set<Int>()
-    for reset in cut_down.declared {
-      knob = judge.knobs[reset.knob]
-      if knob.is_left_out and knob.needs_stop and not judge.knobs[reset.cause].needs_stop {
-        cut_down.knobs[reset.cause].needs_stop = true
-        marked.add(reset.cause)
-      }
-    }
-
-    // No file can say that without also passing the need on to a write that resets this one.
-    if cut_down.declared.any(reset => marked.has(reset.knob)) { continue }
-
-    named = transcript(sheet, judge, seed)
-    expect named.replace("The named settings match", "The drive matches")
-      == transcript(sheet_file.parse(cut_down.file()), judge, seed)
-    if named.contains("The named settings match") { successes += 1 }
-    if named.contains("changed while the output was held up") { stopped += 1 }
-  }
-
-  expect successes > 500 and stopped > 20
 }

@@ -1,0 +1,58 @@
+// What the tests of jobs share: a simulated drive, and ways to run the commands on it.
+import system { FakeStdout }
+import ./drive { Drive }
+import ./job { apply, preview }
+import ./sheet_file { BadLine }
+import ./simulator { Simulator }
+import ./stop { Stop }
+import ./values { Value }
+
+// A simulated drive, without its console.
+pub data Bench {
+  drive: Simulator = simulator.parse(""),
+  motor_starts_after: Text = "",  // a setting whose write is followed by someone starting the motor
+  locked: Text = "",              // a setting whose writes are refused
+  garbled: Text = "",             // a setting whose writes get no proper answer
+  becomes_word: Text = "",        // a setting that has no number once anything has been sent
+  commands: List<Text> = [],
+}
+
+pub Bench is Drive {
+  fn list(edit self) -> Drive.list {
+    @commands.push("list")
+    var listed = copy @drive.values
+    if @commands.has("set") { listed.retain((name, _) => name != @becomes_word) }
+    :ok(listed)
+  }
+
+  fn status(edit self) -> Drive.status {
+    @commands.push("status")
+    :ok(@drive.motor)
+  }
+
+  fn set(edit self, name: Str, value: Value) -> Drive.set {
+    @commands.push("set")
+    if name == @locked { return :refused("locked") }
+    if name == @garbled { return :failed(:garbled("noise")) }
+    answer = @drive.receive("set {name} {values.show(value)}\r")
+    if name == @motor_starts_after { @drive.motor = :running }
+    if answer.contains("\nOK") { :accepted } else { :refused("no") }
+  }
+}
+
+with Drive = Bench {}, Stdout = FakeStdout.new()
+
+pub const timeout = 1s
+
+pub fn preview_of(file: Str) { preview(sheet_file.parse(file)) }
+
+pub fn apply_file(file: Str) { apply(sheet_file.parse(file), timeout, () => false) }
+
+pub fn message_of(command: fn() fails Stop | BadLine) -> Text {
+  command() catch Stop(stop) { return stop.describe() }
+  "it succeeded"
+}
+
+pub fn printed() -> Text { Stdout.out.utf8_lossy() }
+
+pub fn written() -> Text { Drive.set.calls.map(call => copy call.args.name).join(" ") }

@@ -43,6 +43,7 @@ pub Bench is Drive {
 with Drive = Bench {}, Stdout = FakeStdout.new()
 
 pub const timeout = 1s
+pub const succeeded: Str = "it succeeded"
 
 pub fn preview_of(file: Str) { preview(sheet_file.parse(file)) }
 
@@ -50,9 +51,36 @@ pub fn apply_file(file: Str) { apply(sheet_file.parse(file), timeout, () => fals
 
 pub fn message_of(command: fn() fails Stop | BadLine) -> Text {
   command() catch Stop(stop) { return stop.describe() }
-  "it succeeded"
+  succeeded
 }
 
 pub fn printed() -> Text { Stdout.out.utf8_lossy() }
 
 pub fn written() -> Text { Drive.set.calls.map(call => copy call.args.name).join(" ") }
+
+pub data Printed { by_preview: Text, by_apply: Text }
+
+// Runs `preview` and then `apply`, and expects both to end this way, with just these writes. With
+// `only`, it runs them as `--only` does.
+pub fn expect_both(
+  file: Str,
+  only: [Text] = [],
+  ending: Str = succeeded,
+  writes: Str = "",
+) -> Printed {
+  whole = sheet_file.parse(file)
+  sheet = if only.is_empty() { whole } else { whole.narrowed_to(only) }
+  expect message_of(() => preview(sheet)) == ending
+  by_preview = printed()
+  expect message_of(() => apply(sheet, timeout, () => false)) == ending
+  by_apply = copy printed()[by_preview.size..]
+  expect written() == writes
+  if ending == succeeded {
+    expect by_apply.starts_with(by_preview) and not printed().contains("New plan")
+  } else {
+    // Neither prints anything for a drive that it refuses, except the plan that a motor holds up.
+    expect by_apply == "" and (by_preview == "" or ending.starts_with("the motor has to be"))
+  }
+
+  Printed { by_preview, by_apply }
+}

@@ -1,7 +1,9 @@
 import random
 import system { FakeStdout }
 import tasks
-import ./bench { Bench, apply_file, message_of, preview_of, printed, timeout, written }
+import ./bench {
+  Bench, apply_file, expect_both, message_of, preview_of, printed, succeeded, timeout, written,
+}
 import ./sheet_file
 import ./simulator { Simulator }
 import ./values { Value }
@@ -58,13 +60,6 @@ test "nothing is written unless everything can be" {
   expect written() == ""
 }
 
-// Expects both commands to stop with this message, without printing or writing anything.
-fn expect_refused(file: Str, message: Str) {
-  expect message_of(() => preview_of(file)) == message
-  expect message_of(() => apply_file(file)) == message
-  expect printed() == "" and written() == ""
-}
-
 const mill_file: Str = """
   set min_speed = 900
   set max_speed = 1780
@@ -84,7 +79,7 @@ fn mill(max_speed: Value, rated_speed: Value) -> Simulator {
 
 test "a drive is refused if it breaks a limit that no needed change names" {
   Drive.drive = mill(max_speed: 1780, rated_speed: each(990, 1483.333333))
-  expect_refused(mill_file, "the drive breaks max_speed <= 1.2 * rated_speed")
+  _ = expect_both(mill_file, ending: "the drive breaks max_speed <= 1.2 * rated_speed")
 }
 
 test "a drive that only just keeps that limit is brought to match" {
@@ -103,9 +98,9 @@ test "a broken limit is no obstacle if a needed change mends it" {
 
 test "there's no safe order if a needed change names a broken limit and can't mend it" {
   Drive.drive = mill(max_speed: 1100, rated_speed: 990)
-  expect_refused(
+  _ = expect_both(
     mill_file,
-    "there's no safe order for max_speed, given max_speed <= 1.2 * rated_speed",
+    ending: "there's no safe order for max_speed, given max_speed <= 1.2 * rated_speed",
   )
 }
 
@@ -121,12 +116,18 @@ test "every limit that no change could mend is given, ahead of a running motor" 
     limit bus_volts >= 650
     """
 
-  expect_refused(file, "the drive breaks frame_amps >= 700, and the drive breaks bus_volts >= 650")
+  _ = expect_both(
+    file,
+    ending: "the drive breaks frame_amps >= 700, and the drive breaks bus_volts >= 650",
+  )
 }
 
 test "such a limit comes ahead of having no safe order, and other broken ones aren't given" {
   Drive.drive = simulator.parse("set a = 9\nset b = 1")
-  expect_refused("set a = 5\nwatch b\nlimit a <= b\nlimit b >= 2", "the drive breaks b >= 2")
+  _ = expect_both(
+    "set a = 5\nwatch b\nlimit a <= b\nlimit b >= 2",
+    ending: "the drive breaks b >= 2",
+  )
 }
 
 test "settings that both match can break a limit, if only one of them is rounded" {
@@ -138,12 +139,12 @@ test "settings that both match can break a limit, if only one of them is rounded
     limit low <= high
     """
 
-  expect_refused(file, "the drive breaks low <= high")
+  _ = expect_both(file, ending: "the drive breaks low <= high")
 }
 
 test "a side effect isn't counted on to mend a limit" {
   Drive.drive = simulator.parse("set a = 1\nset b = 1\nwriting a resets b to 2")
-  expect_refused("set a = 2\nwatch b\nlimit b >= 2", "the drive breaks b >= 2")
+  _ = expect_both("set a = 2\nwatch b\nlimit b >= 2", ending: "the drive breaks b >= 2")
 }
 
 const new_motor_file: Str = """
@@ -466,7 +467,7 @@ test "they're also overcome if the file declares some of them, or declares some 
 
     rng.shuffle(edit lines)
     Drive.drive = simulator.parse(drive_file)
-    expect message_of(() => apply_file(lines.join("\n"))) == "it succeeded"
+    expect message_of(() => apply_file(lines.join("\n"))) == succeeded
     expect Drive.drive.values.all((name, value) => name == "gain" or value == 2)
   }
 }
@@ -485,16 +486,6 @@ fn drive_for(file: Str, start: [Int]) -> Simulator {
   simulator.parse(lines.join("\n"))
 }
 
-// Expects `apply` to print the same plan as `preview` and to make just these writes. Returns it.
-fn expect_writes(file: Str, names: Str) -> Text {
-  preview_of(file)
-  previewed = printed()
-  apply_file(file)
-  expect printed()[previewed.size..].starts_with(previewed) and not printed().contains("New plan")
-  expect written() == names
-  previewed
-}
-
 const mode_file: Str = """
   set accel_time = 45
   set control_mode = 2, needs stop
@@ -507,7 +498,7 @@ const mode_drive: Str = "set accel_time = 45\nset control_mode = 1\nset speed_ga
 
 test "a plan shows each reset, and restores a setting that matched at first" {
   Drive.drive = simulator.parse(mode_drive + mode_file.lines()[3..].join("\n"))
-  previewed = expect_writes(mode_file, "control_mode accel_time")
+  previewed = expect_both(mode_file, writes: "control_mode accel_time").by_preview
   expect previewed == """
     Plan:
       1. control_mode: 1 -> 2, needs stop
@@ -529,7 +520,7 @@ test "a plan shows each reset, and restores a setting that matched at first" {
 
 test "a setting isn't written only to be wiped, and a reset that changes nothing isn't shown" {
   Drive.drive = drive_for(mode_file, [30, 1, 1])
-  expect expect_writes(mode_file, "control_mode accel_time") == """
+  expect expect_both(mode_file, writes: "control_mode accel_time").by_preview == """
     Plan:
       1. control_mode: 1 -> 2, needs stop
          resets accel_time: 30 -> 10
@@ -540,7 +531,7 @@ test "a setting isn't written only to be wiped, and a reset that changes nothing
 
 test "a drive that matches gets no writes, whatever resets are declared" {
   Drive.drive = simulator.parse(mode_drive.replace("mode = 1", "mode = 2"))
-  expect expect_writes(mode_file, "") == "The drive matches the file.\n"
+  expect expect_both(mode_file, writes: "").by_preview == "The drive matches the file.\n"
 }
 
 test "a reset that doesn't happen as declared is no failure, and needs no new plan" {
@@ -550,7 +541,7 @@ test "a reset that doesn't happen as declared is no failure, and needs no new pl
   )
 
   Drive.drive = simulator.parse(mode_drive + reset)
-  _ = expect_writes(mode_file, names)
+  _ = expect_both(mode_file, writes: names)
 }
 
 test "a setting that a reset was to mend gets a new plan if it doesn't" {
@@ -570,25 +561,25 @@ const motor_type_file: Str = """
 
 test "a write makes room for a reset" {
   Drive.drive = drive_for(motor_type_file, [1, 1780, 1490])
-  _ = expect_writes(motor_type_file, "max_speed motor_type")
+  _ = expect_both(motor_type_file, writes: "max_speed motor_type")
 }
 
 test "a reset makes room for a write" {
   Drive.drive = drive_for(motor_type_file, [1, 900, 800])
-  _ = expect_writes(motor_type_file, "motor_type max_speed")
+  _ = expect_both(motor_type_file, writes: "motor_type max_speed")
 }
 
 test "there's no safe order if a reset would break a limit" {
   Drive.drive = drive_for(motor_type_file, [1, 1780, 1490])
-  expect_refused(
+  _ = expect_both(
     motor_type_file.replace("1188", "1780"),
-    "there's no safe order for motor_type, given max_speed <= 1.2 * rated_speed",
+    ending: "there's no safe order for motor_type, given max_speed <= 1.2 * rated_speed",
   )
 }
 
 test "a declared reset isn't counted on to mend a limit that no needed change names" {
   Drive.drive = drive_for(motor_type_file, [1, 1188, 800])
-  expect_refused(motor_type_file, overspeed)
+  _ = expect_both(motor_type_file, ending: overspeed)
 }
 
 const current_file: Str = """
@@ -600,25 +591,26 @@ const current_file: Str = """
 
 test "a setting is written early and again after its reset, if nothing else is safe" {
   Drive.drive = drive_for(current_file, [400, 600])
-  expect expect_writes(current_file, "current_limit motor_current current_limit") == """
-    Plan:
-      1. current_limit: 600 -> 350
-      2. motor_current: 400 -> 250
-         resets current_limit: 350 -> 150
-      3. current_limit: 150 -> 350
+  expect expect_both(current_file, writes: "current_limit motor_current current_limit").by_preview
+    == """
+      Plan:
+        1. current_limit: 600 -> 350
+        2. motor_current: 400 -> 250
+           resets current_limit: 350 -> 150
+        3. current_limit: 150 -> 350
 
-    """
+      """
 }
 
 test "it's only written after its reset if that's safe" {
   Drive.drive = drive_for(current_file, [400, 375])
-  _ = expect_writes(current_file, "motor_current current_limit")
+  _ = expect_both(current_file, writes: "motor_current current_limit")
 }
 
 test "a second write that's now expected to land elsewhere is no new plan" {
   Drive.drive = drive_for(current_file, [400, 600])
   file = current_file.replace("= 350", "= 352, rounds to 10")
-  _ = expect_writes(file, "current_limit motor_current current_limit")
+  _ = expect_both(file, writes: "current_limit motor_current current_limit")
 }
 
 const chain_file: Str = """
@@ -631,13 +623,14 @@ const chain_file: Str = """
 
 test "restoring one setting can reset another" {
   Drive.drive = drive_for(chain_file, [3, 2, 0])
-  _ = expect_writes(chain_file, "a b c")
+  _ = expect_both(chain_file, writes: "a b c")
 }
 
 test "a reset can mend a setting, and sets off no other" {
   file = chain_file.replace("b to 0", "b to 2")
   Drive.drive = drive_for(file, [3, 5, 0])
-  expect expect_writes(file, "a") == "Plan:\n  1. a: 0 -> 1\n     resets b: 5 -> 2\n"
+  expect expect_both(file, writes: "a").by_preview
+    == "Plan:\n  1. a: 0 -> 1\n     resets b: 5 -> 2\n"
 }
 
 const macro_file: Str = """
@@ -646,19 +639,11 @@ const macro_file: Str = """
   writing macro resets motor_current to 100
   """
 
-// Expects both commands to stop for the sake of these settings. Returns the plan that's printed.
-fn expect_held_for_motor(file: Str, names: Str) -> Text {
-  message = "the motor has to be stopped to change {names}"
-  expect message_of(() => preview_of(file)) == message
-  expect message_of(() => apply_file(file)) == message
-  expect written() == ""
-  printed()
-}
-
 test "a write that resets a setting which needs a stop needs one itself" {
   Drive.drive = drive_for(macro_file, [1, 250])
   Drive.drive.motor = :running
-  expect expect_held_for_motor(macro_file, "macro, motor_current") == """
+  ending = "the motor has to be stopped to change macro, motor_current"
+  expect expect_both(macro_file, ending: ending).by_preview == """
     Plan:
       1. macro: 1 -> 2, needs stop
          resets motor_current: 250 -> 100
@@ -671,14 +656,16 @@ test "it does even if the reset would change nothing" {
   file = macro_file.replace("to 100", "to 250")
   Drive.drive = drive_for(file, [1, 250])
   Drive.drive.motor = :running
-  expect expect_held_for_motor(file, "macro") == "Plan:\n  1. macro: 1 -> 2, needs stop\n"
+  ending = "the motor has to be stopped to change macro"
+  expect expect_both(file, ending: ending).by_preview == "Plan:\n  1. macro: 1 -> 2, needs stop\n"
 }
 
 test "a message names a setting once, however often it's planned" {
   Drive.drive = drive_for(current_file, [400, 600])
   file = current_file.replace("= 350", "= 350, needs stop")
   Drive.drive.motor = :running
-  _ = expect_held_for_motor(file, "current_limit, motor_current")
+  ending = "the motor has to be stopped to change current_limit, motor_current"
+  _ = expect_both(file, ending: ending)
 }
 
 const waiting_file: Str = """
@@ -693,22 +680,11 @@ const waiting_file: Str = """
 
 const named_match: Str = "The named settings match the file.\n"
 
-// Expects both commands to end this way, and `apply` to print what `preview` did, unless the motor
-// holds it up. Returns what `apply` printed.
-fn expect_only(file: Str, names: List<Text>, message: Str = "it succeeded") -> Text {
-  sheet = sheet_file.parse(file).narrowed_to(names)
-  expect message_of(() => preview(sheet)) == message
-  previewed = printed()
-  expect message_of(() => apply(sheet, timeout, () => false)) == message
-  applied = printed()[previewed.size..]
-  expect applied.starts_with(previewed) or message.starts_with("the motor has to be stopped")
-  applied
-}
-
 test "a change that waits for a stop doesn't hold up the named settings" {
   Drive.drive = drive_for(waiting_file, [900, 1500, 30, 1, 1490])
   Drive.drive.motor = :running
-  expect expect_only(waiting_file, ["min_speed", "max_speed"]) == """
+  shown = expect_both(waiting_file, only: ["min_speed", "max_speed"], writes: "max_speed min_speed")
+  expect shown.by_apply == """
     Plan:
       1. max_speed: 1500 -> 1780
       2. min_speed: 900 -> 1550
@@ -717,40 +693,43 @@ test "a change that waits for a stop doesn't hold up the named settings" {
     The named settings match the file.
 
     """
-
-  expect written() == "max_speed min_speed"
 }
 
 test "a setting that isn't named isn't written to make room" {
   Drive.drive = drive_for(waiting_file, [900, 1500, 30, 1, 1490])
   message = "there's no safe order for min_speed, given min_speed <= max_speed"
-  expect expect_only(waiting_file, ["min_speed"], message) == "" and written() == ""
+  _ = expect_both(waiting_file, only: ["min_speed"], ending: message)
 }
 
 test "named settings are planned for their resets" {
   Drive.drive = drive_for(waiting_file, [900, 1500, 30, 1, 1490])
-  _ = expect_only(waiting_file, ["accel_time", "control_mode"])
-  expect written() == "control_mode accel_time"
+  _ = expect_both(
+    waiting_file,
+    only: ["accel_time", "control_mode"],
+    writes: "control_mode accel_time",
+  )
 }
 
 test "a named setting still waits for a stop" {
   Drive.drive = drive_for(waiting_file, [900, 1500, 30, 1, 1490])
   Drive.drive.motor = :running
   message = "the motor has to be stopped to change control_mode"
-  expect expect_only(waiting_file, ["accel_time", "control_mode"], message) == ""
-  expect written() == ""
+  _ = expect_both(waiting_file, only: ["accel_time", "control_mode"], ending: message)
 }
 
 test "so does one that resets a setting which needs a stop and isn't named" {
   Drive.drive = drive_for(macro_file, [1, 250])
   Drive.drive.motor = :running
-  _ = expect_only(macro_file, ["macro"], "the motor has to be stopped to change macro")
-  expect written() == ""
+  _ = expect_both(
+    macro_file,
+    only: ["macro"],
+    ending: "the motor has to be stopped to change macro",
+  )
 }
 
 test "a setting that isn't named isn't restored after its reset" {
   Drive.drive = drive_for(waiting_file, [900, 1500, 45, 1, 1490])
-  expect expect_only(waiting_file, ["control_mode"]) == """
+  expect expect_both(waiting_file, only: ["control_mode"], writes: "control_mode").by_apply == """
     Plan:
       1. control_mode: 1 -> 2, needs stop
          resets accel_time: 45 -> 10
@@ -759,33 +738,30 @@ test "a setting that isn't named isn't restored after its reset" {
     The named settings match the file.
 
     """
-
-  expect written() == "control_mode"
 }
 
 test "named settings that match get no writes, whatever the others hold" {
   Drive.drive = drive_for(waiting_file, [900, 1500, 45, 1, 1490])
-  expect expect_only(waiting_file, ["accel_time"]) == named_match and written() == ""
+  expect expect_both(waiting_file, only: ["accel_time"]).by_apply == named_match
 }
 
 test "success is about the named settings, even if all of them are named" {
   Drive.drive = drive_for(waiting_file, [1550, 1780, 45, 2, 1490])
-  expect expect_only(waiting_file, ["min_speed", "max_speed", "accel_time", "control_mode"])
-    == named_match
-  expect written() == ""
+  names: List<Text> = ["min_speed", "max_speed", "accel_time", "control_mode"]
+  expect expect_both(waiting_file, only: names).by_apply == named_match
 }
 
 test "every limit has to hold, even one that has no named setting" {
   Drive.drive = drive_for(waiting_file, [900, 1500, each(30, 45), 1, 990])
-  expect expect_only(waiting_file, ["accel_time"], overspeed) == "" and written() == ""
+  _ = expect_both(waiting_file, only: ["accel_time"], ending: overspeed)
 }
 
 test "a setting that isn't named is still read, and is given among the watched ones" {
   Drive.drive = simulator.parse("set other = 1")
-  _ = expect_only(
+  _ = expect_both(
     "watch a\nset b = 1\nwatch c\nset d = 1",
-    ["d"],
-    "the drive shows no number for d, a, b, c",
+    only: ["d"],
+    ending: "the drive shows no number for d, a, b, c",
   )
 }
 

@@ -2,7 +2,7 @@
 import random
 import sim
 import system { FakeStdout }
-import ./bench { apply_file, message_of, preview_of, timeout }
+import ./bench { apply_file, message_of, preview_of, succeeded, timeout }
 import ./drive { Drive }
 import ./job { apply, preview }
 import ./judge { Judge, Knob, Pauses, random_judge, random_resets, steady_judge }
@@ -10,6 +10,15 @@ import ./sheet { Sheet }
 import ./sheet_file
 
 with Stdout = FakeStdout.new()
+
+// Returns whether `apply` succeeds, and checks that it was right to. Either way, the judge fails
+// the test if it's sent anything unsafe.
+fn is_brought_to_match(edit judge: Judge, sheet: Sheet) -> Bool {
+  with Drive = edit judge { apply(sheet, timeout, () => false) } catch _ { return false }
+  expect judge.is_read_back and judge.knobs.all(knob => knob.is_right())
+  expect judge.links.all(link => link.holds(judge.knobs))
+  true
+}
 
 // Leaves out some of the knobs, and returns the sheet for a run that names the rest.
 fn Judge.name_some(edit self, edit rng: random.Rng) -> Sheet {
@@ -38,10 +47,7 @@ test "whatever a drive rounds or resets, and whenever it starts, it's sent nothi
   for _ in 0..1000 {
     var judge = random_judge(edit rng)
     sheet = sheet_file.parse(judge.file())
-    with Drive = edit judge { apply(sheet, timeout, () => false) } catch _ { continue }
-    expect judge.is_read_back and judge.knobs.all(knob => knob.is_right())
-    expect judge.links.all(link => link.holds(judge.knobs))
-    successes += 1
+    if is_brought_to_match(edit judge, sheet) { successes += 1 }
   }
 
   expect 200 < successes < 800
@@ -54,10 +60,7 @@ test "whether or not a drive resets as declared, it's sent nothing unsafe" {
     judge.declared = random_resets(edit rng, judge.knobs)
     judge.side_effects.append(judge.declared.filter(_ => rng.below(4) > 0))
     sheet = sheet_file.parse(judge.file())
-    with Drive = edit judge { apply(sheet, timeout, () => false) } catch _ { continue }
-    expect judge.is_read_back and judge.knobs.all(knob => knob.is_right())
-    expect judge.links.all(link => link.holds(judge.knobs))
-    successes += 1
+    if is_brought_to_match(edit judge, sheet) { successes += 1 }
   }
 
   expect 400 < successes < 1600
@@ -71,9 +74,7 @@ test "whatever a drive does, it's only sent named settings, and nothing unsafe" 
     judge.declared = random_resets(edit rng, judge.knobs)
     judge.side_effects.append(judge.declared.filter(_ => rng.below(4) > 0))
     sheet = judge.name_some(edit rng)
-    with Drive = edit judge { apply(sheet, timeout, () => false) } catch _ { continue }
-    expect judge.is_read_back and judge.knobs.all(knob => knob.is_right())
-    expect judge.links.all(link => link.holds(judge.knobs))
+    if not is_brought_to_match(edit judge, sheet) { continue }
     successes += 1
     if judge.knobs.any(knob => not Knob { ..knob, is_left_out: false }.is_right()) {
       left_wrong += 1
@@ -208,7 +209,7 @@ test "apply succeeds if plan does, and otherwise writes nothing and gives the sa
     lasting = judge.links
       .filter(link => start[link.low].is_right() and start[link.high].is_right())
       .filter(link => not link.holds(start))
-    if planned == "it succeeded" {
+    if planned == succeeded {
       expect judge.knobs.all(knob => knob.is_right())
       expect judge.links.all(link => link.holds(judge.knobs))
       if judge.knobs != start { changed += 1 }
@@ -261,7 +262,7 @@ test "on a drive that resets as declared, apply makes just the writes that plan 
     lines = Stdout.out[seen..].utf8_lossy().lines().map(line => copy line.cut(',').0)
     applied = with Drive = edit judge { message_of(() => apply_file(file)) }
     expect applied == planned and not Stdout.out[seen..].contains("New plan")
-    if planned != "it succeeded" {
+    if planned != succeeded {
       expect judge.log.is_empty()
       refused += 1
       continue

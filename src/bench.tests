@@ -44,6 +44,20 @@ with Drive = Bench {}, Stdout = FakeStdout.new()
 
 pub const timeout = 1s
 pub const succeeded: Str = "it succeeded"
+pub const overspeed: Str = "the drive breaks max_speed <= 1.2 * rated_speed"
+
+pub const macro_file: Str = """
+  set macro = 2
+  set motor_current = 250, needs stop
+  writing macro resets motor_current to 100
+  """
+
+// A drive that holds these values, in the file's order, and that resets as the file says.
+pub fn drive_for(file: Str, start: [Int]) -> Simulator {
+  var lines = file.lines().filter(line => line.starts_with("writing")).map(line => copy line)
+  for at, name in sheet_file.parse(file).names() { lines.push("set {name} = {start[at]}") }
+  simulator.parse(lines.join("\n"))
+}
 
 pub fn preview_of(file: Str) { preview(sheet_file.parse(file)) }
 

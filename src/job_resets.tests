@@ -199,6 +199,14 @@ test "a setting isn't written only to be wiped, and a reset that changes nothing
     """
 }
 
+test "a reset's value may have an exponent or a plus sign" {
+  (spelled, shown) = each(("1e3", "1000"), ("+5", "5"))
+  file = "set a = 1\nwatch b\nwriting a resets b to {spelled}"
+  Drive.drive = drive_for(file, [0, 0])
+  expect expect_both(file, writes: "a").by_preview
+    == "Plan:\n  1. a: 0 -> 1\n     resets b: 0 -> {shown}\n"
+}
+
 test "a drive that matches gets no writes, whatever resets are declared" {
   Drive.drive = simulator.parse(mode_drive.replace("mode = 1", "mode = 2"))
   expect expect_both(mode_file, writes: "").by_preview == "The drive matches the file.\n"

@@ -122,6 +122,11 @@ test "a missing file is refused" with scenarios {
   expect run_with_file("check other", "") == refused("other: no such file or folder")
 }
 
+test "a timeout of zero is refused, before the console is opened" with scenarios {
+  expect run_with_file("{each("plan", "apply")} mill console --timeout 0s", "set a = 1\n")
+    == refused("--timeout: has to be above 0 (see --help)")
+}
+
 const mill_file: Str = "set accel_time = 45\nset min_speed = 1550\nwatch rated_speed\n"
 
 test "the first wrong name after --only is refused, before the console is opened" with scenarios {

@@ -62,6 +62,11 @@ test "a mistake is refused, with its line" {
     == "1: expected one `rounds to STEP`, or `needs stop`"
 }
 
+test "an approved value may not have an exponent or a plus sign" {
+  expect complaint("set a = 1e3") == "1: didn't expect e3"
+  expect complaint("set a = +5") == "1: expected a number within a trillion, of at most 6 decimals"
+}
+
 // Whether a line's limits all hold when a is 10 and b is 20.
 fn holds(line: Str) -> Bool {
   values: Values = Map.of_pairs([("a", 10), ("b", 20)])
@@ -133,6 +138,13 @@ test "a reset that isn't in its form is refused" {
   ending = each("", " a resets b", " a resets b to", " a resets b to x", " a resets b to 1, 2")
   expect complaint("set a = 1\nwatch b\nwriting{ending}")
     == "3: expected `writing NAME resets NAME to VALUE`"
+}
+
+test "a reset's words are only separated by whitespace" {
+  expect complaint("set a = 1\nwatch b\n{each("\t", "\u{c}")}writing\ta resets b to 1#why")
+    == "none"
+  expect complaint("writing{each("#", ":", "-")} a resets b to 1")
+    == "1: expected set, watch, limit or writing"
 }
 
 test "a loop is blamed on the first line that completes one" {

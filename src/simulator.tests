@@ -36,6 +36,20 @@ test "the drive rounds, and resets one setting when another is written" {
   expect drive.values.get("high") == 50
 }
 
+test "a drive's resets may repeat a pair, where the last wins, or form a loop" {
+  var drive = parse("""
+    set a = 14, rounds to 10
+    set b = 0
+    writing a resets b to 3
+    writing a resets b to 4
+    writing b resets a to 7
+    """)
+
+  expect drive.receive("list\r") == "list\r\na = 10\r\nb = 0\r\ndrive> "
+  expect drive.receive("set a 20\rlist\r").ends_with("list\r\na = 20\r\nb = 4\r\ndrive> ")
+  expect drive.receive("set b 1\rlist\r").ends_with("list\r\na = 7\r\nb = 1\r\ndrive> ")
+}
+
 test "a refused write changes nothing" {
   var drive = new_drive()
   drive.motor = :running
@@ -59,6 +73,18 @@ test "a mistake in a drive file is refused, with its line" {
     == "1: each of a drive's settings needs a value to start with"
   expect complaint("set watchdog = 1\nlimit 0 < b\nwatch b")
     == "3: each of a drive's settings needs a value to start with"
+}
+
+test "a drive file's first wrong `writing` line is given, but only after its other mistakes" {
+  (unknown, malformed) = ("writing a resets x to 1\n", "writing a\n")
+  expect complaint("set a = 1\n{unknown}{malformed}") == "2: both settings need a `set` line"
+  expect complaint("set a = 1\n{malformed}{unknown}")
+    == "2: expected `writing NAME resets NAME to VALUE`"
+
+  start = "set a = 1\n{each(unknown, malformed)}"
+  expect complaint("{start}set b") == "3: expected = after b"
+  expect complaint("{start}watch b") == "3: each of a drive's settings needs a value to start with"
+  expect complaint("{start}watch b\nlimit a < 0") == "4: the values break a < 0"
 }
 
 test "a drive file's lines can't hide in a comment either" {

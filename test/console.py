@@ -126,4 +126,36 @@ def test_a_listing_that_shows_a_word_for_a_setting_is_still_the_read_back():
         expect_writes(drive, ["motor_type=3"])
 
 
+def test_a_reading_may_spell_its_number_in_other_ways():
+    for listed in ["45.000", "45.0000000", "+45", "4.5e1"]:
+        drive = Drive()
+        drive.values = dict(a=listed)
+        assert finish(start("set a = 45\n", drive), 0) == "The drive matches the file.\n"
+        expect_writes(drive, [])
+
+
+def test_a_reading_with_a_seventh_decimal_or_a_unit_is_no_number():
+    for listed in ["45.0000001", "45 s"]:
+        drive = Drive()
+        drive.values = dict(a=listed)
+        expect_ending(start("set a = 45\n", drive), 1, "the drive shows no number for a")
+        expect_writes(drive, [])
+
+
+def test_only_succeeds_after_an_undeclared_reset_of_a_setting_that_is_not_named():
+    drive = Drive(on_write=lambda drive: drive.values.update(b=0, boost=7))
+    drive.values = dict(a=1, b=5, boost="auto")
+    drive.motor = "running"
+    out = finish(start("set a = 2\nset b = 5, needs stop\n", drive, "--only", "a"), 0)
+    assert out == (
+        "Plan:\n"
+        "  1. a: 1 -> 2\n"
+        "a: was 1, now reads 2\n"
+        "  b changed too: was 5, now reads 0\n"
+        "  boost changed too: was nothing, now reads 7\n"
+        "The named settings match the file.\n"
+    ), out
+    expect_writes(drive, ["a=2"])
+
+
 run_cases(globals())

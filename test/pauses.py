@@ -1,8 +1,10 @@
 #!/usr/bin/env python3
 # Holds up the built program's output for longer than its timeout, as Ctrl-S does.
 import os
+import signal
 import termios
 import threading
+import time
 
 from rig import Drive, expect_ending, expect_writes, finish, run_cases, start
 
@@ -17,6 +19,7 @@ class PausedDrive(Drive):
         super().__init__()
         self.values = dict(accel_time=30, min_speed=900, max_speed=1780, fan_speed=1)
         self.pauses_after, self.keypad = pauses_after, keypad
+        self.paused = threading.Event()
         self.screen, self.output = os.openpty()
 
     def apply(self, settings):
@@ -27,6 +30,7 @@ class PausedDrive(Drive):
         if words == ["list"] and self.listings == self.pauses_after:
             termios.tcflow(self.output, termios.TCOOFF)
             threading.Timer(3, self.go_on).start()
+            self.paused.set()
         return lines
 
     def go_on(self):
@@ -60,6 +64,18 @@ def test_a_change_that_is_not_in_the_file_only_costs_a_reading():
         expect_writes(drive, ["accel_time=45", "min_speed=1550"])
         assert drive.listings == listings, drive.listings
     assert harmless.printed() == unpaused.printed()
+
+
+def test_a_signal_during_a_pause_does_not_skip_the_reading():
+    for b, message in [(9, "b" + CHANGED), (1, "interrupted before the next change")]:
+        drive = PausedDrive(1, b=b)
+        drive.values = dict(a=1, b=1)
+        run = drive.apply("set a = 2\nset b = 2\n")
+        assert drive.paused.wait(30)
+        time.sleep(2)
+        run.send_signal(signal.SIGINT)
+        expect_ending(run, -signal.SIGINT, message)
+        expect_writes(drive, [])
 
 
 run_cases(globals())

@@ -8,6 +8,17 @@ from rig import ended_by, expect_ending, expect_writes, finish, run_cases, start
 INTERRUPTED = "interrupted before the next change"
 
 
+def hang_up_during_first_write(handling):
+    """Starts a run that inherits this handling of SIGHUP, and sends it one."""
+    hold = Hold()
+    drive = Drive(on_write=hold)
+    drive.values = dict(a=1, b=1)
+    settings = "set a = 2\nset b = 2\n"
+    run = start(settings, drive, preexec_fn=lambda: signal.signal(signal.SIGHUP, handling))
+    hold.signal_meanwhile(run, signal.SIGHUP)
+    return run, drive
+
+
 def test_the_change_in_hand_is_read_back_and_the_next_run_does_the_rest():
     for sign in [signal.SIGINT, signal.SIGTERM, signal.SIGTSTP]:
         hold = Hold()
@@ -37,6 +48,18 @@ def test_a_broken_limit_is_named_after_a_signal():
     hold.signal_meanwhile(run, signal.SIGINT)
     expect_ending(run, -signal.SIGINT, INTERRUPTED + OVERSPEED)
     expect_writes(drive, ["motor_type=3"])
+
+
+def test_a_hangup_ends_the_run_between_changes():
+    run, drive = hang_up_during_first_write(signal.SIG_DFL)
+    expect_ending(run, -signal.SIGHUP, INTERRUPTED)
+    expect_writes(drive, ["a=2"])
+
+
+def test_a_hangup_is_ignored_under_nohup():
+    run, drive = hang_up_during_first_write(signal.SIG_IGN)
+    finish(run, 0)
+    expect_writes(drive, ["a=2", "b=2"])
 
 
 run_cases(globals())

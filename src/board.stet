@@ -1,7 +1,7 @@
 // A drive that rounds and resets as declared, on which a search can try writes and take them back.
 // Settings and limits are known by their positions, and a write by that of its setting.
 import ./limits { Limit }
-import ./planner { Move }
+import ./plans { Move }
 import ./values { Value, Values }
 
 // A value that a write puts in a setting, which is its own or one that it resets.

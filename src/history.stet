@@ -1,5 +1,5 @@
 // What a run has learned from its writes, and which changes that leaves to make.
-import ./planner { Move, moves_each_once }
+import ./plans { Move, moves_each_once }
 import ./safety { matches }
 import ./sheet { Target, has_distinct_names }
 import ./values { Values }

@@ -5,7 +5,8 @@ import io
 import ./drive { Drive, Fault }
 import ./history { History }
 import ./limits { Change, Limit, is_kept }
-import ./planner {
+import ./plain_planner
+import ./plans {
   Move, expected, has_no_resets, is_after, is_each_needed, is_safe_order, matches_after,
   moves_each_once,
 }
@@ -476,7 +477,7 @@ fn plan(sheet: Sheet, values: Values, history: History) -> List<Move> {
 
   // If none of the needed changes resets anything, no others can come to be needed.
   if moves.all(move => move.target.resets.is_empty()) {
-    ordered = planner.order(moves, sheet.limits, values) catch e { fail Stop.no_order(e) }
+    ordered = plain_planner.order(moves, sheet.limits, values) catch e { fail Stop.no_order(e) }
     proof order_is_plan(ordered, sheet, values)
     return ordered
   }

@@ -51,7 +51,7 @@ pub proof fn rewrite_follows_reset(
     resets.value_for(moves[between].target.resets, moves[again].target.name) is not none
   }
 
-  planner.only_resets_undo(moves[..again], first, values)
+  plans.only_resets_undo(moves[..again], first, values)
 }
 
 // So without resets, it has each change that's needed at the start once, and no other.
@@ -71,13 +71,13 @@ pub proof fn plain_plan_has_each_change_once(moves: [Move], sheet: Sheet, values
   }
 
   prove every turn, move in moves { not matches(move.target, values) } by {
-    planner.only_moves_change_settings(moves[..turn], values, move.target.name)
+    plans.only_moves_change_settings(moves[..turn], values, move.target.name)
   }
 
   prove every target in sheet.targets {
     matches(target, values) or any move in moves { move.target == target }
   } by {
-    planner.only_moves_change_settings(moves, values, target.name)
+    plans.only_moves_change_settings(moves, values, target.name)
   }
 }
 

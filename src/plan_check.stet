@@ -1,6 +1,6 @@
 // Judges a finished plan by the safety check, and shares nothing with the search that proposed it.
 import ./limits { Limit }
-import ./planner { Move, expected, is_after, is_each_needed, is_safe_order, matches_after }
+import ./plans { Move, expected, is_after, is_each_needed, is_safe_order, matches_after }
 import ./safety { keeps_limits }
 import ./values { Values }
 

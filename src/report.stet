@@ -1,6 +1,6 @@
 // What a job prints as it goes.
 import io
-import ./planner { Move }
+import ./plans { Move }
 import ./safety
 import ./sheet { Sheet, Target }
 import ./stop { Stop }

@@ -1,12 +1,12 @@
 // Finds a plan when a needed write resets other settings. Which settings are written, and how
 // often, then depends on the order, so this searches the drive's states and not a fixed set of
-// changes. As in planner.stet, harmless writes are made without looking back, and settings that
-// can't get in each other's way are searched apart.
+// changes. As in plain_planner.stet, harmless writes are made without looking back, and settings
+// that can't get in each other's way are searched apart.
 import ./board { Board }
 import ./limits { Limit }
 import ./outlook { Group, Leads, Outlook }
 import ./plan_check { reaches }
-import ./planner { Move, NoOrder, is_each_needed, is_safe_order, usual_max_tries }
+import ./plans { Move, NoOrder, is_each_needed, is_safe_order, usual_max_tries }
 import ./values { Value, Values }
 
 // A try takes time and memory in proportion to its group. So that a large one doesn't take longer

@@ -154,8 +154,8 @@ test "a plan that doubles with each setting is found, or given up on before the 
   expect plan_for(counter(17)) fails NoOrder { is_certain: false, .. }
 }
 
-// A small problem in whole numbers, for a model that's written from the ticket and shares no code
-// with the planner. The settings after the last dial are watched. A rule is
+// A small problem in whole numbers, for a model that's written from README.md and NOTES.md, and
+// shares no code with the planner. The settings after the last dial are watched. A rule is
 // `constant + Σ factor × value >= 0`.
 data Dial { typed: Int, rounded: Int, lands_on: Int, resets: Map<Int, Int> = Map() }
 data Rule { factors: List<Int>, constant: Int }

@@ -1,6 +1,6 @@
 // Why a job ended without the drive matching its file.
 import ./drive { Fault }
-import ./planner { NoOrder }
+import ./plans { NoOrder }
 
 pub type Stop =
   | fault(Fault)

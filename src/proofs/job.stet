@@ -21,13 +21,13 @@ proof fn order_is_plan(moves: [Move], sheet: Sheet, values: Values) {
   prove every turn, move in moves {
     expected(moves, values, move.target.name) == move.lands_on
   } by {
-    planner.only_resets_undo(moves, turn, values)
+    plans.only_resets_undo(moves, turn, values)
   }
 
   prove every target in sheet.targets {
     if matches(target, values) { matches_after(target, moves, values) }
   } by {
-    planner.only_moves_change_settings(moves, values, target.name)
+    plans.only_moves_change_settings(moves, values, target.name)
   }
 }
 

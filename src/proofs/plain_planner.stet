@@ -1,5 +1,5 @@
 // Why the search, which only knows of margins and effects, finds orders that keep the limits.
-part of planner
+part of plain_planner
 
 // What one move's effects add to a limit's margin.
 spec fn landed_on(own: [Effect], limit: Int) -> Int {
@@ -84,30 +84,6 @@ spec fn expected_total(limit: Limit, made: [Move], start: Values) -> Int {
       0
     }
   })
-}
-
-pub proof fn only_moves_change_settings(made: [Move], start: Values, name: Str) {
-  claim if every move in made { move.value_of(name) is none } {
-    expected(made, start, name) == start.get(name)
-  }
-
-  claim if start.has(name) { expected(made, start, name) is not none }
-}
-
-// Once a setting has been written, it holds what one of its writes left, unless it's reset later.
-pub proof fn only_resets_undo(made: [Move], turn: Int, start: Values) {
-  require 0 <= turn < made.size
-  claim any later in turn..made.size {
-    if made[later].target.name == made[turn].target.name {
-      expected(made, start, made[turn].target.name) == made[later].lands_on
-    } else {
-      resets.value_for(made[later].target.resets, made[turn].target.name) is not none
-    }
-  }
-
-  if made[made.size - 1].value_of(made[turn].target.name) is none {
-    only_resets_undo(made[..made.size - 1], turn, start)
-  }
 }
 
 // Moves of different settings each add their own growth to a limit.

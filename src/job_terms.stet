@@ -37,50 +37,6 @@ spec fn is_full_plan(moves: [Move], sheet: Sheet, values: Values) -> Bool {
     and every target in sheet.targets { matches_after(target, moves, values) }
 }
 
-// Such a plan only writes a setting again if a write in between has reset it.
-pub proof fn rewrite_follows_reset(
-  moves: [Move],
-  sheet: Sheet,
-  values: Values,
-  first: Int,
-  again: Int,
-) {
-  require is_full_plan(moves, sheet, values), 0 <= first < again < moves.size
-  require moves[first].target.name == moves[again].target.name
-  claim any between in first + 1..again {
-    resets.value_for(moves[between].target.resets, moves[again].target.name) is not none
-  }
-
-  plans.only_resets_undo(moves[..again], first, values)
-}
-
-// So without resets, it has each change that's needed at the start once, and no other.
-pub proof fn plain_plan_has_each_change_once(moves: [Move], sheet: Sheet, values: Values) {
-  require is_full_plan(moves, sheet, values), has_no_resets(moves)
-  claim moves_each_once(moves)
-  claim every target in sheet.targets {
-    matches(target, values) == every move in moves { move.target != target }
-  }
-
-  prove every later in 0..moves.size {
-    every earlier in 0..later { moves[earlier].target.name != moves[later].target.name }
-  } by {
-    if moves[earlier].target.name == moves[later].target.name {
-      rewrite_follows_reset(moves, sheet, values, earlier, later)
-    }
-  }
-
-  prove every turn, move in moves { not matches(move.target, values) } by {
-    plans.only_moves_change_settings(moves[..turn], values, move.target.name)
-  }
-
-  prove every target in sheet.targets {
-    matches(target, values) or any move in moves { move.target == target }
-  } by {
-    plans.only_moves_change_settings(moves, values, target.name)
-  }
-}
-
 spec fn is_ever_reset(name: Str, sheet: Sheet) -> Bool {
   opaque
   any target in sheet.targets { resets.value_for(target.resets, name) is not none }

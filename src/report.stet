@@ -90,10 +90,10 @@ fn change_lines(target: Target, before: Values, after: Values) -> List<Text> {
 }
 
 pub fn success(sheet: Sheet) {
-  if sheet.left_out is none {
-    _ = say("The drive matches the file.")
-  } else {
+  if sheet.is_narrowed {
     _ = say("The named settings match the file.")
+  } else {
+    _ = say("The drive matches the file.")
   }
 }
 

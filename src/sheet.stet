@@ -5,10 +5,13 @@ import ./values { Rounding, Value }
 
 pub type Sheet {
   pub readonly targets: List<Target>,
-  pub readonly watched: List<Text>,  // Settings that limits depend on, but that are never written.
+  // Settings that are read but never written, though a reset may change them. They're the file's
+  // `watch` lines, and any `set` lines that `--only` leaves out.
+  pub readonly watched: List<Text>,
   pub readonly limits: List<Limit>,
-  // If it's narrowed to some named settings, the file's other targets, which are now watched.
-  pub readonly left_out: List<Target>? = none,
+  pub readonly is_narrowed: Bool = false,  // whether `--only` chose the targets, even all of them
+  // The file's other targets. A write that resets one of them may still have to wait for a stop.
+  pub readonly left_out: List<Target> = [],
   file_order: List<Text>,  // every setting, whether it's set or watched
 }
   // No setting has two approved values.
@@ -17,7 +20,7 @@ pub type Sheet {
   claim every limit in @limits {
     every term in limit.terms { is_declared(term.name, @targets, @watched) }
   }
-  claim has_stops_as_declared(@targets, @left_out else [])
+  claim has_stops_as_declared(@targets, @left_out)
   claim every name: Text {
     @file_order.has(name) == is_declared(name, @targets, @watched)
   }
@@ -57,7 +60,7 @@ pub fn Sheet.new(
     every term in limit.terms { is_declared(term.name, targets, watched) }
   }
 
-  claim result.left_out is none
+  claim not result.is_narrowed and result.left_out.is_empty()
 
   var resets_of = Map<Text, List<Reset>>()
   for each in declared { resets_of.get_or_insert(each.cause, []).push(each.reset) }
@@ -69,13 +72,10 @@ pub fn Sheet.new(
 // Keeps the targets that are named, and watches the others. Those that are kept don't change, so
 // one still waits for a stop if it resets a setting that needs one and is left out.
 pub fn Sheet.narrowed_to(self, names: [Text]) -> Sheet {
+  claim result.is_narrowed
   claim every target in result.targets { @targets.has(target) and names.has(target.name) }
   claim every target in @targets {
-    if names.has(target.name) {
-      result.targets.has(target)
-    } else {
-      result.left_out is some(others) and others.has(target)
-    }
+    if names.has(target.name) { result.targets.has(target) } else { result.left_out.has(target) }
   }
 
   // Every setting is still read, and every limit is still kept.
@@ -92,7 +92,8 @@ pub fn Sheet.narrowed_to(self, names: [Text]) -> Sheet {
     ..self,
     targets,
     watched: @file_order.filter(name => not kept.has(name)),
-    left_out: (@left_out else []) + @targets.filter(target => not named.has(target.name)),
+    is_narrowed: true,
+    left_out: @left_out + @targets.filter(target => not named.has(target.name)),
   }
 }
 

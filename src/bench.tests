@@ -4,7 +4,7 @@ import ./drive { Drive }
 import ./job { apply, preview }
 import ./sheet_file { BadLine }
 import ./simulator { Simulator }
-import ./stop { Stop }
+import ./stop { Reason, Stop }
 import ./values { Value }
 
 // A simulated drive, without its console.
@@ -66,6 +66,16 @@ pub fn apply_file(file: Str) { apply(sheet_file.parse(file), timeout, () => fals
 pub fn message_of(command: fn() fails Stop | BadLine) -> Text {
   command() catch Stop(stop) { return stop.describe() }
   succeeded
+}
+
+// Expects a command to stop, and to name no broken limit.
+pub fn reason_of(command: fn() fails Stop | BadLine) -> Reason {
+  command() catch Stop(stop) {
+    expect stop.broken_limits.is_empty()
+    return stop.reason
+  }
+
+  panic("it succeeded")
 }
 
 pub fn printed() -> Text { Stdout.out.utf8_lossy() }

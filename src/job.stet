@@ -43,7 +43,7 @@ pub fn preview(sheet: Sheet) {
   // It passes a drive that's ready, and refuses one that isn't, unless its output is lost.
   claim every start: Values {
     every motor: Motor {
-      if is_found_as(start, motor) and not fails :output_lost(_) {
+      if is_found_as(start, motor) and not fails Stop { reason: :output_lost(_), .. } {
         succeeds == is_ready(sheet, start, motor)
       }
     }
@@ -51,7 +51,7 @@ pub fn preview(sheet: Sheet) {
 
   // A lost answer is never blamed on the drive's state, so exit code 1 is always such a refusal.
   claim if fails stop {
-    stop.is_io() or (is_answering() and stop is not :output_lost(_))
+    stop.is_io() or (is_answering() and stop.reason is not :output_lost(_))
   }
 
   // It says that the drive matches if it does, and never otherwise.
@@ -122,7 +122,7 @@ pub fn apply(sheet: Sheet, timeout: Wait, should_stop: fn() -> Bool) {
   claim every start: Values {
     every motor: Motor {
       if is_found_as(start, motor) and is_ready(sheet, start, motor) and is_steady(sheet) {
-        if fails stop { stop.reason() is :interrupted | :output_lost(_) }
+        if fails stop { stop.reason is :interrupted | :output_lost(_) }
       }
     }
   }
@@ -168,7 +168,7 @@ pub fn apply(sheet: Sheet, timeout: Wait, should_stop: fn() -> Bool) {
   // A report that can't be printed ends the run, and its failure is the reason for stopping.
   claim if succeeds { report.change never failed }
   claim if fails stop {
-    every report.change failed lost { stop.reason() == lost }
+    every report.change failed lost { stop.reason == lost.reason }
   }
 
   // Success means that the last values, read after every change, match the file and keep its
@@ -260,7 +260,7 @@ pub fn apply(sheet: Sheet, timeout: Wait, should_stop: fn() -> Bool) {
       if held_up > timeout {
         spec stale = values
         changed = read_again(sheet, edit values)
-        if not changed.is_empty() { fail Stop.changed_in_pause(changed) }
+        if not changed.is_empty() { fail Stop(:changed_in_pause(changed)) }
         proof plan_still_stands(moves, sheet, stale, values)
         prove is_held_up_for(0s)
       }
@@ -274,7 +274,7 @@ pub fn apply(sheet: Sheet, timeout: Wait, should_stop: fn() -> Bool) {
 
       // The motor may start at any time, so it's asked about afresh for each write.
       motor = read_motor()
-      if should_stop() { fail Stop.interrupted }
+      if should_stop() { fail Stop(:interrupted) }
       hold_for_motor(moves, motor)
       proof first_move_is_allowed(moves, sheet, values)
       spec planned = moves
@@ -306,7 +306,7 @@ pub fn apply(sheet: Sheet, timeout: Wait, should_stop: fn() -> Bool) {
       prove is_held_up_for(0s)
       held_up = report.change(target, before, values)
       prove is_held_up_for(held_up)
-      if refusal is some(reason) { fail Stop.refused(target.name, reason) }
+      if refusal is some(reason) { fail Stop(:refused(target.name, reason)) }
       check_numbers(sheet, values)
 
       history.record(target, sheet.targets, before, values)
@@ -354,7 +354,7 @@ fn read_back(target: Target, edit values: Values) -> Values {
   claim succeeds == last Drive.list returned :ok(_)
   claim if succeeds { identical(result, old values) }
 
-  after = list_values() catch fault { fail Stop.unconfirmed(target.name, fault) }
+  after = list_values() catch fault { fail Stop(:unconfirmed(target.name, fault)) }
   replace(edit values, after)
 }
 
@@ -414,8 +414,8 @@ fn send(target: Target, limits: [Limit], values: Values, motor: Motor) -> Text? 
   match Drive.set(target.name, target.approved) {
     :accepted => none
     :refused(reason) => reason
-    :failed(fault) => fail Stop.unconfirmed(target.name, fault)
-    :timed_out | :canceled | :malformed => fail Stop.unconfirmed(target.name, :silent)
+    :failed(fault) => fail Stop(:unconfirmed(target.name, fault))
+    :timed_out | :canceled | :malformed => fail Stop(:unconfirmed(target.name, :silent))
   }
 }
 
@@ -428,7 +428,9 @@ fn first_plan(sheet: Sheet, values: Values) -> List<Move> {
   }
 
   // Only the planner can refuse a drive that's within reach.
-  claim if fails stop { stop is :no_order(_) or not is_within_reach(sheet, values) }
+  claim if fails stop {
+    stop.reason is :no_order(_) or not is_within_reach(sheet, values)
+  }
 
   unmet = sheet.targets.filter(target => not safety.is_met(target, values))
   needed = Set.of(unmet.map(target => copy target.name))
@@ -446,7 +448,7 @@ fn first_plan(sheet: Sheet, values: Values) -> List<Move> {
       prove not is_within_reach(sheet, values)
     }
 
-    fail Stop.mismatch([], lasting.map(limit => copy limit.text))
+    fail Stop { reason: :out_of_reach, broken_limits: lasting.map(limit => copy limit.text) }
   }
 
   // Otherwise each broken limit names a setting that doesn't match.
@@ -468,30 +470,31 @@ fn plan(sheet: Sheet, values: Values, history: History) -> List<Move> {
   proved require has_every_setting(sheet, values)
   claim if succeeds { is_safe_plan(result, sheet, values) }
   claim if succeeds and history.is_blank() { is_full_plan(result, sheet, values) }
-  claim if fails stop { stop is :no_order(_) or not history.is_blank() }
+  claim if fails stop { stop.reason is :no_order(_) or not history.is_blank() }
 
   moves = history.moves(sheet.targets, values)
   if moves.first_where(move => history.is_futile(move.target.name)) is some(futile) {
-    fail Stop.keeps_resetting(futile.target.name)
+    fail Stop(:keeps_resetting(futile.target.name))
   }
 
   // If none of the needed changes resets anything, no others can come to be needed.
   if moves.all(move => move.target.resets.is_empty()) {
-    ordered = plain_planner.order(moves, sheet.limits, values) catch e { fail Stop.no_order(e) }
+    ordered = plain_planner.order(moves, sheet.limits, values) catch e { fail Stop(:no_order(e)) }
     proof order_is_plan(ordered, sheet, values)
     return ordered
   }
 
   reset_planner.plan(history.moves_for(sheet.targets), sheet.limits, values) catch e {
-    fail Stop.no_order(e)
+    fail Stop(:no_order(e))
   }
 }
 
 // Fails if the motor would hold up any of the moves, so that they aren't left half made.
 fn check_motor(moves: [Move]) {
   claim if fails stop {
-    stop is :fault(_)
-      or (stop is :motor_running(_) and every Drive.status returned answer { answer is :ok(_) })
+    stop.reason is :fault(_)
+      or (stop.reason is :motor_running(_)
+        and every Drive.status returned answer { answer is :ok(_) })
   }
 
   claim every motor: Motor {
@@ -508,7 +511,7 @@ fn hold_for_motor(moves: [Move], motor: Motor) {
   claim succeeds == motor_allows(moves, motor)
 
   held = moves.filter(move => move.target.waits_for_stop).map(move => copy move.target.name)
-  if motor is :running and not held.is_empty() { fail Stop.motor_running(Set.of(held).keys()) }
+  if motor is :running and not held.is_empty() { fail Stop(:motor_running(Set.of(held).keys())) }
 }
 
 // Says that the drive matches, or fails with how it doesn't.
@@ -516,12 +519,12 @@ fn confirm(sheet: Sheet, values: Values) {
   proved require has_every_setting(sheet, values)
   claim before report.success(_) { is_approved(sheet, values) }
   claim if succeeds { is_approved(sheet, values) }
-  claim if is_approved(sheet, values) { succeeds or fails :output_lost(_) }
+  claim if is_approved(sheet, values) { succeeds or fails Stop { reason: :output_lost(_), .. } }
 
   unmet = sheet.targets.filter(target => not safety.is_met(target, values))
   broken = broken_limits(sheet, values)
   if not unmet.is_empty() or not broken.is_empty() {
-    fail Stop.mismatch(unmet.map(target => copy target.name), broken)
+    fail Stop(:mismatch(unmet.map(target => copy target.name))).with_broken(broken)
   }
 
   report.success(sheet)
@@ -539,7 +542,7 @@ fn read_values(sheet: Sheet) -> Values {
   claim if succeeds { has_every_setting(sheet, result) }
   claim succeeds == lists_every_setting(sheet)
 
-  values = list_values() catch fault { fail Stop.fault(fault) }
+  values = list_values() catch fault { fail Stop(:fault(fault)) }
   check_numbers(sheet, values)
   values
 }
@@ -557,13 +560,13 @@ fn check_numbers(sheet: Sheet, values: Values) {
   claim succeeds == has_every_setting(sheet, values)
 
   missing = sheet.names().filter(name => not values.has(name))
-  if not missing.is_empty() { fail Stop.missing(missing) }
+  if not missing.is_empty() { fail Stop(:missing(missing)) }
 }
 
 fn read_motor() -> Motor {
   match Drive.status() {
     :ok(motor) => motor
-    :failed(fault) => fail Stop.fault(fault)
-    :timed_out | :canceled | :malformed => fail Stop.fault(:silent)
+    :failed(fault) => fail Stop(:fault(fault))
+    :timed_out | :canceled | :malformed => fail Stop(:fault(:silent))
   }
 }

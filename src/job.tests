@@ -3,7 +3,8 @@
 import system { FakeStdout }
 import tasks
 import ./bench {
-  Bench, apply_file, expect_both, message_of, overspeed, preview_of, printed, timeout, written,
+  Bench, apply_file, expect_both, message_of, overspeed, preview_of, printed, reason_of, timeout,
+  written,
 }
 import ./sheet_file
 import ./simulator { Simulator }
@@ -80,10 +81,13 @@ test "a preview of a drive that matches" {
 test "a preview says what would stop the changes" {
   Drive.drive = simulator.parse("set a = 1\nset b = 5")
   Drive.drive.motor = :running
-  expect preview_of("set a = 2, needs stop\nset b = 6") fails :motor_running(["a"])
-  expect preview_of("set a = 2\nset c = 1\nwatch d") fails :missing(["c", "d"])
-  expect preview_of("set a = 6\nwatch b\nlimit a < b") fails :no_order(_)
-  expect preview_of("set a = 1\nwatch b\nlimit a > b") fails :mismatch([], ["a > b"])
+  expect reason_of(() => preview_of("set a = 2, needs stop\nset b = 6")) == :motor_running(["a"])
+  expect reason_of(() => preview_of("set a = 2\nset c = 1\nwatch d")) == :missing(["c", "d"])
+  expect reason_of(() => preview_of("set a = 6\nwatch b\nlimit a < b")) is :no_order(_)
+  expect preview_of("set a = 1\nwatch b\nlimit a > b") fails Stop {
+    reason: :out_of_reach,
+    broken_limits: ["a > b"],
+  }
 }
 
 test "changes are made in a safe order and read back, and a second run makes none" {
@@ -107,9 +111,9 @@ test "changes are made in a safe order and read back, and a second run makes non
 test "nothing is written unless everything can be" {
   Drive.drive = simulator.parse("set a = 1\nset b = 1\nset c = 1")
   Drive.drive.motor = :running
-  expect apply_file("set a = 2\nset b = 2, needs stop") fails :motor_running(["b"])
-  expect apply_file("set a = 2\nset b = 2\nwatch c\nlimit b <= c") fails :no_order(_)
-  expect apply_file("set a = 2\nset d = 2") fails :missing(["d"])
+  expect reason_of(() => apply_file("set a = 2\nset b = 2, needs stop")) == :motor_running(["b"])
+  expect reason_of(() => apply_file("set a = 2\nset b = 2\nwatch c\nlimit b <= c")) is :no_order(_)
+  expect reason_of(() => apply_file("set a = 2\nset d = 2")) == :missing(["d"])
   expect written() == ""
 }
 
@@ -261,7 +265,7 @@ test "a write that turns a setting into a word is still reported, with what it l
 test "a limit on a setting with no number isn't called broken" {
   Drive.drive = old_motor()
   Drive.becomes_word = "rated_speed"
-  expect apply_file(new_motor_file) fails :missing(["rated_speed"])
+  expect reason_of(() => apply_file(new_motor_file)) == :missing(["rated_speed"])
   expect written() == "motor_type"
   expect printed() == new_motor_plan + """
     motor_type: was 1, now reads 3
@@ -273,7 +277,7 @@ test "a limit on a setting with no number isn't called broken" {
 test "the setting that's written may itself lose its number, even in the last write" {
   Drive.drive = simulator.parse("set a = 1")
   Drive.becomes_word = "a"
-  expect apply_file("set a = 2") fails :missing(["a"])
+  expect reason_of(() => apply_file("set a = 2")) == :missing(["a"])
   expect printed().ends_with("a: was 1, now reads nothing, though 2 was sent\n")
 }
 
@@ -281,7 +285,7 @@ test "a refusal is given ahead of a setting with no number" {
   Drive.drive = old_motor()
   Drive.becomes_word = "accel_time"
   Drive.locked = "motor_type"
-  expect apply_file(new_motor_file) fails :refused("motor_type", "locked")
+  expect reason_of(() => apply_file(new_motor_file)) == :refused("motor_type", "locked")
   expect printed().ends_with("  accel_time changed too: was 30, now reads nothing\n")
 }
 
@@ -295,20 +299,22 @@ test "a running motor is no obstacle if what needs it stopped matches" {
 test "a motor that starts partway is noticed" {
   Drive.drive = simulator.parse("set a = 1\nset b = 1")
   Drive.motor_starts_after = "a"
-  expect apply_file("set a = 2, needs stop\nset b = 2, needs stop") fails :motor_running(["b"])
+  expect reason_of(() => apply_file("set a = 2, needs stop\nset b = 2, needs stop"))
+    == :motor_running(["b"])
   expect written() == "a"
 }
 
 test "such a motor also holds up the changes that don't need it stopped" {
   Drive.drive = simulator.parse("set a = 1\nset b = 1\nset c = 1")
   Drive.motor_starts_after = "a"
-  expect apply_file("set a = 2\nset b = 2\nset c = 2, needs stop") fails :motor_running(["c"])
+  expect reason_of(() => apply_file("set a = 2\nset b = 2\nset c = 2, needs stop"))
+    == :motor_running(["c"])
   expect written() == "a"
 }
 
 test "a refusal is read back, and ends the run" {
   Drive.drive = simulator.parse("set a = 1\nset b = 1\nlimit a < 2")
-  expect apply_file("set a = 2\nset b = 2") fails :refused("a", "no")
+  expect reason_of(() => apply_file("set a = 2\nset b = 2")) == :refused("a", "no")
   expect written() == "a"
   expect printed().ends_with("a: was 1, now reads 1, though 2 was sent\n")
 }
@@ -316,7 +322,7 @@ test "a refusal is read back, and ends the run" {
 test "a write whose answer is lost isn't repeated or followed" {
   Drive.drive = simulator.parse("set a = 1\nset b = 1")
   Drive.set.answer_next(each(:failed(:silent), :timed_out))
-  expect apply_file("set a = 2\nset b = 2") fails :unconfirmed("a", :silent)
+  expect reason_of(() => apply_file("set a = 2\nset b = 2")) == :unconfirmed("a", :silent)
   expect written() == "a"
 }
 
@@ -324,7 +330,7 @@ test "nor is one that can't be read back" {
   Drive.drive = simulator.parse("set a = 1\nset b = 1")
   Drive.list.answer_next(:ok(Drive.drive.values))
   Drive.list.answer_next(:failed(:closed))
-  expect apply_file("set a = 2\nset b = 2") fails :unconfirmed("a", :closed)
+  expect reason_of(() => apply_file("set a = 2\nset b = 2")) == :unconfirmed("a", :closed)
   expect written() == "a"
 }
 
@@ -340,7 +346,7 @@ test "a reading that fails after a pause ends the run" with Stdout = SlowReader 
   Drive.drive = old_motor()
   Drive.list.answer_next(:ok(Drive.drive.values))
   Drive.list.answer_next(:failed(:silent))
-  expect apply_file(new_motor_file) fails :fault(:silent)
+  expect reason_of(() => apply_file(new_motor_file)) == :fault(:silent)
   expect written() == ""
 }
 
@@ -358,7 +364,8 @@ test "broken limits are then judged by the last whole reading" with Stdout = Slo
 test "a request to stop is met between changes" {
   Drive.drive = simulator.parse("set a = 1\nset b = 1")
   sheet = sheet_file.parse("set a = 2\nset b = 2")
-  expect apply(sheet, timeout, () => not Drive.drive.writes.is_empty()) fails :interrupted
+  expect reason_of(() => apply(sheet, timeout, () => not Drive.drive.writes.is_empty()))
+    == :interrupted
   expect written() == "a"
   expect printed().ends_with("a: was 1, now reads 2\n")
 }
@@ -367,7 +374,10 @@ test "whichever command a request to stop comes during, no write begins after it
   Drive.drive = simulator.parse("set a = 1\nset b = 1\nset c = 1\nwriting b resets a to 0")
   sheet = sheet_file.parse("set a = 2, needs stop\nset b = 2\nset c = 2")
   request = each(0..16)
-  apply(sheet, timeout, () => Drive.commands.size > request) catch :interrupted {}
+  apply(sheet, timeout, () => Drive.commands.size > request) catch stop {
+    expect stop == Stop(:interrupted)
+  }
+
   expect not Drive.commands[min(request + 1, Drive.commands.size)..].has("set")
   expect Drive.list.calls.size == Drive.set.calls.size + 1
 }

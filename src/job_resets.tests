@@ -2,11 +2,12 @@
 import random
 import system { FakeStdout }
 import ./bench {
-  Bench, apply_file, drive_for, expect_both, macro_file, message_of, overspeed, printed, succeeded,
-  written,
+  Bench, apply_file, drive_for, expect_both, macro_file, message_of, overspeed, printed, reason_of,
+  succeeded, written,
 }
 import ./drive { Drive }
 import ./simulator
+import ./stop
 
 with Drive = Bench {}, Stdout = FakeStdout.new()
 
@@ -83,34 +84,39 @@ test "a reset changes the order of what's left" {
 
 test "rounding that isn't declared is sent once, and the rest goes on" {
   Drive.drive = simulator.parse("set high = 0, rounds to 10\nset low = 0")
-  expect apply_file("set high = 24\nset low = 20\nlimit low <= high") fails :mismatch(["high"], [])
+  expect reason_of(() => apply_file("set high = 24\nset low = 20\nlimit low <= high"))
+    == :mismatch(["high"])
   expect written() == "high low"
   expect printed().contains("high: was 0, now reads 20, though 24 was sent\n")
 }
 
 test "rounding that isn't declared can rule out the next change" {
   Drive.drive = simulator.parse("set high = 0, rounds to 10\nset low = 0")
-  expect apply_file("set high = 24\nset low = 22\nlimit low <= high") fails :no_order(_)
+  expect apply_file("set high = 24\nset low = 22\nlimit low <= high") fails stop.Stop {
+    reason: :no_order(_),
+    broken_limits: [],
+  }
+
   expect written() == "high"
 }
 
 test "a setting that's rounded and then reset is sent again" {
   Drive.drive = simulator.parse("set a = 0, rounds to 10\nset b = 0\nwriting b resets a to 0")
-  expect apply_file("set a = 24\nset b = 1") fails :mismatch(["a"], [])
+  expect reason_of(() => apply_file("set a = 24\nset b = 1")) == :mismatch(["a"])
   expect written() == "a b a"
 }
 
 test "a reset setting isn't restored if that needs a stop and the motor runs" {
   Drive.drive = simulator.parse("set a = 1\nset b = 1\nwriting a resets b to 0")
   Drive.drive.motor = :running
-  expect apply_file("set a = 2\nset b = 1, needs stop") fails :motor_running(["b"])
+  expect reason_of(() => apply_file("set a = 2\nset b = 1, needs stop")) == :motor_running(["b"])
   expect written() == "a"
 }
 
 test "settings that reset each other are given up on" {
   Drive.drive =
     simulator.parse("set a = 0\nset b = 0\nwriting a resets b to 0\nwriting b resets a to 0")
-  expect apply_file("set a = 1\nset b = 1") fails :keeps_resetting("a")
+  expect reason_of(() => apply_file("set a = 1\nset b = 1")) == :keeps_resetting("a")
   expect written() == "a b a b a b a b"
 }
 
@@ -162,7 +168,8 @@ test "they're also overcome if the file declares some of them, or declares some 
 test "settings that reset each other are given up on, if one of the two resets is declared" {
   Drive.drive =
     simulator.parse("set a = 0\nset b = 0\nwriting a resets b to 0\nwriting b resets a to 0")
-  expect apply_file("set a = 1\nset b = 1\nwriting a resets b to 0") fails :keeps_resetting("a")
+  expect reason_of(() => apply_file("set a = 1\nset b = 1\nwriting a resets b to 0"))
+    == :keeps_resetting("a")
   expect written() == "a b a b a b a b"
 }
 

@@ -123,7 +123,7 @@ spec fn is_shown_broken(limit: Limit, values: Values) -> Bool {
 
 spec fn names_broken_limits(stop: Stop, sheet: Sheet, values: Values) -> Bool {
   every limit in sheet.limits {
-    not is_shown_broken(limit, values) or stop.says_broken(limit.text)
+    not is_shown_broken(limit, values) or stop.broken_limits.has(limit.text)
   }
 }
 

@@ -171,7 +171,7 @@ fn at_console(path: cli.File, options: Connect, whole: Sheet, work: Work) {
 }
 
 fn run_job(timeout: Duration, sheet: Sheet, work: Work) {
-  session = Session.start(timeout) catch fault { fail Stop.fault(fault) }
+  session = Session.start(timeout) catch fault { fail Stop(:fault(fault)) }
   with Drive = session {
     match work {
       :preview => job.preview(sheet)

@@ -15,7 +15,7 @@ pub spec fn micros_held_up() -> Int {
 }
 
 pub fn plan(title: Str, moves: [Move], before: Values) -> Wait {
-  claim succeeds or fails :output_lost(_)
+  claim succeeds or fails Stop { reason: :output_lost(_), .. }
   claim if succeeds { result.micros() == micros_held_up() }
 
   var waited = say("{title}:"), now = copy before
@@ -45,10 +45,10 @@ pub fn plan(title: Str, moves: [Move], before: Values) -> Wait {
 
 // Says what was read back after a target was sent, or fails with all that it had to say.
 pub fn change(target: Target, before: Values, after: Values) -> Wait {
-  claim succeeds or fails :output_lost(_)
+  claim succeeds or fails Stop { reason: :output_lost(_), .. }
   claim if succeeds { result.micros() == micros_held_up() }
   claim if fails stop {
-    last change_lines returned lines and stop == :output_lost(lines)
+    last change_lines returned lines and stop == Stop(:output_lost(lines))
   }
 
   lines = change_lines(target, before, after)
@@ -56,7 +56,7 @@ pub fn change(target: Target, before: Values, after: Values) -> Wait {
   for line in lines {
     invariant waited.micros() == micros_held_up()
 
-    waited += say(line) catch _ { fail Stop.output_lost(lines) }
+    waited += say(line) catch _ { fail Stop(:output_lost(lines)) }
   }
 
   waited
@@ -103,6 +103,6 @@ fn shown(listed: Values, name: Str) -> Text { listed.get(name).map(values.show) 
 // the check of the motor and the write that relies on it.
 pub fn say(line: Str) -> Wait {
   start = Clock.monotonic()
-  io.write_stdout("{line}\n") catch _ { fail Stop.output_lost([]) }
+  io.write_stdout("{line}\n") catch _ { fail Stop(:output_lost([])) }
   Clock.monotonic() - start
 }

@@ -1,5 +1,5 @@
 // Reads a drive, and brings it to a sheet's values.
-part job_terms, proofs/job
+part job_readings, job_terms, proofs/job
 
 import io
 import ./drive { Drive, Fault }
@@ -58,7 +58,7 @@ pub fn preview(sheet: Sheet) {
   claim before report.success(_) { is_last_reading_approved(sheet) }
   claim if succeeds { report.success called or not is_last_reading_approved(sheet) }
 
-  values = read_values(sheet)
+  values = read_whole(sheet)
   moves = first_plan(sheet, values)
   if moves.is_empty() { return confirm(sheet, values) }
   proof first_move_is_allowed(moves, sheet, values)
@@ -89,7 +89,7 @@ pub fn apply(sheet: Sheet, timeout: Wait, should_stop: fn() -> Bool) {
 
   // Nor has a reading after such a pause shown that a declared setting changed.
   claim before Drive.set(_, _) {
-    every read_again returned changed { changed.is_empty() }
+    every read_whole_again returned changed { changed.is_empty() }
   }
 
   // Those claims see what `say` prints, and nothing is printed any other way.
@@ -142,23 +142,23 @@ pub fn apply(sheet: Sheet, timeout: Wait, should_stop: fn() -> Bool) {
 
   // Whether it's steady is judged by comparing each reading with the one before it, and with the
   // write between them if there was one.
-  claim before read_back(target, values) {
+  claim before read_back_as_listed(target, values) {
     is_last_reading(values) and last Drive.set(name, _) returned _ and name == target.name
   }
 
-  claim before read_again(_, values) { is_last_reading(values) and has_every_reading() }
+  claim before read_whole_again(_, values) { is_last_reading(values) and has_every_reading() }
 
   // Every change is read back before the next is sent. The only other reading is the first, or one
   // that replaces a stale one.
   claim before Drive.set(_, _) { has_every_reading() }
-  claim before read_again(_, _) { is_reading_stale(timeout) }
+  claim before read_whole_again(_, _) { is_reading_stale(timeout) }
   claim if fails {
-    Drive.list.calls.size <= 1 + Drive.set.calls.size + read_again.calls.size
+    Drive.list.calls.size <= 1 + Drive.set.calls.size + read_whole_again.calls.size
   }
 
   // Each write that's followed by a listing gets a report, and no write follows a listing that
   // lacks a number for any of the file's settings.
-  claim if has_every_reading() and (last Drive.list returned :ok(_) or read_again failed _) {
+  claim if has_every_reading() and (last Drive.list returned :ok(_) or read_whole_again failed _) {
     report.change.calls.size == Drive.set.calls.size
   }
 
@@ -182,7 +182,7 @@ pub fn apply(sheet: Sheet, timeout: Wait, should_stop: fn() -> Bool) {
   // the last reading shows broken. A listing after a write counts, whatever it lacks.
   claim if fails stop {
     if has_read_a_write_back()
-        and read_again never failed
+        and read_whole_again never failed
         and last Drive.list returned :ok(values) {
       names_broken_limits(stop, sheet, values)
     }
@@ -191,16 +191,16 @@ pub fn apply(sheet: Sheet, timeout: Wait, should_stop: fn() -> Bool) {
   // If the reading after a later write is what failed, it goes by the one before.
   claim if fails stop {
     Drive.set.calls.size <= 1
-      or every read_back(_, values) failed _ { names_broken_limits(stop, sheet, values) }
+      or every read_back_as_listed(_, values) failed _ { names_broken_limits(stop, sheet, values) }
   }
 
   // So it does if the reading after a pause is what failed.
   claim if fails stop {
     not Drive.set called
-      or every read_again(_, values) failed _ { names_broken_limits(stop, sheet, values) }
+      or every read_whole_again(_, values) failed _ { names_broken_limits(stop, sheet, values) }
   }
 
-  var values = read_values(sheet), history = History.new()
+  var values = read_whole(sheet), history = History.new()
   spec first = values
   prove is_held_up_for(0s)
   prove Drive.list.calls.first()?.result is some(:ok(listed)) and identical(listed, first)
@@ -240,7 +240,9 @@ pub fn apply(sheet: Sheet, timeout: Wait, should_stop: fn() -> Bool) {
       invariant has_every_reading()
       invariant is_read_back == Drive.set called
       invariant is_held_up_for(held_up)
-      invariant read_again never failed and read_back never failed and report.change never failed
+      invariant read_whole_again never failed
+        and read_back_as_listed never failed
+        and report.change never failed
 
       // What's left of the plan is always safe from the last reading.
       invariant is_safe_plan(moves, sheet, values)
@@ -259,7 +261,7 @@ pub fn apply(sheet: Sheet, timeout: Wait, should_stop: fn() -> Bool) {
 
       if held_up > timeout {
         spec stale = values
-        changed = read_again(sheet, edit values)
+        changed = read_whole_again(sheet, edit values)
         if not changed.is_empty() { fail Stop(:changed_in_pause(changed)) }
         proof plan_still_stands(moves, sheet, stale, values)
         prove is_held_up_for(0s)
@@ -281,14 +283,14 @@ pub fn apply(sheet: Sheet, timeout: Wait, should_stop: fn() -> Bool) {
       move = moves.remove(0)
       target = move.target
       prove first_moves(sheet) == whole
-      prove every read_again returned changed { changed.is_empty() }
+      prove every read_whole_again returned changed { changed.is_empty() }
       prove last Drive.list returned :ok(listed)
         and not matches(target, listed)
         and keeps_limits(target, sheet.limits, listed)
       prove any approved in sheet.targets { approved == target }
       prove not target.waits_for_stop or is_motor_freshly_stopped()
       refusal = send(target, sheet.limits, values, motor)
-      before = read_back(target, edit values)
+      before = read_back_as_listed(target, edit values)
       is_read_back = true
 
       // On a steady drive, the last two readings differ by just this move.
@@ -307,7 +309,7 @@ pub fn apply(sheet: Sheet, timeout: Wait, should_stop: fn() -> Bool) {
       held_up = report.change(target, before, values)
       prove is_held_up_for(held_up)
       if refusal is some(reason) { fail Stop(:refused(target.name, reason)) }
-      check_numbers(sheet, values)
+      check_whole(sheet, values)
 
       history.record(target, sheet.targets, before, values)
       if went_as_planned(move, sheet, before, values) {
@@ -329,15 +331,15 @@ pub fn apply(sheet: Sheet, timeout: Wait, should_stop: fn() -> Bool) {
 
     confirm(sheet, values)
   } catch stop {
-    prove if read_again never failed and last Drive.list returned :ok(_) {
+    prove if read_whole_again never failed and last Drive.list returned :ok(_) {
       is_last_reading(values) and (is_read_back or not has_read_a_write_back())
     }
 
-    prove every read_again(_, kept) failed _ {
+    prove every read_whole_again(_, kept) failed _ {
       identical(kept, values) and is_read_back == Drive.set called
     }
 
-    prove every read_back(_, kept) failed _ {
+    prove every read_back_as_listed(_, kept) failed _ {
       identical(kept, values) and is_read_back == (Drive.set.calls.size > 1)
     }
 
@@ -346,27 +348,6 @@ pub fn apply(sheet: Sheet, timeout: Wait, should_stop: fn() -> Bool) {
     prove names_broken_limits(ending, sheet, values)
     fail ending
   }
-}
-
-// Takes a new reading after a write, whatever it lacks, and returns the one that it replaces.
-fn read_back(target: Target, edit values: Values) -> Values {
-  claim replaces_reading(old values, values, succeeds)
-  claim succeeds == last Drive.list returned :ok(_)
-  claim if succeeds { identical(result, old values) }
-
-  after = list_values() catch fault { fail Stop(:unconfirmed(target.name, fault)) }
-  replace(edit values, after)
-}
-
-// Takes a new reading after a pause, and returns the declared settings that differ from the last.
-fn read_again(sheet: Sheet, edit values: Values) -> List<Text> {
-  claim replaces_reading(old values, values, succeeds)
-  claim succeeds == lists_every_setting(sheet)
-  claim if succeeds { has_every_setting(sheet, values) }
-  claim if succeeds { result.is_empty() == is_unchanged(sheet, old values, values) }
-
-  before = replace(edit values, read_values(sheet))
-  sheet.names().filter(name => before.get(name) != values.get(name))
 }
 
 fn went_as_planned(move: Move, sheet: Sheet, before: Values, after: Values) -> Bool {
@@ -536,37 +517,4 @@ fn broken_limits(sheet: Sheet, values: Values) -> List<Text> {
 
   broken = sheet.limits.filter(limit => limit.is_covered_by(values) and not limit.holds(values))
   broken.map(limit => copy limit.text)
-}
-
-fn read_values(sheet: Sheet) -> Values {
-  claim if succeeds { has_every_setting(sheet, result) }
-  claim succeeds == lists_every_setting(sheet)
-
-  values = list_values() catch fault { fail Stop(:fault(fault)) }
-  check_numbers(sheet, values)
-  values
-}
-
-fn list_values() -> Values {
-  match Drive.list() {
-    :ok(listed) => listed
-    :failed(fault) => fail fault
-    :timed_out | :canceled | :malformed => fail Fault.silent
-  }
-}
-
-// Fails unless a reading has a number for each of the file's settings.
-fn check_numbers(sheet: Sheet, values: Values) {
-  claim succeeds == has_every_setting(sheet, values)
-
-  missing = sheet.names().filter(name => not values.has(name))
-  if not missing.is_empty() { fail Stop(:missing(missing)) }
-}
-
-fn read_motor() -> Motor {
-  match Drive.status() {
-    :ok(motor) => motor
-    :failed(fault) => fail Stop(:fault(fault))
-    :timed_out | :canceled | :malformed => fail Stop(:fault(:silent))
-  }
 }

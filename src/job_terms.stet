@@ -108,7 +108,7 @@ spec fn is_last_reading_approved(sheet: Sheet) -> Bool {
 
 // There's the first reading, one after each write, and no other except after a pause.
 spec fn has_every_reading() -> Bool {
-  Drive.list.calls.size == 1 + Drive.set.calls.size + read_again.calls.size
+  Drive.list.calls.size == 1 + Drive.set.calls.size + read_whole_again.calls.size
 }
 
 // A second write is only made once the first has been read back.
@@ -166,8 +166,8 @@ spec fn is_found_as(start: Values, motor: Motor) -> Bool {
 spec fn is_steady(sheet: Sheet) -> Bool {
   lists_every_setting(sheet)
     and (every Drive.set returned answer { answer is :accepted })
-    and (every read_again returned changed { changed.is_empty() })
-    and every read_back(target, after) returned before {
+    and (every read_whole_again returned changed { changed.is_empty() })
+    and every read_back_as_listed(target, after) returned before {
       has_landed(Move { target, lands_on: target.rounded }, sheet, before, after)
     }
 }

@@ -1,5 +1,5 @@
 // Reads a drive, and brings it to a sheet's values.
-part job_readings, job_terms, proofs/job
+part job_planning, job_readings, job_terms, proofs/job
 
 import io
 import ./drive { Drive, Fault }
@@ -71,6 +71,8 @@ pub fn preview(sheet: Sheet) {
 // and one that has begun is always finished and read back. A reading expires once the output has
 // been held up for longer than `timeout`.
 pub fn apply(sheet: Sheet, timeout: Wait, should_stop: fn() -> Bool) {
+  // ---- What may be sent (rules 1 to 4 of NOTES.md)
+
   // Only an approved value is sent, and only if, going by the last values read, it's needed and it
   // keeps every limit that names it or a setting that it resets. If it or such a setting needs a
   // stopped motor, the drive has only just said so.
@@ -84,7 +86,20 @@ pub fn apply(sheet: Sheet, timeout: Wait, should_stop: fn() -> Bool) {
     }
   }
 
-  // Since those values were read, the output hasn't been held up for longer than the timeout.
+  // ---- Readings (rules 5 and 10)
+
+  // Every change is read back before the next is sent. The only other reading is the first, or one
+  // that replaces a stale one.
+  claim before Drive.set(_, _) { has_every_reading() }
+  claim before read_whole_again(_, _) { is_reading_stale(timeout) }
+  claim if fails {
+    Drive.list.calls.size <= 1 + Drive.set.calls.size + read_whole_again.calls.size
+  }
+
+  // No write follows a listing that lacks a number for any of the file's settings.
+  claim before Drive.set(_, _) { is_last_reading_whole(sheet) }
+
+  // Nor has the output been held up for longer than the timeout since that listing.
   claim before Drive.set(_, _) { not is_reading_stale(timeout) }
 
   // Nor has a reading after such a pause shown that a declared setting changed.
@@ -95,6 +110,40 @@ pub fn apply(sheet: Sheet, timeout: Wait, should_stop: fn() -> Bool) {
   // Those claims see what `say` prints, and nothing is printed any other way.
   claim never uses Log
   claim never uses Stdout except [report.say]
+
+  // Each reading is compared with the one before it, and with the write between them if there was
+  // one. That's how a drive is judged to be steady, below.
+  claim before read_back_as_listed(target, values) {
+    is_last_reading(values) and last Drive.set(name, _) returned _ and name == target.name
+  }
+
+  claim before read_whole_again(_, values) { is_last_reading(values) and has_every_reading() }
+
+  // ---- Reports
+
+  // Each write that's followed by a listing gets a report.
+  claim if has_every_reading() and (last Drive.list returned :ok(_) or read_whole_again failed _) {
+    report.change.calls.size == Drive.set.calls.size
+  }
+
+  claim before Drive.set(_, _) { report.change.calls.size == Drive.set.calls.size }
+
+  // A report that can't be printed ends the run, and its failure is the reason for stopping.
+  claim if succeeds { report.change never failed }
+  claim if fails stop {
+    every report.change failed lost { stop.reason == lost.reason }
+  }
+
+  // ---- Success (rule 6)
+
+  // Success means that the last values, read after every change, match the file and keep its
+  // limits.
+  claim if succeeds { has_every_reading() and is_last_reading_approved(sheet) }
+
+  // The same goes for saying so.
+  claim before report.success(_) { has_every_reading() and is_last_reading_approved(sheet) }
+
+  // ---- Before the first write (rule 7)
 
   // The first write is only made to a drive whose limits are within reach.
   claim before Drive.set(_, _) {
@@ -108,6 +157,8 @@ pub fn apply(sheet: Sheet, timeout: Wait, should_stop: fn() -> Bool) {
         and last report.plan(_, moves, _) returned _
         and is_full_plan(moves, sheet, values))
   }
+
+  // ---- Agreement with `preview` (rule 8)
 
   // Nothing is written to a drive that `preview` would refuse.
   claim before Drive.set(_, _) {
@@ -140,43 +191,7 @@ pub fn apply(sheet: Sheet, timeout: Wait, should_stop: fn() -> Bool) {
     not is_steady(sheet) or not Drive.set(name) called or is_ever_reset(name, sheet)
   }
 
-  // Whether it's steady is judged by comparing each reading with the one before it, and with the
-  // write between them if there was one.
-  claim before read_back_as_listed(target, values) {
-    is_last_reading(values) and last Drive.set(name, _) returned _ and name == target.name
-  }
-
-  claim before read_whole_again(_, values) { is_last_reading(values) and has_every_reading() }
-
-  // Every change is read back before the next is sent. The only other reading is the first, or one
-  // that replaces a stale one.
-  claim before Drive.set(_, _) { has_every_reading() }
-  claim before read_whole_again(_, _) { is_reading_stale(timeout) }
-  claim if fails {
-    Drive.list.calls.size <= 1 + Drive.set.calls.size + read_whole_again.calls.size
-  }
-
-  // Each write that's followed by a listing gets a report, and no write follows a listing that
-  // lacks a number for any of the file's settings.
-  claim if has_every_reading() and (last Drive.list returned :ok(_) or read_whole_again failed _) {
-    report.change.calls.size == Drive.set.calls.size
-  }
-
-  claim before Drive.set(_, _) { report.change.calls.size == Drive.set.calls.size }
-  claim before Drive.set(_, _) { is_last_reading_whole(sheet) }
-
-  // A report that can't be printed ends the run, and its failure is the reason for stopping.
-  claim if succeeds { report.change never failed }
-  claim if fails stop {
-    every report.change failed lost { stop.reason == lost.reason }
-  }
-
-  // Success means that the last values, read after every change, match the file and keep its
-  // limits.
-  claim if succeeds { has_every_reading() and is_last_reading_approved(sheet) }
-
-  // The same goes for saying so.
-  claim before report.success(_) { has_every_reading() and is_last_reading_approved(sheet) }
+  // ---- Limits that are left broken (rule 9)
 
   // If it fails once any write has been read back, its reason for stopping names every limit that
   // the last reading shows broken. A listing after a write counts, whatever it lacks.
@@ -356,20 +371,6 @@ fn went_as_planned(move: Move, sheet: Sheet, before: Values, after: Values) -> B
   sheet.names().all(name => after.get(name) == (move.value_of(name) else before.get(name)))
 }
 
-// Returns how long the output held up the new plan.
-fn replan(edit moves: List<Move>, sheet: Sheet, values: Values, history: History) -> Wait {
-  proved require has_every_setting(sheet, values)
-  claim Drive.list never called
-  claim if succeeds {
-    is_safe_plan(moves, sheet, values) and result.micros() == micros_held_up()
-  }
-
-  old_moves = replace(edit moves, plan(sheet, values, history))
-  check_motor(moves)
-  is_same = moves.map(move => copy move.target.name) == old_moves.map(move => copy move.target.name)
-  if is_same or moves.is_empty() { 0s } else { report.plan("New plan", moves, values) }
-}
-
 // Sends a target's value, and returns the drive's reason if it refuses.
 fn send(target: Target, limits: [Limit], values: Values, motor: Motor) -> Text? {
   proved require every limit in limits { limit.is_covered_by(values) }
@@ -397,76 +398,6 @@ fn send(target: Target, limits: [Limit], values: Values, motor: Motor) -> Text? 
     :refused(reason) => reason
     :failed(fault) => fail Stop(:unconfirmed(target.name, fault))
     :timed_out | :canceled | :malformed => fail Stop(:unconfirmed(target.name, :silent))
-  }
-}
-
-// Plans from the first reading, or fails if that breaks limits which no needed change could mend.
-// Later plans don't ask this, so a limit that a side effect breaks doesn't hold up other changes.
-fn first_plan(sheet: Sheet, values: Values) -> List<Move> {
-  proved require has_every_setting(sheet, values)
-  claim if succeeds {
-    is_within_reach(sheet, values) and is_full_plan(result, sheet, values)
-  }
-
-  // Only the planner can refuse a drive that's within reach.
-  claim if fails stop {
-    stop.reason is :no_order(_) or not is_within_reach(sheet, values)
-  }
-
-  unmet = sheet.targets.filter(target => not safety.is_met(target, values))
-  needed = Set.of(unmet.map(target => copy target.name))
-  lasting = sheet.limits.filter(limit => {
-    not limit.holds(values) and not limit.terms.any(term => needed.has(term.name))
-  })
-
-  if not lasting.is_empty() {
-    // The first of them shows that the drive is out of reach.
-    proof {
-      limit = lasting[0]
-      prove sheet.limits.has(limit) and not is_kept(limit, values, none)
-      prove every target in sheet.targets { matches(target, values) or needed.has(target.name) }
-      prove every term in limit.terms { not needed.has(term.name) }
-      prove not is_within_reach(sheet, values)
-    }
-
-    fail Stop { reason: :out_of_reach, broken_limits: lasting.map(limit => copy limit.text) }
-  }
-
-  // Otherwise each broken limit names a setting that doesn't match.
-  prove every limit in sheet.limits {
-    is_kept(limit, values, none) or any target in sheet.targets {
-      not matches(target, values) and any term in limit.terms { term.name == target.name }
-    }
-  } by {
-    prove not lasting.has(limit)
-    if limit.terms.first_where(term => needed.has(term.name)) is some(named) {
-      prove any target in unmet { target.name == named.name }
-    }
-  }
-
-  plan(sheet, values, History.new())
-}
-
-fn plan(sheet: Sheet, values: Values, history: History) -> List<Move> {
-  proved require has_every_setting(sheet, values)
-  claim if succeeds { is_safe_plan(result, sheet, values) }
-  claim if succeeds and history.is_blank() { is_full_plan(result, sheet, values) }
-  claim if fails stop { stop.reason is :no_order(_) or not history.is_blank() }
-
-  moves = history.moves(sheet.targets, values)
-  if moves.first_where(move => history.is_futile(move.target.name)) is some(futile) {
-    fail Stop(:keeps_resetting(futile.target.name))
-  }
-
-  // If none of the needed changes resets anything, no others can come to be needed.
-  if moves.all(move => move.target.resets.is_empty()) {
-    ordered = plain_planner.order(moves, sheet.limits, values) catch e { fail Stop(:no_order(e)) }
-    proof order_is_plan(ordered, sheet, values)
-    return ordered
-  }
-
-  reset_planner.plan(history.moves_for(sheet.targets), sheet.limits, values) catch e {
-    fail Stop(:no_order(e))
   }
 }
 

@@ -1,5 +1,6 @@
-// Reads a drive, and brings it to a sheet's values.
-part job_planning, job_readings, job_terms, proofs/job
+// Reads a drive, and brings it to a sheet's values. This file has the two commands and what they
+// promise. Their steps are in job_steps.stet.
+part job_planning, job_readings, job_steps, job_terms, proofs/job
 
 import io
 import ./drive { Drive, Fault }
@@ -215,237 +216,30 @@ pub fn apply(sheet: Sheet, timeout: Wait, should_stop: fn() -> Bool) {
       or every read_whole_again(_, values) failed _ { names_broken_limits(stop, sheet, values) }
   }
 
-  var values = read_whole(sheet), history = History.new()
-  spec first = values
-  prove is_held_up_for(0s)
-  prove Drive.list.calls.first()?.result is some(:ok(listed)) and identical(listed, first)
-  prove every start: Values {
-    every motor: Motor {
-      if is_found_as(start, motor) {
-        is_ready(sheet, start, motor) == is_ready(sheet, first, motor)
-      }
-    }
-  }
-
-  var moves = first_plan(sheet, values)
-  spec whole = moves
-  prove moves_from(sheet, first) == whole
-  prove first_moves(sheet) == whole
-  prove every start: Values {
-    every motor: Motor {
-      if is_found_as(start, motor) and is_ready(sheet, start, motor) { motor_allows(whole, motor) }
-    }
-  }
-
-  proof sets_course(moves, sheet, values)
-  if moves.is_empty() { return confirm(sheet, values) }
-  check_motor(moves)
-  prove report.say never called
-  prove is_held_up_for(0s)
-
-  // How long the output has been held up since `values` were read.
-  var held_up = report.plan("Plan", moves, values)
-  prove is_held_up_for(held_up)
-
-  // Whether any write has been read back.
-  var is_read_back = false
+  var run = Run.start(sheet)
+  spec first_reading = run.values
+  spec planned = run.moves
   {
-    while not moves.is_empty() {
-      invariant is_last_reading(values) and has_every_setting(sheet, values)
-      invariant has_every_reading()
-      invariant is_read_back == Drive.set called
-      invariant is_held_up_for(held_up)
-      invariant read_whole_again never failed
-        and read_back_as_listed never failed
-        and report.change never failed
+    while not run.moves.is_empty() {
+      invariant is_between_writes(sheet, run.values) and run.is_read_back == Drive.set called
+      invariant is_held_up_for(run.held_up)
+      invariant may_follow(run.moves, sheet, run.values)
 
-      // What's left of the plan is always safe from the last reading.
-      invariant is_safe_plan(moves, sheet, values)
-      invariant Drive.set called or is_within_reach(sheet, values)
-      invariant Drive.set called
-        or (last report.plan(_, printed, _) returned _
-          and printed == moves
-          and is_full_plan(moves, sheet, values))
-
-      // The rest is about a steady drive, which stays on course from its first reading to its last.
-      invariant Drive.list.calls[0].result is some(:ok(listed)) and identical(listed, first)
-      invariant if is_steady(sheet) { is_on_course(moves, sheet, values) }
-      invariant if is_steady(sheet) { is_rest_of(whole, Drive.set.calls.size, moves) }
+      // A steady drive stays on course from its first reading to its last. These are kept apart
+      // because the proof isn't found if they're joined in one term.
+      invariant is_first_reading(first_reading)
+      invariant if is_steady(sheet) { is_on_course(run.moves, sheet, run.values) }
+      invariant if is_steady(sheet) { is_rest_of(planned, Drive.set.calls.size, run.moves) }
       invariant not is_steady(sheet)
-        or every Drive.set(name, _) returned _ { is_done_with(name, moves, sheet) }
+        or every Drive.set(name, _) returned _ { is_done_with(name, run.moves, sheet) }
 
-      if held_up > timeout {
-        spec stale = values
-        changed = read_whole_again(sheet, edit values)
-        if not changed.is_empty() { fail Stop(:changed_in_pause(changed)) }
-        proof plan_still_stands(moves, sheet, stale, values)
-        prove is_held_up_for(0s)
-      }
-
-      prove not is_reading_stale(timeout)
-      prove if is_steady(sheet) { is_on_course(moves, sheet, values) }
-
-      proof {
-        if is_steady(sheet) { next_of_rest(whole, Drive.set.calls.size, moves) }
-      }
-
-      // The motor may start at any time, so it's asked about afresh for each write.
-      motor = read_motor()
-      if should_stop() { fail Stop(:interrupted) }
-      hold_for_motor(moves, motor)
-      proof first_move_is_allowed(moves, sheet, values)
-      spec planned = moves
-      move = moves.remove(0)
-      target = move.target
-      prove first_moves(sheet) == whole
-      prove every read_whole_again returned changed { changed.is_empty() }
-      prove last Drive.list returned :ok(listed)
-        and not matches(target, listed)
-        and keeps_limits(target, sheet.limits, listed)
-      prove any approved in sheet.targets { approved == target }
-      prove not target.waits_for_stop or is_motor_freshly_stopped()
-      refusal = send(target, sheet.limits, values, motor)
-      before = read_back_as_listed(target, edit values)
-      is_read_back = true
-
-      // On a steady drive, the last two readings differ by just this move.
-      proof {
-        prove sheet.targets.has(target)
-        prove if is_steady(sheet) { is_on_course(planned, sheet, before) }
-        prove if is_steady(sheet) { move.lands_on == target.rounded }
-        prove if is_steady(sheet) { has_landed(move, sheet, before, values) }
-        if is_steady(sheet) { stays_on_course(planned, sheet, before, values) }
-      }
-
-      prove not is_steady(sheet)
-        or every Drive.set(name, _) returned _ { is_done_with(name, moves, sheet) }
-
-      prove is_held_up_for(0s)
-      held_up = report.change(target, before, values)
-      prove is_held_up_for(held_up)
-      if refusal is some(reason) { fail Stop(:refused(target.name, reason)) }
-      check_whole(sheet, values)
-
-      history.record(target, sheet.targets, before, values)
-      if went_as_planned(move, sheet, before, values) {
-        proof rest_is_safe(planned, sheet, before, values)
-      } else {
-        prove not is_steady(sheet)
-        prove is_held_up_for(held_up)
-        held_up += replan(edit moves, sheet, values, history)
-        prove is_held_up_for(held_up)
-      }
+      if run.held_up > timeout { run.resume_after_pause(sheet) }
+      motor = clear_to_write(run.moves, should_stop)
+      run.make_move(sheet, motor)
     }
 
-    proof {
-      if is_steady(sheet) {
-        sets_course(moves, sheet, values)
-        next_of_rest(whole, Drive.set.calls.size, moves)
-      }
-    }
-
-    confirm(sheet, values)
+    confirm(sheet, run.values)
   } catch stop {
-    prove if read_whole_again never failed and last Drive.list returned :ok(_) {
-      is_last_reading(values) and (is_read_back or not has_read_a_write_back())
-    }
-
-    prove every read_whole_again(_, kept) failed _ {
-      identical(kept, values) and is_read_back == Drive.set called
-    }
-
-    prove every read_back_as_listed(_, kept) failed _ {
-      identical(kept, values) and is_read_back == (Drive.set.calls.size > 1)
-    }
-
-    if not is_read_back { fail stop }
-    ending = stop.with_broken(broken_limits(sheet, values))
-    prove names_broken_limits(ending, sheet, values)
-    fail ending
+    fail run.with_broken_limits(stop, sheet)
   }
-}
-
-fn went_as_planned(move: Move, sheet: Sheet, before: Values, after: Values) -> Bool {
-  claim result == has_landed(move, sheet, before, after)
-
-  sheet.names().all(name => after.get(name) == (move.value_of(name) else before.get(name)))
-}
-
-// Sends a target's value, and returns the drive's reason if it refuses.
-fn send(target: Target, limits: [Limit], values: Values, motor: Motor) -> Text? {
-  proved require every limit in limits { limit.is_covered_by(values) }
-
-  // So the safety check never objects, and the panic below is never reached.
-  proved require not matches(target, values) and keeps_limits(target, limits, values)
-  proved require motor is :stopped or not target.waits_for_stop
-  claim every safety.objection returned objection { objection is none }
-  claim before Drive.set(_, _) { safety.objection called }
-
-  // It makes one write, to the target.
-  claim Drive.set.calls.size == 1
-  claim before Drive.set(name, value) { name == target.name and value == target.approved }
-  claim every Drive.set(name, _) returned _ { name == target.name }
-
-  // Only the drive can keep the value from being accepted.
-  claim if every Drive.set returned answer { answer is :accepted } { succeeds and result is none }
-
-  if safety.objection(target, limits, values, motor) is not none {
-    panic("a plan only has needed changes, in a safe order, and the motor allows them")
-  }
-
-  match Drive.set(target.name, target.approved) {
-    :accepted => none
-    :refused(reason) => reason
-    :failed(fault) => fail Stop(:unconfirmed(target.name, fault))
-    :timed_out | :canceled | :malformed => fail Stop(:unconfirmed(target.name, :silent))
-  }
-}
-
-// Fails if the motor would hold up any of the moves, so that they aren't left half made.
-fn check_motor(moves: [Move]) {
-  claim if fails stop {
-    stop.reason is :fault(_)
-      or (stop.reason is :motor_running(_)
-        and every Drive.status returned answer { answer is :ok(_) })
-  }
-
-  claim every motor: Motor {
-    if every Drive.status returned answer { answer == :ok(motor) } {
-      succeeds == motor_allows(moves, motor)
-    }
-  }
-
-  if moves.any(move => move.target.waits_for_stop) { hold_for_motor(moves, read_motor()) }
-}
-
-// The same, for a motor that has just been asked about.
-fn hold_for_motor(moves: [Move], motor: Motor) {
-  claim succeeds == motor_allows(moves, motor)
-
-  held = moves.filter(move => move.target.waits_for_stop).map(move => copy move.target.name)
-  if motor is :running and not held.is_empty() { fail Stop(:motor_running(Set.of(held).keys())) }
-}
-
-// Says that the drive matches, or fails with how it doesn't.
-fn confirm(sheet: Sheet, values: Values) {
-  proved require has_every_setting(sheet, values)
-  claim before report.success(_) { is_approved(sheet, values) }
-  claim if succeeds { is_approved(sheet, values) }
-  claim if is_approved(sheet, values) { succeeds or fails Stop { reason: :output_lost(_), .. } }
-
-  unmet = sheet.targets.filter(target => not safety.is_met(target, values))
-  broken = broken_limits(sheet, values)
-  if not unmet.is_empty() or not broken.is_empty() {
-    fail Stop(:mismatch(unmet.map(target => copy target.name))).with_broken(broken)
-  }
-
-  report.success(sheet)
-}
-
-fn broken_limits(sheet: Sheet, values: Values) -> List<Text> {
-  claim every limit in sheet.limits { not is_shown_broken(limit, values) or result.has(limit.text) }
-  claim result.is_empty() == every limit in sheet.limits { not is_shown_broken(limit, values) }
-
-  broken = sheet.limits.filter(limit => limit.is_covered_by(values) and not limit.holds(values))
-  broken.map(limit => copy limit.text)
 }

@@ -84,6 +84,10 @@ spec fn is_unchanged(sheet: Sheet, before: Values, after: Values) -> Bool {
   }
 }
 
+spec fn is_first_reading(values: Values) -> Bool {
+  Drive.list.calls.first()?.result is some(:ok(listed)) and identical(listed, values)
+}
+
 spec fn is_last_reading(values: Values) -> Bool {
   last Drive.list returned :ok(listed) and identical(listed, values)
 }
@@ -127,7 +131,8 @@ spec fn names_broken_limits(stop: Stop, sheet: Sheet, values: Values) -> Bool {
   }
 }
 
-// Since the last reading, the output has been held up for just this long in all.
+// Since the last reading, the output has been held up for just this long in all. This ties
+// `Run.held_up` to the waits that really happened.
 spec fn is_held_up_for(wait: Duration) -> Bool {
   after Drive.list returned _ { Drive.list called or micros_held_up() == wait.micros() }
 }
@@ -156,9 +161,7 @@ spec fn lists_every_setting(sheet: Sheet) -> Bool {
 
 // The drive's first reading was `start`, and it has always given this state for its motor.
 spec fn is_found_as(start: Values, motor: Motor) -> Bool {
-  Drive.list.calls.first()?.result is some(:ok(listed))
-    and identical(listed, start)
-    and every Drive.status returned answer { answer == :ok(motor) }
+  is_first_reading(start) and every Drive.status returned answer { answer == :ok(motor) }
 }
 
 // The drive answers, takes each value, rounds and resets as declared, and changes no other

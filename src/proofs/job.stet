@@ -138,6 +138,11 @@ proof fn sets_course(moves: [Move], sheet: Sheet, values: Values) {
   claim if moves.is_empty() { is_approved(sheet, values) }
 }
 
+proof fn course_ends_in_match(moves: [Move], sheet: Sheet, values: Values) {
+  about is_on_course(moves, sheet, values)
+  claim if is_on_course(moves, sheet, values) and moves.is_empty() { is_approved(sheet, values) }
+}
+
 spec fn is_rest_of(whole: [Move], made: Int, moves: [Move]) -> Bool {
   opaque
   0 <= made <= whole.size and moves == whole[made..]
@@ -145,6 +150,8 @@ spec fn is_rest_of(whole: [Move], made: Int, moves: [Move]) -> Bool {
 
 proof fn next_of_rest(whole: [Move], made: Int, moves: [Move]) {
   require is_rest_of(whole, made, moves)
+
+  about is_rest_of(whole, made, moves)
   claim moves.is_empty() == (made == whole.size)
   claim if not moves.is_empty() {
     whole.get(made)?.target == moves[0].target and is_rest_of(whole, made + 1, moves[1..])
@@ -232,4 +239,39 @@ proof fn plan_still_stands(moves: [Move], sheet: Sheet, before: Values, after: V
   } by {
     prove is_after(now, moves[..turn], sheet.limits, before)
   }
+}
+
+// The drive was on course, and its first move has rounded and reset as declared.
+spec fn has_kept_course(moves: [Move], sheet: Sheet, before: Values, after: Values) -> Bool {
+  is_on_course(moves, sheet, before)
+    and not moves.is_empty()
+    and has_landed(
+      Move { target: moves[0].target, lands_on: moves[0].target.rounded },
+      sheet,
+      before,
+      after,
+    )
+}
+
+// Every write so far has been read back and reported, and `values` is the last reading, and whole.
+spec fn is_between_writes(sheet: Sheet, values: Values) -> Bool {
+  is_last_reading(values)
+    and has_every_setting(sheet, values)
+    and has_every_reading()
+    and report.change.calls.size == Drive.set.calls.size
+    and read_whole_again never failed
+    and (every read_whole_again returned changed { changed.is_empty() })
+    and read_back_as_listed never failed
+    and report.change never failed
+}
+
+// The moves are safe from this reading. Until the first write, they're the plan that was printed.
+spec fn may_follow(moves: [Move], sheet: Sheet, values: Values) -> Bool {
+  is_safe_plan(moves, sheet, values)
+    and (Drive.set called or is_within_reach(sheet, values))
+    and (Drive.set called
+      or moves.is_empty()
+      or (last report.plan(_, printed, _) returned _
+        and printed == moves
+        and is_full_plan(moves, sheet, values)))
 }

@@ -18,16 +18,6 @@ pub fn value_for(resets: [Reset], name: Str) -> Value? {
 // A reset as a file declares it, with the setting whose writes cause it.
 pub data Declared { cause: Text, reset: Reset }
 
-pub const line_form: Str = "`writing NAME resets NAME to VALUE`"
-
-pub fn is_line(line: Str) -> Bool { line.words().first() == "writing" }
-
-pub fn parse_line(line: Str) -> Declared? {
-  ["writing", cause, "resets", setting, "to", value] =
-    line.cut('#').0.words().list() else return none
-  Declared { cause, reset: Reset { setting, value: try values.parse(value) } }
-}
-
 // The position of the first reset that completes a loop with those before it.
 pub fn find_loop(declared: [Declared]) -> Int? {
   if not has_loop(declared) { return none }

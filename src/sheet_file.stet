@@ -1,7 +1,7 @@
-// Reads a settings file. README.md describes the format.
+// Reads a settings file, or a drive file for the simulator. README.md describes both.
 import scan { Scanner }
 import ./limits { Factor, Limit, Term }
-import ./resets { Declared }
+import ./resets { Declared, Reset }
 import ./sheet { Sheet, Target, has_distinct_names, is_declared }
 import ./values { Direction, Rounding, Step, Value, Values }
 
@@ -12,48 +12,67 @@ const name_chars = ascii_set_where(c => c is 'a'..='z' | 'A'..='Z' | '0'..='9' |
 const number_chars = ascii_set("0123456789.")
 const byte_order_mark: Str = "\u{feff}"
 
-// The lines read so far. Its limits may still name settings that haven't been declared.
+// The lines read so far. Its limits and resets may still name settings that haven't been declared.
 type Draft {
   targets: List<Target> = [],
   watched: List<Text> = [],
   limits: List<Limit> = [],
+  resets: List<Declared> = [],
   names: Set<Text> = Set(),
+  // The number of the line that each of `watched`, `limits` and `resets` came from.
+  watch_lines: List<Int> = [],
+  limit_lines: List<Int> = [],
+  reset_lines: List<Int> = [],
 }
   claim has_distinct_names(@targets)
   claim every name: Text { @names.has(name) == is_declared(name, @targets, @watched) }
 
 pub fn parse(text: Str) -> Sheet {
-  var draft = Draft {}, limit_lines = List<Int>()
-  var declared = List<Declared>(), reset_lines = List<Int>()
-  for index, line in split_lines(text) {
-    if resets.is_line(line) {
-      reset = resets.parse_line(line)
-        else fail BadLine { number: index + 1, message: "expected {resets.line_form}" }
-      declared.push(reset)
-      reset_lines.push(index + 1)
-      continue
-    }
-
-    var s = scan.new(line, scan.Comments { line: "#" })
-    if s.skip_to_token() is none { continue }
-    read_declaration(edit s, edit draft) catch e {
-      fail BadLine { number: index + 1, message: e.message }
-    }
-
-    limit_lines.grow_to(draft.limits.size, index + 1)
-  }
+  var draft = Draft {}
+  for index, line in split_lines(text) { draft.read_line(line, index + 1) }
 
   // A limit or a reset may come before the settings that it names, so these are checked last.
-  approved = Map.of(draft.targets, target => (copy target.name, target.approved))
-  rounded = Map.of(draft.targets, target => (copy target.name, target.rounded))
-  for at, limit in draft.limits {
-    check_limit(limit, draft.names, approved, rounded) catch e {
-      fail BadLine { number: limit_lines[at], message: e.message }
+  draft.check_limits()
+  draft.check_resets()
+  Sheet.new(draft.targets, draft.watched, draft.limits, draft.resets, draft.names.keys())
+}
+
+// The sheet has the values that a drive starts with. Its resets are kept apart, since unlike a
+// settings file's they may repeat a pair or form a loop.
+pub data DriveFile { sheet: Sheet, side_effects: List<Declared> }
+
+pub fn parse_drive(text: Str) -> DriveFile {
+  claim if succeeds { result.sheet.watched.is_empty() }
+
+  // A drive file may begin with up to four byte-order marks, and `split_lines` only drops two.
+  lines = split_lines(text.trim_prefix(byte_order_mark.repeat(2)))
+
+  // Here a wrong `writing` line is only given if the file has no other kind of mistake.
+  var draft = Draft {}, bad_resets = List<BadLine>()
+  for index, line in lines {
+    draft.read_line(line, index + 1) catch bad {
+      if is_reset(line) { bad_resets.push(bad) } else { fail bad }
     }
   }
 
-  check_resets(declared, reset_lines, draft.names, approved)
-  Sheet.new(draft.targets, draft.watched, draft.limits, declared, draft.names.keys())
+  draft.check_limits()
+  if not draft.watched.is_empty() {
+    fail BadLine {
+      number: draft.watch_lines[0],
+      message: "each of a drive's settings needs a value to start with",
+    }
+  }
+
+  for at, Declared { cause, reset } in draft.resets {
+    if not draft.names.has(cause) or not draft.names.has(reset.setting) {
+      number = draft.reset_lines[at]
+      bad_resets.push(BadLine { number, message: "both settings need a `set` line" })
+    }
+  }
+
+  if bad_resets.min_by(bad => bad.number) is some(first) { fail first }
+  sheet = Sheet.new(draft.targets, draft.watched, draft.limits, [], draft.names.keys())
+  DriveFile { sheet, side_effects: draft.resets }
 }
 
 // What's left of a line that was cut is often a valid line, with another value or no `needs stop`.
@@ -82,6 +101,16 @@ fn is_line_break(char: Char) -> Bool {
   char is '\r' | '\u{b}' | '\u{c}' | '\u{85}' | '\u{2028}' | '\u{2029}'
 }
 
+fn Draft.check_limits(self) {
+  approved = Map.of(@targets, target => (copy target.name, target.approved))
+  rounded = Map.of(@targets, target => (copy target.name, target.rounded))
+  for at, limit in @limits {
+    check_limit(limit, @names, approved, rounded) catch e {
+      fail BadLine { number: @limit_lines[at], message: e.message }
+    }
+  }
+}
+
 fn check_limit(limit: Limit, names: Set<Text>, approved: Values, rounded: Values) {
   proved require every name, _ in approved { rounded.has(name) }
 
@@ -96,13 +125,14 @@ fn check_limit(limit: Limit, names: Set<Text>, approved: Values, rounded: Values
   }
 }
 
-fn check_resets(declared: [Declared], lines: [Int], names: Set<Text>, approved: Values) {
-  loop_at = resets.find_loop(declared)
+fn Draft.check_resets(self) {
+  loop_at = resets.find_loop(@resets)
+  watched = Set.of(@watched)
   var pairs = Set<(Text, Text)>()
-  for at, Declared { cause, reset } in declared {
-    message: Text = if not approved.has(cause) {
+  for at, Declared { cause, reset } in @resets {
+    message: Text = if not @names.has(cause) or watched.has(cause) {
       "{cause} has no `set` line"
-    } else if not names.has(reset.setting) {
+    } else if not @names.has(reset.setting) {
       "{reset.setting} has no `set` or `watch` line"
     } else if not pairs.put((cause, reset.setting)) {
       "{cause} already resets {reset.setting}"
@@ -112,8 +142,17 @@ fn check_resets(declared: [Declared], lines: [Int], names: Set<Text>, approved: 
       continue
     }
 
-    fail BadLine { number: lines[at], message }
+    fail BadLine { number: @reset_lines[at], message }
   }
+}
+
+fn Draft.read_line(edit self, line: Str, number: Int) {
+  var s = scan.new(line, scan.Comments { line: "#" })
+  if s.skip_to_token() is none { return }
+  read_declaration(edit s, edit self) catch e { fail BadLine { number, message: e.message } }
+  @watch_lines.grow_to(@watched.size, number)
+  @limit_lines.grow_to(@limits.size, number)
+  @reset_lines.grow_to(@resets.size, number)
 }
 
 fn read_declaration(edit s: Scanner, edit draft: Draft) {
@@ -127,11 +166,27 @@ fn read_declaration(edit s: Scanner, edit draft: Draft) {
     draft.names.add(name)
   } else if eat_keyword(edit s, "limit") {
     draft.limits.append(read_limits(edit s))
+  } else if is_reset(s.rest) {
+    draft.resets.push(parse_reset(s.rest))
+    return  // That took the whole line.
   } else {
     fail Mistake { message: "expected set, watch, limit or writing" }
   }
 
   if s.skip_to_token() is not none { fail Mistake { message: "didn't expect {s.rest.trim()}" } }
+}
+
+fn is_reset(line: Str) -> Bool { line.words().first() == "writing" }
+
+// Unlike the other lines, this one is split into words at whitespace. Its value may be spelled in
+// any way that a drive's reading may, such as `1e3` or `+5`.
+fn parse_reset(line: Str) -> Declared {
+  if line.cut('#').0.words().list() is ["writing", cause, "resets", setting, "to", spelled]
+      and values.parse(spelled) is some(value) {
+    return Declared { cause, reset: Reset { setting, value } }
+  }
+
+  fail Mistake { message: "expected `writing NAME resets NAME to VALUE`" }
 }
 
 // Reads what follows the name in `set max_speed = 1654, rounds to 10, needs stop`.

@@ -3,7 +3,7 @@ import ./limits { Change }
 import ./resets { Declared }
 import ./safety { Motor }
 import ./sheet { Sheet }
-import ./sheet_file { BadLine }
+import ./sheet_file { DriveFile }
 import ./values { Values }
 
 const prompt: Str = "drive> "
@@ -18,39 +18,10 @@ pub type Simulator {
 }
   claim every limit in @sheet.limits { limit.is_covered_by(@values) }
 
-// A drive file is a settings file whose values are the ones that the drive starts with. Its resets
-// are read here, since unlike a settings file's they may repeat a pair or form a loop.
 pub fn parse(text: Str) -> Simulator {
-  lines = sheet_file.split_lines(text)
-  others = lines.map(line => if resets.is_line(line) { "" } else { line })
-  sheet = sheet_file.parse(others.join("\n"))
-  if not sheet.watched.is_empty() {
-    index = lines.find_where(is_watch) else panic("a watched setting has a line")
-    fail BadLine {
-      number: index + 1,
-      message: "each of a drive's settings needs a value to start with",
-    }
-  }
-
+  DriveFile { sheet, side_effects } = sheet_file.parse_drive(text)
   values = Map.of(sheet.targets, target => (copy target.name, target.rounded))
-  var side_effects = List<Declared>()
-  for index, line in lines {
-    number = index + 1
-    if not resets.is_line(line) { continue }
-    declared = resets.parse_line(line)
-      else fail BadLine { number, message: "expected {resets.line_form}" }
-    if not values.has(declared.cause) or not values.has(declared.reset.setting) {
-      fail BadLine { number, message: "both settings need a `set` line" }
-    }
-
-    side_effects.push(declared)
-  }
-
   Simulator { sheet, side_effects, values }
-}
-
-fn is_watch(line: Str) -> Bool {
-  (not sheet_file.parse(line).watched.is_empty()) catch _ { false }
 }
 
 // Takes what was typed, and returns what the console shows in response.

@@ -1,3 +1,5 @@
+import ./sheet_file { BadLine }
+
 fn new_drive() -> Simulator {
   parse("""
     set low = 0
@@ -85,6 +87,10 @@ test "a drive file's first wrong `writing` line is given, but only after its oth
   expect complaint("{start}set b") == "3: expected = after b"
   expect complaint("{start}watch b") == "3: each of a drive's settings needs a value to start with"
   expect complaint("{start}watch b\nlimit a < 0") == "4: the values break a < 0"
+}
+
+test "a drive file may begin with several byte-order marks" {
+  expect complaint("\u{feff}".repeat(each(1..=4)) + "set a = 1") == "none"
 }
 
 test "a drive file's lines can't hide in a comment either" {

@@ -1,18 +1,23 @@
 # driveset
 
-Brings a motor drive's console settings to the values approved in a file. It orders the changes so that linked limits hold at every step, allows for the resets that the file declares, reads each change back, and plans again if the drive does anything else. It runs on Linux, and comes with a simulated drive on a pseudo-terminal.
+driveset brings a motor drive's settings to the values that are approved in a file, by typing at the drive's text console. Settings constrain each other: a minimum speed, say, can't be raised past the current maximum. So it orders the changes to keep those limits at every step, allows for the resets that the file declares, reads each change back, and plans again if the drive does anything else. It runs on Linux, and comes with a simulated drive on a pseudo-terminal.
 
 ## Try it
-Build it with `stet build`, which writes tmp/main. Then:
+Build it with `stet build`, which writes tmp/main. Then run these lines from the project's folder:
 
     tmp/main simulate examples/mill.drive > drive.log &
     sleep 1; console=$(head -n 1 drive.log)
-    tmp/main plan examples/mill.settings "$console"     # shows the changes, and writes nothing
-    tmp/main apply examples/mill.settings "$console"    # makes them
+    tmp/main apply examples/mill.settings "$console"
     kill $!
 
 `apply` prints its plan, and then each change as it's read back:
 
+    Plan:
+      1. max_speed: 1500 -> 1784, rounds to 1780
+      2. motor_current: 330 -> 412.5, needs stop
+      3. control_mode: 1 -> 2, needs stop
+      4. min_speed: 900 -> 1550
+      5. current_limit: 450 -> 600
     max_speed: was 1500, now reads 1780, rounded from 1784
     motor_current: was 330, now reads 412.5
     control_mode: was 1, now reads 2
@@ -21,8 +26,15 @@ Build it with `stet build`, which writes tmp/main. Then:
       1. min_speed: 900 -> 1550
       2. current_limit: 450 -> 600
       3. accel_time: 10 -> 45
+    min_speed: was 900, now reads 1550
+    current_limit: was 450, now reads 600
+    accel_time: was 10, now reads 45
+    The drive matches the file.
 
-`check FILE` checks a settings file without a drive. The drive gets 10 seconds for each command, which `--timeout 30s` changes. Ctrl-C stops a run between changes, and running it again does the rest.
+There's a new plan because this drive resets accel_time whenever control_mode is written, and examples/mill.settings leaves that reset undeclared. A second `apply` on the same drive would write nothing, and print only the last line.
+
+## Running it
+To see the plan without writing anything, use `plan` in place of `apply`. `check FILE` checks a settings file without a drive. The drive gets 10 seconds for each command, which `--timeout 30s` changes. Ctrl-C stops a run between changes, and running it again does the rest.
 
 If Ctrl-S or a pager holds up the output for longer than the timeout, `apply` reads the drive again before its next write, and stops if a setting in the file has changed. If it stops for any reason once a write has been read back, even because a later write fails, it also names each limit that its last reading shows broken:
 
@@ -40,7 +52,10 @@ If a write's report can't be printed in full, as when Ctrl-C ends the `tee` in `
 ### Changing only some settings
 While one change waits for a stop, `plan` and `apply` can be given the settings to change now:
 
+    tmp/main simulate examples/mill.drive --running > drive.log &
+    sleep 1; console=$(head -n 1 drive.log)
     tmp/main apply examples/mill.settings "$console" --only min_speed,max_speed
+    kill $!
 
 Names are separated by commas, and the option may be repeated. Their order doesn't matter, and nor does giving one twice. The whole file is checked first, and then each name needs a `set` line and may not be empty, or the command exits 2 without opening the console.
 
@@ -82,71 +97,56 @@ The console echoes what's typed and prompts with `drive> `. Ctrl-U drops the lin
 | `status` | `motor running` or `motor stopped` |
 | `set NAME VALUE` | `OK`, or `ERR` and a reason |
 
-## What's proved
-These hold for any settings and any answers from the drive. The numbers are those of the rules in NOTES.md.
+## What's proved, and what's only tested
+What's proved holds for any settings and any answers from the drive. The rule numbers are those in NOTES.md. `stet prove --thorough` checks the proofs, and `stet test --thorough --scripts` runs the tests.
 
-**The file**
-- The console is only opened if the settings file, as it was read, doesn't end in the middle of a line (11).
+### No unsafe change is sent (rules 1 to 4)
+**Proved.** No change is sent unless, given the last values read, every limit that names its setting would hold, and so would every limit on a setting that it's declared to reset, once all its resets are made. That goes for the value as it's typed and as it's rounded, which is to the one multiple of the step that the declared direction allows.
 
-**Each write**
-- No change is sent unless every limit that names the setting would hold, given the last values read, both for the value as it's typed and as it's declared to be rounded (1).
-- Nor is it sent unless every limit that names a setting which it's declared to reset would hold once all its resets are made, again for both values (1).
-- The rounded value, here and below, is the one multiple of the step that the declared direction allows. With no declared rounding, it's the approved value.
-- A setting that needs a stopped motor, or that's declared to reset one that does, is sent only if the drive last said that the motor was stopped, and nothing has been read, written or printed since (2).
-- A setting that matches is never sent, so a drive that matches receives no writes (3). `plan` never writes.
-- Only approved values are sent, each under its own name, and no setting has two (4). The drive is read again after each one, before the next is sent (5).
-- No write follows a listing that lacks a number for one of the file's settings.
-- Each write that's followed by a listing gets a report. If printing that fails, so does `apply`, and its reason for stopping holds all of the report's lines. What they say, and that they then reach standard error, is only tested.
-- No write is made if the waits on output since the last reading add up to more than the timeout (10), or once a reading after such a pause has shown a `set` or `watch` setting to have changed. `apply` takes no other extra reading. Timing each wait is only tested.
-- A command is typed once, a write is never tried again on the same reading, and Enter follows only its exact echo. Reading the drive enters only `list` or `status`, a reading comes from the answer that was just given, and no other code can type on the open console.
-- Whenever getting the first prompt or a command ends in a fault, the last key sent for it is Ctrl-U (12). That the drive is then left with nothing typed is only tested.
+A setting that needs a stopped motor, or that's declared to reset one that does, is sent only if the drive last said that the motor was stopped, and nothing has been read, written or printed since. Only approved values are sent, each under its own name, and no setting has two. A setting that matches is never sent, and `plan` never writes.
 
-**The plan**
-- If the drive rounds and resets as declared, each write in the plan that `plan` prints is safe at its turn and is of a setting that doesn't match then, and every setting matches at the end.
-- Such a plan only writes a setting again after a write that resets it. Without resets, it has each needed change once and no other.
-- `apply` writes nothing until it has printed such a plan (7).
-- No plan, first or later, leads to a write that would fail the safety check which runs before each one.
-- If the first reading breaks a limit that no needed change names, `plan` doesn't succeed and `apply` writes nothing.
+**Only tested.** Once the motor is seen to run, no other change goes ahead of one that needs it stopped.
 
-**The outcome**
-- Neither command says that the drive matches, and `apply` doesn't succeed, unless the last reading, taken after the last write, matches the file and keeps every limit (6).
-- If `apply` fails once any write has been read back, its reason for stopping has every limit that the last reading shows broken (9). A listing after a write counts, whatever it lacks. If a reading after a pause or a later write is what failed, it goes by the one before.
-- If `plan` passes a drive, and that drive goes on answering, takes each value, rounds and resets as declared and changes nothing else, then `apply` sends exactly that plan's writes, in order, and can't fail unless it's interrupted or its output is lost (8). It sends a setting at most once unless the file declares a reset of it.
-- If `plan` refuses a drive because of its state, `apply` on that drive writes nothing (8). For both of these, the same state means the same first listing, and a motor that stays as it was.
+### The plan is safe, and `apply` follows it (rules 7 and 8)
+**Proved.** If the drive rounds and resets as declared, each write in the plan that `plan` prints is safe and needed at its turn, and every setting matches at the end. A setting is only written again after a write that resets it. `apply` writes nothing until it has printed such a plan, and no plan, first or later, leads to a write that would fail the safety check.
 
-**With `--only`**
-- No setting is written unless it's named (4). The drive may still reset one that isn't.
-- All of the above holds with the named settings as the ones to match, and with all of the file's limits. So success is only reported if the last reading matches every named setting and keeps every limit (6).
-- A named setting has the same approved value and declared resets as without the option. It waits for the same stops too, even if it only needs one because it resets a setting that isn't named (2).
-- Without the option, both commands work from the whole file.
+If `plan` refuses a drive because of its state, `apply` writes nothing to a drive with the same first listing and the same motor state. One such state is a broken limit that no needed change names. If `plan` passes a drive, and that drive goes on answering, takes each value, rounds and resets as declared and changes nothing else, then `apply` sends exactly that plan's writes, in order. It then can't fail unless it's interrupted or its output is lost.
 
-**Where the proofs stop**
-- They take the command line, the file and the drive's answers as the program understood them. Reading those correctly is only tested. So is turning a value, a plan or a reason for stopping into text and an exit code.
-- Where a needed write has declared resets, the search for a plan isn't proved. Its answer goes through a proved check on every call, and the run would panic rather than use a plan that failed it.
-- Finding a safe order is only tested, so rule 8 says that the two commands agree, and not that a refusal for want of an order is right.
-- They don't show that the search ends or that nothing panics, so rule 8 doesn't exclude a hang or a crash. Overflow, the planners' lookups and the depth of their searches are checked at run time.
+**Checked on every call.** Where a needed write has declared resets, the search for a plan isn't proved. Its answer goes through a proved check, and the run would panic rather than use a plan that failed it.
 
-## What's only tested
-- That a safe order is found if there is one, unless the search gives up, by comparison with trying every order.
-- That with resets, a plan is found if there is one and the search doesn't give up, that it only resets a setting which it has written if every safe plan does, and that no write can be left out, by comparison with visiting every state.
-- That `writing` lines are given to the right settings, and that a wrong one is refused with its line.
-- That a file which is cut inside any line is refused with that line's number, ahead of its other mistakes.
-- That `--only` accepts the names that have `set` lines, and refuses the first wrong one before the console is opened.
-- That a run with `--only` prints and writes what it would if the other `set` lines were `watch` lines, apart from the stops that it keeps and its line for success.
-- That `set` and `limit` lines mean what they say, by comparison with plain arithmetic, that no line is lost in a comment, and that a file which breaks its own limits is refused.
-- That numbers are typed and read back exactly, and that the drive's answers are understood.
-- That the lines of a printed plan are the writes that `apply` then makes on a drive with no surprises.
-- The exit codes, which reason is given for refusing a drive, and which limits it lists.
-- That the message after a write gives only limits that are broken, each once and in the file's order, and that one after a pause names the settings that changed.
-- That time spent on the drive doesn't count as a pause, and that a pause with no write left costs no reading.
-- That once the motor is seen to run, no other change goes ahead of one that needs it stopped.
-- That no write begins after a signal, and that a signal ends a run whose output isn't being read.
-- That every side effect on a number of up to six decimals is reported, even one that turns it into a word, and that a limit on such a setting isn't called broken.
-- That at whichever byte the output fails, each write's whole report is in the output or on standard error.
-- That resets are overcome whether or not they're declared, that a new plan has all the changes that are left and is only printed if its writes differ, and that settings which reset each other end the run.
-- That a fault leaves nothing typed, whichever one key noise hits.
-- That a changed character or a lost Enter, half-typed commands, stale answers, signals and a second run cause no wrong write, on real pseudo-terminals.
-- Size: a chain of 1,000 linked settings takes about a second on the simulated drive, even if one write resets them all.
+**Only tested.** The searches are compared with trying every order and visiting every state. They find a plan if there is one, unless they give up. That plan only resets a setting which it has written if every safe plan does, and no single write can be left out of it. The printed lines are the writes that are then made. Resets are overcome whether or not they're declared, a new plan has all the changes that are left, and settings that reset each other end the run.
+
+### Each write relies on a fresh reading (rules 5 and 10)
+**Proved.** The drive is read after each write, before the next is sent, and no write follows a listing that lacks a number for one of the file's settings. No write is made if the waits on output since the last reading add up to more than the timeout, or once a reading after such a pause has shown a setting in the file to have changed. `apply` takes no other extra reading.
+
+**Only tested.** Each wait is timed correctly, time spent on the drive doesn't count as a pause, and a pause with no write left costs no reading.
+
+### You're told what happened (rules 6 and 9)
+**Proved.** Neither command says that the drive matches, and `apply` doesn't succeed, unless the last reading, taken after the last write, matches the file and keeps every limit. Each write that's followed by a listing gets a report. If printing that fails, so does `apply`, and its reason for stopping holds all of the report's lines.
+
+If `apply` fails once any write has been read back, its failure has every limit that the last reading shows broken. A listing after a write counts, whatever it lacks. If a reading after a pause or a later write is what failed, it goes by the one before.
+
+**Only tested.** The exit codes and the words of every report and message are only tested, as is which reason is given for refusing a drive. A report has every side effect on a number of up to six decimals, even one that turns it into a word. At whichever byte the output fails, each whole report is in the output or on standard error. The message after a write gives only limits that are broken, each once and in the file's order, and a limit on a setting with no number isn't called broken.
+
+### `--only` writes just what's named (rules 2, 4 and 6)
+**Proved.** No setting is written unless it's named, though the drive may still reset one that isn't. All that's proved above holds with the named settings as the ones to match, and with all of the file's limits. A named setting has the same approved value and declared resets as without the option, and waits for the same stops. Without the option, both commands work from the whole file.
+
+**Only tested.** The first wrong name is refused before the console is opened. A run prints and writes what it would if the other `set` lines were `watch` lines, apart from the stops that it keeps and its line for success.
+
+### The file is read as it was meant (rule 11)
+**Proved.** The console is only opened if the settings file, as it was read, doesn't end in the middle of a line.
+
+**Only tested.** `set` and `limit` lines mean what plain arithmetic says, `writing` lines are given to the right settings, and no line is lost in a comment. A file that has a wrong line, is cut inside a line or breaks its own limits is refused, with that line's number.
+
+### Commands reach the drive as they were typed (rule 12)
+**Proved.** A command is typed once, a write is never tried again on the same reading, and Enter follows only the command's exact echo. Reading the drive enters only `list` or `status`, a reading comes from the answer that was just given, and no other code can type on the open console. Whenever getting the first prompt or a command ends in a fault, the last key sent for it is Ctrl-U.
+
+**Only tested.** Numbers are typed and read back exactly, and a fault leaves nothing typed, whichever one key noise hits. No write begins after a signal, and a signal ends a run whose output isn't being read. On real pseudo-terminals, no wrong write comes of a changed character, a lost Enter, a half-typed command, a stale answer or a second run. The noise that can still do harm is under "What it can't promise".
+
+### Where the proofs stop
+They take the command line, the file and the drive's answers as the program understood them, and reading those correctly is only tested. They show that `plan` and `apply` agree, but not that a refusal for want of an order is right. They don't show that the search ends or that nothing panics, so rule 8 doesn't exclude a hang or a crash. Overflow, lookups and the depth of the searches are checked at run time.
+
+Size is only tested too. A chain of 1,000 linked settings takes about a second on a simulated drive that does as the file declares, even if one write resets them all.
 
 ## What it can't promise
 The motor could start, or someone could use the drive's keypad, between a reading and the write that follows it. Only the drive's own interlock closes that gap. And side effects that the file doesn't declare aren't planned for, even once they've been seen, so one can leave a limit broken until a later write mends it, or the run stops. Noise that changes or drops a digit of a reading isn't noticed, since the console has no checksum and no reading is taken twice to check it.

@@ -1,4 +1,5 @@
-// The steps of a job, in the order that `apply` takes them.
+// The steps of a job, in the order that `apply` takes them. Each claims what `apply`'s proof needs
+// of it, so read a step's body first.
 part of job
 
 // How far `apply` has got with its writes.
@@ -48,6 +49,9 @@ fn Run.start(sheet: Sheet) -> Run {
   }
 
   values = read_whole(sheet)
+
+  // The prover needs help to follow the total of the waits since a reading, so that's stated at
+  // the reading, and again before anything is printed.
   prove is_held_up_for(0s)
   prove is_first_reading(values)
   prove every start: Values {
@@ -141,7 +145,8 @@ fn clear_to_write(moves: [Move], should_stop: fn() -> Bool) -> Motor {
   motor
 }
 
-// Sends the plan's next move, reads it back, reports it, and brings the plan up to date.
+// Sends the plan's next move, reads it back, reports it, and brings the plan up to date. These stay
+// in one function because the proof about `held_up` isn't found if `apply` has to add up the waits.
 fn Run.make_move(edit self, sheet: Sheet, motor: Motor) {
   proved require has_every_setting(sheet, @values), is_safe_plan(@moves, sheet, @values)
   proved require not @moves.is_empty(), motor_allows(@moves, motor)
@@ -190,6 +195,8 @@ fn Run.make_move(edit self, sheet: Sheet, motor: Motor) {
   refusal = send(target, sheet.limits, @values, motor)
   before = read_back_as_listed(target, edit @values)
   @is_read_back = true
+
+  // As in `start`, these steps carry the total of the waits from the reading past the printing.
   prove is_held_up_for(0s)
   @held_up = report.change(target, before, @values)
   prove is_held_up_for(@held_up)
@@ -253,10 +260,8 @@ fn update_plan(
   }
 
   spec planned = moves
-  proof first_move_is_allowed(planned, sheet, before)
   proof {
     if has_kept_course(planned, sheet, before, after) {
-      prove planned[0].lands_on == planned[0].target.rounded
       stays_on_course(planned, sheet, before, after)
     }
   }
